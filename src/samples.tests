@@ -1,0 +1,37 @@
+// Scenarios that several modules' tests share.
+import ./scenario { Scenario }
+import ./scenario_file
+
+// Each field is the inside of one of the file's lists, apart from `settings`, which is any other
+// members, each with a comma after it.
+pub data Sample {
+  settings: Text = "",
+  records: Text = `{"name": "ns.xx", "address": "192.0.2.1", "lifetime": 600}`,
+  servers: Text = `{"name": "home", "update_delay": 0}, {"name": "away", "update_delay": 30}`,
+  groups: Text = `{"name": "all", "resolvers": 50, "lookups_per_hour": 120}`,
+  timetable: List<Text> = [],
+}
+
+pub fn Sample.json(self) -> Text {
+  """
+    \{{@settings}
+    "records": [{@records}],
+    "servers": [{@servers}],
+    "resolver_groups": [{@groups}],
+    "timetable": [{@timetable.join(", ")}]}
+    """
+}
+
+pub fn Sample.scenario(self) -> Scenario { scenario_file.parse(@json()) }
+
+pub fn move(at: Int, address: Str, name: Str = "ns.xx") -> Text {
+  "\{\"at\": {at}, \"action\": \"move\", \"name\": \"{name}\", \"address\": \"{address}\"}"
+}
+
+pub fn set_lifetime(at: Int, lifetime: Int, name: Str = "ns.xx") -> Text {
+  "\{\"at\": {at}, \"action\": \"set_lifetime\", \"name\": \"{name}\", \"lifetime\": {lifetime}}"
+}
+
+pub fn retire(at: Int, address: Str) -> Text {
+  "\{\"at\": {at}, \"action\": \"retire\", \"address\": \"{address}\"}"
+}

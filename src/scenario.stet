@@ -1,0 +1,61 @@
+// The move that's being rehearsed, once it has been read and checked.
+import addr { Addr }
+import ./cache { AddressId, Habits, Seconds }
+import ./expiry { Spread }
+import ./history { History }
+
+pub type Count = Int where 1 <= it <= 2_147_483_647
+
+pub table RecordType | label: Str {
+  a                  | "A"
+  aaaa               | "AAAA"
+}
+
+// `share` is how often it's looked up, relative to the other records.
+pub data Record { name: Text, type: RecordType, share: Count }
+
+// `capacity` is in queries a second. A server with none answers every query.
+pub data Server { name: Text, update_delay: Seconds, capacity: Size? }
+
+// What a resolver does after an attempt has failed.
+pub data Retries { limit: u8, delay: Count, forgets_dead_address: Bool }
+
+pub type Rate = F64 where 0.0 <= it <= 1e9
+
+pub data Group {
+  name: Text,
+  resolvers: Count,
+  lookups_per_hour: Rate,  // for each resolver
+  habits: Habits,
+  retries: Retries,
+}
+
+pub data Timetable {
+  histories: List<History>,  // for each record
+  retired_at: List<Int?>,    // for each address
+}
+
+pub fn Timetable.is_retired(self, address: AddressId, now: Int) -> Bool {
+  @retired_at[address] is some(retirement) and now >= retirement
+}
+
+pub data Scenario {
+  start: Moment?,
+  duration: Count?,
+  seed: Int,
+  addresses: List<Addr>,
+  records: List<Record>,
+  servers: List<Server>,
+  groups: List<Group>,
+  timetable: Timetable,
+}
+
+pub fn Scenario.spread(self) -> Spread {
+  claim every server in @servers { result.delays.has(server.update_delay) }
+  claim every group in @groups { result.habits.has(group.habits) }
+
+  Spread {
+    delays: @servers.map(server => server.update_delay),
+    habits: @groups.map(group => group.habits),
+  }
+}

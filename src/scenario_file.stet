@@ -1,0 +1,212 @@
+// Reads a scenario from JSON. README.md describes the format.
+import addr { Addr }
+import json { Json }
+import printf
+import ./cache { AddressId, Answer, Habits }
+import ./history { Change, Edit, History }
+import ./scenario { Count, Group, Rate, Record, RecordType, Retries, Scenario, Server, Timetable }
+import ./span { Span }
+
+// `path` says where the mistake is, as in timetable[2].
+pub data Invalid { path: Text, reason: Text }
+
+type Name = Text
+  where not it.is_blank() and printf.replace_control_chars(it) == it, "must be a printable name"
+
+type Wait = Span where it.seconds >= 1, "must be at least a second"
+
+data ScenarioEntry is Json {
+  start: Moment?,
+  duration: Wait?,
+  seed: Int = 1,
+  records: List<RecordEntry>,
+  servers: List<ServerEntry>,
+  resolver_groups: List<GroupEntry>,
+  timetable: List<Step>,
+}
+
+data RecordEntry { name: Name, address: Addr, lifetime: Span, share: Count = 1 }
+data ServerEntry { name: Name, update_delay: Span, capacity: Size? }
+
+data GroupEntry {
+  name: Name,
+  resolvers: Count,
+  lookups_per_hour: Rate,
+  min_lifetime: Span = Span { seconds: 0 },
+  max_lifetime: Span = Span { seconds: 2_147_483_647 },
+  serve_stale: Span = Span { seconds: 0 },
+  retries: u8 = 2,
+  retry_after: Wait = Span { seconds: 2 },
+  forgets_dead_address: Bool = false,
+} where min_lifetime.seconds <= max_lifetime.seconds, "has a min_lifetime above its max_lifetime"
+
+type Step = set_lifetime(LifetimeStep) | move(MoveStep) | retire(RetireStep)
+Step is Json { tag = :member("action") }
+
+data LifetimeStep { at: Span, name: Name, type: Text?, lifetime: Span }
+data MoveStep { at: Span, name: Name, address: Addr }
+data RetireStep { at: Span, address: Addr }
+
+fn Step.at(self) -> Int {
+  match self {
+    :set_lifetime(step) => step.at.seconds
+    :move(step) => step.at.seconds
+    :retire(step) => step.at.seconds
+  }
+}
+
+pub fn parse(source: [u8]) -> Scenario {
+  entry = json.decode_strict<ScenarioEntry>(source) catch e {
+    fail Invalid { path: e.path, reason: "{e.reason}" }
+  }
+
+  require_some("records", entry.records.size)
+  require_some("servers", entry.servers.size)
+  require_some("resolver_groups", entry.resolver_groups.size)
+
+  var draft = Draft {}
+  for index, record in entry.records { draft.add_record(record, "records[{index}]") }
+
+  // Retirements come last, since they may name an address that a later line brings in.
+  for index, step in entry.timetable {
+    path = "timetable[{index}]"
+    if entry.duration is some(duration) and step.at() >= duration.seconds {
+      fail Invalid { path, reason: "must come before the end of the duration" }
+    }
+
+    match step {
+      :set_lifetime(change) => draft.set_lifetime(change, path)
+      :move(change) => draft.move(change, path)
+      :retire(_) => {}
+    }
+  }
+
+  for index, step in entry.timetable {
+    if step is :retire(retirement) { draft.retire(retirement, "timetable[{index}]") }
+  }
+
+  Scenario {
+    start: entry.start,
+    duration: entry.duration?.seconds,
+    seed: entry.seed,
+    addresses: draft.address_ids.keys(),
+    records: draft.records.map(each => each.record),
+    servers: entry.servers.map(server => server.server()),
+    groups: entry.resolver_groups.map(group => group.group()),
+    timetable: draft.timetable(),
+  }
+}
+
+fn require_some(path: Str, size: Int) {
+  if size == 0 { fail Invalid { path, reason: "must not be empty" } }
+}
+
+fn ServerEntry.server(self) -> Server {
+  Server { name: @name, update_delay: @update_delay.seconds, capacity: @capacity }
+}
+
+fn GroupEntry.group(self) -> Group {
+  Group {
+    name: @name,
+    resolvers: @resolvers,
+    lookups_per_hour: @lookups_per_hour,
+    habits: Habits {
+      min_lifetime: @min_lifetime.seconds,
+      max_lifetime: @max_lifetime.seconds,
+      serve_stale: @serve_stale.seconds,
+    },
+    retries: Retries {
+      limit: @retries,
+      delay: @retry_after.seconds,
+      forgets_dead_address: @forgets_dead_address,
+    },
+  }
+}
+
+// The records and the timetable, while names and addresses are being turned into positions.
+type Draft {
+  records: List<DraftRecord> = [],
+  record_ids: Map<(Text, RecordType), Size> = Map(),
+  address_ids: Map<Addr, AddressId> = Map(),
+  retirements: Map<AddressId, Int> = Map(),
+}
+
+// A change's key is its time and whether it's a move.
+type DraftRecord { record: Record, first: Answer, changes: Map<(Int, Bool), Change> = Map() }
+
+// As in DNS, case and a final dot make no difference.
+fn record_key(name: Str, type: RecordType) -> (Text, RecordType) {
+  (name.trim_suffix(".").lower_ascii(), type)
+}
+
+fn type_of(address: Addr) -> RecordType {
+  if address is :v4(_) { :a } else { :aaaa }
+}
+
+fn Draft.address_id(edit self, address: Addr) -> AddressId {
+  next_id = @address_ids.size
+  @address_ids.get_or_insert(address, next_id)
+}
+
+fn Draft.add_record(edit self, entry: RecordEntry, path: Str) {
+  type = type_of(entry.address)
+  key = record_key(entry.name, type)
+  if @record_ids.has(key) {
+    fail Invalid { path, reason: "is a second {type.label} record for {entry.name}" }
+  }
+
+  @record_ids[key] = @records.size
+  first = Answer { address: @address_id(entry.address), lifetime: entry.lifetime.seconds }
+  @records.push(DraftRecord {
+    record: Record { name: entry.name, type, share: entry.share },
+    first,
+  })
+}
+
+fn Draft.set_lifetime(edit self, step: LifetimeStep, path: Str) {
+  ids = RecordType.all
+    .filter(type => step.type is none or step.type == type.label)
+    .filter_map(type => @record_ids.get(record_key(step.name, type)))
+  if ids.is_empty() {
+    kind = if step.type is some(label) { "{label} record" } else { "record" }
+    fail Invalid { path, reason: "there's no {kind} for {step.name}" }
+  }
+
+  for id in ids {
+    @records[id].add(step.at, :set_lifetime(step.lifetime.seconds), path)
+  }
+}
+
+fn Draft.move(edit self, step: MoveStep, path: Str) {
+  type = type_of(step.address)
+  id = @record_ids.get(record_key(step.name, type))
+    else fail Invalid { path, reason: "there's no {type.label} record for {step.name}" }
+  address = @address_id(step.address)
+  @records[id].add(step.at, :move(address), path)
+}
+
+fn DraftRecord.add(edit self, at: Span, update: Edit, path: Str) {
+  key = (at.seconds, update is :move(_))
+  if @changes.has(key) {
+    fail Invalid { path, reason: "clashes with another change to {@record.name} at {at}" }
+  }
+
+  @changes[key] = Change { at: at.seconds, update }
+}
+
+fn Draft.retire(edit self, step: RetireStep, path: Str) {
+  id = @address_ids.get(step.address)
+    else fail Invalid { path, reason: "no record ever has the address {step.address}" }
+  if @retirements.has(id) {
+    fail Invalid { path, reason: "retires {step.address} a second time" }
+  }
+
+  @retirements[id] = step.at.seconds
+}
+
+fn Draft.timetable(self) -> Timetable {
+  Timetable {
+    histories: @records.map(each => History(each.first, each.changes.values())),
+    retired_at: List.filled_by(@address_ids.size, id => @retirements.get(id)),
+  }
+}

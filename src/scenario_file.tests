@@ -1,0 +1,81 @@
+import ./samples { Sample, move, retire, set_lifetime }
+
+const dual_stack = """
+  \{"name": "ns.xx", "address": "192.0.2.1", "lifetime": "10m", "share": 3},
+  \{"name": "ns.xx", "address": "2001:db8::1", "lifetime": "1h"}
+  """
+
+fn complaint(sample: Sample) -> Text {
+  _ = parse(sample.json()) catch e { return "{e.path}: {e.reason}" }
+  "accepted"
+}
+
+test "a timetable may be in any order, and spell names and addresses in any way" {
+  timetable = [
+    retire(900, "2001:DB8:0::2"),
+    move(500, "2001:db8::3", "NS.xx."),
+    move(100, "2001:db8::2"),
+  ]
+  scenario = parse(Sample { records: dual_stack, timetable }.json())
+  expect scenario.addresses.map(address => "{address}")
+    == ["192.0.2.1", "2001:db8::1", "2001:db8::3", "2001:db8::2"]
+  expect scenario.timetable.retired_at == [none, none, none, 900]
+  expect scenario.timetable.histories[0].past.is_empty()
+  expect [99, 100, 500].map(time => scenario.timetable.histories[1].answer_at(time).address).list()
+    == [1, 3, 2]
+}
+
+test "a lifetime is set for both of a name's records, unless a type is given" {
+  only_a = `{"at": 9, "action": "set_lifetime", "name": "ns.xx", "type": "A", "lifetime": 7}`
+  scenario = Sample { records: dual_stack, timetable: [set_lifetime(5, 60), only_a] }.scenario()
+  expect scenario.timetable.histories.map(history => history.latest.lifetime) == [7, 60]
+}
+
+test "every habit and delay is read" {
+  groups = """
+    \{"name": "odd", "resolvers": 4, "lookups_per_hour": 0.5, "min_lifetime": 1, "max_lifetime": 2,
+    "serve_stale": 3, "retries": 5, "retry_after": 6, "forgets_dead_address": true}
+    """
+  scenario = Sample { groups }.scenario()
+  habits = Habits { min_lifetime: 1, max_lifetime: 2, serve_stale: 3 }
+  retries = Retries { limit: 5, delay: 6, forgets_dead_address: true }
+  expect scenario.groups
+    == [Group { name: "odd", resolvers: 4, lookups_per_hour: 0.5, habits, retries }]
+  expect scenario.spread().delays == [0, 30] and scenario.spread().habits == [habits]
+}
+
+test "a timetable that makes no sense is refused" {
+  expect complaint(Sample { timetable: [move(1, "192.0.2.2", "www.xx")] })
+    == "timetable[0]: there's no A record for www.xx"
+  expect complaint(Sample { timetable: [move(1, "2001:db8::2")] })
+    == "timetable[0]: there's no AAAA record for ns.xx"
+  expect complaint(Sample { timetable: [set_lifetime(1, 5, "www.xx")] })
+    == "timetable[0]: there's no record for www.xx"
+  expect complaint(Sample { timetable: [move(60, "192.0.2.2"), move(60, "192.0.2.3")] })
+    == "timetable[1]: clashes with another change to ns.xx at 1m"
+  expect complaint(Sample { timetable: [retire(1, "192.0.2.9")] })
+    == "timetable[0]: no record ever has the address 192.0.2.9"
+  expect complaint(Sample { timetable: [retire(1, "192.0.2.1"), retire(2, "192.0.2.1")] })
+    == "timetable[1]: retires 192.0.2.1 a second time"
+  expect complaint(Sample { settings: `"duration": 60,`, timetable: [retire(60, "192.0.2.1")] })
+    == "timetable[0]: must come before the end of the duration"
+}
+
+test "records, servers and groups are checked" {
+  expect complaint(Sample { records: "" }) == "records: must not be empty"
+  expect complaint(Sample { servers: "" }) == "servers: must not be empty"
+  expect complaint(Sample { groups: "" }) == "resolver_groups: must not be empty"
+  expect complaint(Sample { records: "{dual_stack}, {dual_stack}" })
+    == "records[2]: is a second A record for ns.xx"
+  expect complaint(Sample { servers: `{"name": "a\u001b", "update_delay": 0}` })
+    == "servers[0].name: must be a printable name"
+}
+
+// A habit that was skipped would make the proposed retirement too early.
+test "a misspelled or contradictory habit is refused" {
+  group = `{"name": "a", "resolvers": 1, "lookups_per_hour": 1, `
+  expect complaint(Sample { groups: group + `"min_liftime": 9}` })
+    .starts_with("resolver_groups[0].min_liftime: ")
+  expect complaint(Sample { groups: group + `"min_lifetime": 9, "max_lifetime": 8}` })
+    == "resolver_groups[0]: has a min_lifetime above its max_lifetime"
+}
