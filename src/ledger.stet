@@ -1,0 +1,75 @@
+// Accounts for every lookup from its start to its end.
+
+pub type Failure = retired_address | no_reply
+pub type Outcome = answered | failed(Failure)
+
+// A visitor asks one resolver of a group for one record.
+pub data Question { group: Size, resolver: Size, record: Size }
+
+// A lookup that hasn't ended. It can't be copied or dropped, so the only way to be rid of one is to
+// hand it to the ledger, which ends it or keeps it for a retry.
+pub unique type Lookup { pub readonly question: Question, pub readonly retries: Size } must finish
+
+// `order` keeps the retries that are due in the same second in the order that they were put off.
+data Retry { due: Int, order: Int, question: Question, retries: Size }
+
+fn is_sooner(a: Retry, b: Retry) -> Bool { (a.due, a.order) < (b.due, b.order) }
+
+pub data Totals {
+  started: Int = 0,
+  answered: Int = 0,
+  failed_at_retired: Int = 0,
+  failed_without_reply: Int = 0,
+  retries: Int = 0,
+}
+
+pub fn Totals.failed(self) -> Int { @failed_at_retired + @failed_without_reply }
+
+pub type Ledger { pub readonly totals: Totals = Totals {}, waiting: Heap<Retry> = Heap() }
+
+pub fn Ledger.new() -> Ledger { Ledger {} }
+
+// The lookups that have started, and have neither ended nor been put off.
+pub spec fn Ledger.in_hand(self) -> Int {
+  @totals.started
+    - @totals.answered
+    - @totals.failed_at_retired
+    - @totals.failed_without_reply
+    - @waiting.size
+}
+
+pub fn Ledger.start(edit self, question: Question) -> Lookup {
+  claim @in_hand() == (old self).in_hand() + 1
+
+  @totals.started += 1
+  Lookup { question, retries: 0 }
+}
+
+pub fn Ledger.end(edit self, take lookup: Lookup, outcome: Outcome) {
+  claim @in_hand() == (old self).in_hand() - 1
+
+  Lookup { question: _, retries: _ } = take lookup
+  match outcome {
+    :answered => @totals.answered += 1
+    :failed(:retired_address) => @totals.failed_at_retired += 1
+    :failed(:no_reply) => @totals.failed_without_reply += 1
+  }
+}
+
+pub fn Ledger.put_off(edit self, take lookup: Lookup, due: Int) {
+  claim @in_hand() == (old self).in_hand() - 1
+
+  Lookup { question, retries } = take lookup
+  @waiting.push(Retry { due, order: @totals.retries, question, retries: retries + 1 }, is_sooner)
+  @totals.retries += 1
+}
+
+// Returns when the next retry is due, or none if no lookup is waiting.
+pub fn Ledger.next_due(self) -> Int? { @waiting.peek()?.due }
+
+pub fn Ledger.resume(edit self) -> Lookup {
+  claim @in_hand() == (old self).in_hand() + 1
+
+  retry = @waiting.pop(is_sooner) else panic("a retry is due")
+  Lookup { question: retry.question, retries: retry.retries }
+}
