@@ -1,0 +1,84 @@
+// Counts the queries that reach the registry's servers, and decides which of them are dropped.
+
+// A count of queries that come in order of time.
+pub type Meter {
+  pub readonly queries: Int = 0,
+  pub readonly peak: Int = 0,  // the most in any one second
+  second: Int = 0,
+  in_second: Int = 0,
+}
+
+pub fn Meter.new() -> Meter { Meter {} }
+
+// Returns how many queries this second has had, including this one.
+pub fn Meter.count(edit self, now: Int) -> ignorable Int {
+  require now >= @second
+
+  if now > @second {
+    @second = now
+    @in_second = 0
+  }
+
+  @queries += 1
+  @in_second += 1
+  @peak = max(@peak, @in_second)
+  @in_second
+}
+
+pub type ServerLoad { pub readonly meter: Meter, pub readonly dropped: Int }
+
+pub fn ServerLoad.new() -> ServerLoad { ServerLoad { meter: Meter(), dropped: 0 } }
+
+// Returns false if the query is dropped, because this second's capacity is used up.
+pub fn ServerLoad.admit(edit self, now: Int, capacity: Size?) -> Bool {
+  position = @meter.count(now)
+  if capacity is some(limit) and position > limit {
+    @dropped += 1
+    return false
+  }
+
+  true
+}
+
+pub data Column { load: Meter, failed: Int = 0 }
+
+// The rehearsal, cut into equal spans of time for its charts.
+pub type Timeline {
+  pub readonly duration: Int,
+  pub readonly column_seconds: Int,
+  pub readonly columns: List<Column>,
+}
+
+const max_columns = 68  // With its labels, a chart then fits in a terminal of 80 characters.
+
+// Widths that make round numbers on a time axis. After these come whole days.
+const round_widths = [
+  1, 2, 5, 10, 15, 30, 60, 120, 300, 600, 900, 1800, 3600, 7200, 10_800, 14_400, 21_600, 43_200,
+]
+
+pub fn Timeline.new(duration: Int) -> Timeline {
+  require duration >= 1
+
+  least = duration.ceil_div(max_columns)
+  column_seconds = round_widths.first_where(width => width >= least) else least.round_up(86_400)
+  columns = List.filled(duration.ceil_div(column_seconds), Column { load: Meter() })
+  Timeline { duration, column_seconds, columns }
+}
+
+// Lookups that are still being retried at the end belong to the last column.
+pub fn Timeline.column_at(self, now: Int) -> Size { min(now, @duration - 1) / @column_seconds }
+
+// The last column may be shorter than the others.
+pub fn Timeline.seconds_in(self, column: Size) -> Int {
+  min(@column_seconds, @duration - column * @column_seconds)
+}
+
+pub fn Timeline.count_query(edit self, now: Int) { @columns[@column_at(now)].load.count(now) }
+
+pub fn Timeline.count_failure(edit self, now: Int) { @columns[@column_at(now)].failed += 1 }
+
+pub fn Timeline.queries(self) -> Int { @columns.sum(column => column.load.queries) }
+
+pub fn Timeline.peak(self) -> Int {
+  @columns.map(column => column.load.peak).max() else panic("a timeline has a column")
+}

@@ -1,0 +1,29 @@
+test "a server drops what's over its capacity, and starts afresh each second" {
+  var server = ServerLoad(), admitted = List<Bool>()
+  for now in [5, 5, 5, 5, 6, 9, 9] { admitted.push(server.admit(now, 2)) }
+  expect admitted == [true, true, false, false, true, true, true]
+  expect server.dropped == 2 and server.meter.queries == 7 and server.meter.peak == 4
+}
+
+test "a server with no capacity given drops nothing, and one with 0 drops everything" {
+  var server = ServerLoad()
+  expect server.admit(0, none)
+  expect not server.admit(1, 0)
+}
+
+test "columns cover the duration exactly" (extra: u32) {
+  duration = Int(extra) + 1
+  timeline = Timeline(duration)
+  widths = List.filled_by(timeline.columns.size, column => timeline.seconds_in(column))
+  expect widths.size <= 68 and widths.all(width => width >= 1) and widths.sum() == duration
+}
+
+test "events are counted in their column, and late ones in the last" {
+  var timeline = Timeline(600)
+  for now in [9, 10, 10, 19, 700] { timeline.count_query(now) }
+  timeline.count_failure(700)
+  expect timeline.column_seconds == 10
+  expect timeline.columns[0].load.queries == 1 and timeline.columns[1].load.queries == 3
+  expect timeline.columns[59].load.queries == 1 and timeline.columns[59].failed == 1
+  expect timeline.queries() == 5 and timeline.peak() == 2
+}
