@@ -1,0 +1,57 @@
+// Every resolver's copies of the records.
+import random
+import ./cache { Answer, CachedCopy, Habits }
+import ./ledger { Question }
+import ./scenario { Scenario }
+import ./traffic { Stream, random_gap }
+
+// Each group's list has a row for each resolver, with a slot for each record.
+pub type Caches { record_count: Size, groups: List<List<CachedCopy?>> }
+
+// Fills the caches as if the traffic had been running for a long time. Empty ones would begin the
+// rehearsal with a surge that has nothing to do with the move.
+pub fn Caches.new(scenario: Scenario) -> Caches {
+  var rng = Stream.first_copies.rng(scenario.seed), groups = List<List<CachedCopy?>>()
+  all_shares = F64(scenario.records.sum(record => record.share))
+  answers = scenario.timetable.histories.map(history => history.answer_at(-1))
+  for group in scenario.groups {
+    var slots = List<CachedCopy?>()
+    slots.reserve(group.resolvers * scenario.records.size)
+    for _ in 0..group.resolvers {
+      for index, record in scenario.records {
+        per_second = group.lookups_per_hour / 3600.0 * F64(record.share) / all_shares
+        slots.push(first_copy(answers[index], group.habits, per_second, edit rng))
+      }
+    }
+
+    groups.push(slots)
+  }
+
+  Caches { record_count: scenario.records.size, groups }
+}
+
+// A slot goes round a cycle: its copy is fresh for a fixed time, and then it waits for the next
+// lookup. This picks a random moment in that cycle.
+fn first_copy(
+  answer: Answer,
+  habits: Habits,
+  per_second: F64,
+  edit rng: random.Rng,
+) -> CachedCopy? {
+  if per_second == 0.0 { return none }
+
+  fresh_for = habits.fresh_for(answer.lifetime)
+  hits_per_query = F64(fresh_for) * per_second
+  if rng.float() < hits_per_query / (hits_per_query + 1.0) {
+    return CachedCopy(answer, habits, -rng.between(1, fresh_for))
+  }
+
+  waited = random_gap(edit rng) / per_second
+  if waited >= F64(habits.serve_stale) { return none }
+  age = fresh_for + 1 + (waited.floor().to_int() else panic("it's less than serve_stale"))
+  CachedCopy(answer, habits, -age)
+}
+
+pub fn Caches.slot(self, question: Question) -> edit CachedCopy? {
+  @groups[question.group][question.resolver * @record_count + question.record]
+}
