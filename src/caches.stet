@@ -52,6 +52,14 @@ fn first_copy(
   CachedCopy(answer, habits, -age)
 }
 
-pub fn Caches.slot(self, question: Question) -> edit CachedCopy? {
-  @groups[question.group][question.resolver * @record_count + question.record]
+fn Caches.slot(self, question: Question) -> Size {
+  question.resolver * @record_count + question.record
+}
+
+pub fn Caches.get(self, question: Question) -> CachedCopy? {
+  @groups[question.group][@slot(question)]
+}
+
+pub fn Caches.put(edit self, question: Question, cached: CachedCopy?) {
+  @groups[question.group][@slot(question)] = cached
 }

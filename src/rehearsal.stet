@@ -1,0 +1,121 @@
+// Steps a timetable through its lookups, expiries and retries.
+import random
+import ./cache { AddressId, CachedCopy }
+import ./caches { Caches }
+import ./ledger { Ledger, Lookup, Outcome, Question, Totals }
+import ./load { ServerLoad, Timeline }
+import ./scenario { Scenario, Timetable }
+import ./traffic { Stream, Traffic }
+
+pub data GroupResults { lookups: Int = 0, queries: Int = 0, failed: Int = 0 }
+
+// What was seen along the way. `sent_to_retired` counts attempts, even if a retry then succeeded.
+pub data Observations {
+  timeline: Timeline,
+  servers: List<ServerLoad>,
+  groups: List<GroupResults>,
+  sent_to_retired: Int = 0,
+}
+
+pub data Results { totals: Totals, seen: Observations }
+
+pub fn Results.dropped(self) -> Int { @seen.servers.sum(server => server.dropped) }
+
+// Lookups start during `duration`, and those that are being retried then are followed to their end.
+pub fn rehearse(scenario: Scenario, timetable: Timetable, duration: Int) -> Results {
+  // Each lookup ends exactly once.
+  claim result.totals.started
+    == result.totals.answered + result.totals.failed_at_retired + result.totals.failed_without_reply
+
+  var world = World(scenario, timetable, duration)
+  var traffic = Traffic(scenario, duration), ledger = Ledger()
+  loop {
+    invariant ledger.in_hand() == 0
+
+    // Within a second, retries go before new lookups.
+    arrival = traffic.next_due()
+    if ledger.next_due() is some(due) and due <= (arrival else due) {
+      lookup = ledger.resume()
+      world.carry_on(lookup, due, edit ledger)
+    } else if arrival is some(now) {
+      lookup = ledger.start(traffic.next_question())
+      world.seen.groups[lookup.question.group].lookups += 1
+      world.carry_on(lookup, now, edit ledger)
+    } else {
+      return Results { totals: ledger.totals, seen: world.seen }
+    }
+  }
+}
+
+// The resolvers and the servers.
+type World {
+  scenario: read Scenario,
+  timetable: read Timetable,
+  caches: Caches,
+  server_choices: random.Rng,
+  seen: Observations,
+}
+
+fn World.new(scenario: Scenario, timetable: Timetable, duration: Int) -> World {
+  World {
+    scenario,
+    timetable,
+    caches: Caches(scenario),
+    server_choices: Stream.server_choices.rng(scenario.seed),
+    seen: Observations {
+      timeline: Timeline(duration),
+      servers: List.filled(scenario.servers.size, ServerLoad()),
+      groups: List.filled(scenario.groups.size, GroupResults {}),
+    },
+  }
+}
+
+// Makes one attempt, and then either ends the lookup or puts it off for a retry.
+fn World.carry_on(edit self, take lookup: Lookup, now: Int, edit ledger: Ledger) {
+  claim ledger.in_hand() == (old ledger).in_hand() - 1
+
+  outcome = @attempt(lookup.question, now)
+  if outcome is :failed(_) {
+    retries = @scenario.groups[lookup.question.group].retries
+    if lookup.retries < retries.limit { return ledger.put_off(lookup, now + retries.delay) }
+    @seen.timeline.count_failure(now)
+    @seen.groups[lookup.question.group].failed += 1
+  }
+
+  ledger.end(lookup, outcome)
+}
+
+fn World.attempt(edit self, question: Question, now: Int) -> Outcome {
+  address = @resolve(question, now) else return :failed(:no_reply)
+  if not @timetable.is_retired(address, now) { return :answered }
+
+  @seen.sent_to_retired += 1
+  if @scenario.groups[question.group].retries.forgets_dead_address { @caches.put(question, none) }
+  :failed(:retired_address)
+}
+
+// Returns the address that the resolver gives its visitor, or none if it has nothing to give.
+fn World.resolve(edit self, question: Question, now: Int) -> AddressId? {
+  held = @caches.get(question)
+  if held is some(cached) and cached.is_fresh(now) { return cached.address }
+
+  if @query(question, now) is some(fetched) {
+    @caches.put(question, fetched)
+    return fetched.address
+  }
+
+  if held is some(cached) and cached.is_usable(now) { cached.address } else { none }
+}
+
+// Asks a server that's chosen at random. Returns none if it drops the query.
+fn World.query(edit self, question: Question, now: Int) -> CachedCopy? {
+  @seen.timeline.count_query(now)
+  @seen.groups[question.group].queries += 1
+
+  chosen = @server_choices.below(@scenario.servers.size)
+  server = @scenario.servers[chosen]
+  if not @seen.servers[chosen].admit(now, server.capacity) { return none }
+
+  answer = @timetable.histories[question.record].served_at(now, server.update_delay)
+  CachedCopy(answer, @scenario.groups[question.group].habits, now)
+}
