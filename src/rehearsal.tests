@@ -1,4 +1,5 @@
 import ./samples { Sample, move, retire, set_lifetime }
+import ./small_worlds { SmallWorld }
 
 // One resolver that's asked about 30 times a second, so it renews its copy as soon as it's stale.
 fn lone_resolver(habits: Str = "") -> Text {
@@ -70,4 +71,130 @@ test "lookups that are still being retried at the end are followed to their end"
   results = run(Sample { groups, timetable: [retire(0, "192.0.2.1")] }, 10)
   expect results.totals.failed_at_retired == results.totals.started > 0
   expect results.seen.sent_to_retired == 4 * results.totals.started
+}
+
+// A plain model, which visits every second and counts each copy's time down. It borrows only the
+// random draws: the lookups, the first copies and the choice of server.
+data ModelCopy { address: Int, seconds_left: Int }
+data ModelLookup { due: Int, question: Question, attempts: Int }
+
+data Counts {
+  totals: Totals = Totals {},
+  queries: List<Int> = [0, 0],
+  dropped: Int = 0,
+  sent_to_retired: Int = 0,
+  peak: Int = 0,
+  failed_by_group: List<Int> = [0, 0],
+}
+
+fn first_model_copies(world: SmallWorld) -> Map<Question, ModelCopy> {
+  caches = Caches(world.sample().scenario())
+  var copies = Map<Question, ModelCopy>()
+  for group in 0..2 {
+    for resolver in 0..=world.groups[group].more_resolvers {
+      for record in 0..2 {
+        question = Question { group, resolver, record }
+        cached = caches.get(question) else continue
+        copies[question] = ModelCopy { address: record, seconds_left: cached.stale_at }
+      }
+    }
+  }
+
+  copies
+}
+
+fn model(world: SmallWorld, duration: Int) -> Counts {
+  var traffic = Traffic(world.sample().scenario(), duration)
+  var choices = Stream.server_choices.rng(world.seed)
+  var copies = first_model_copies(world), waiting = List<ModelLookup>(), counts = Counts {}
+  var zones = [[0, 1].map(record => (record, Int(world.lifetimes[record]))); 2]
+  changes = world.changes()
+  for now in 0..duration + 20 {
+    for index, server in world.servers {
+      for change in changes.filter(each => each.at + server.delay == now) {
+        match change.update {
+          :move(address) => zones[index][change.record].0 = address
+          :set_lifetime(lifetime) => zones[index][change.record].1 = lifetime
+        }
+      }
+    }
+
+    while traffic.next_due() == now {
+      waiting.push(ModelLookup { due: now, question: traffic.next_question(), attempts: 0 })
+      counts.totals.started += 1
+    }
+
+    var received = [0, 0]
+    for lookup in waiting.filter(each => each.due == now) {
+      question = lookup.question
+      group = world.groups[question.group]
+      var usable = copies.get(question) else ModelCopy { address: 0, seconds_left: -99 }
+      var has_answer = usable.seconds_left + group.stale > 0
+      if usable.seconds_left <= 0 {
+        server = choices.below(2)
+        received[server] += 1
+        counts.queries[server] += 1
+        if world.servers[server].capacity is some(capacity) and received[server] > capacity {
+          counts.dropped += 1
+        } else {
+          (address, lifetime) = zones[server][question.record]
+          seconds_left = lifetime.clamp(group.floor, group.floor + group.cap_above_floor)
+          usable = ModelCopy { address, seconds_left }
+          copies[question] = usable
+          has_answer = true
+        }
+      }
+
+      is_dead = has_answer
+        and usable.address < 2
+        and world.retirements[usable.address] is some(at)
+        and at <= now
+      if is_dead {
+        counts.sent_to_retired += 1
+        if group.forgets { _ = copies.swap_remove(question) }
+      }
+
+      if has_answer and not is_dead {
+        counts.totals.answered += 1
+      } else if lookup.attempts < group.retries {
+        counts.totals.retries += 1
+        due = now + 1 + group.longer_wait
+        waiting.push(ModelLookup { due, question, attempts: lookup.attempts + 1 })
+      } else {
+        counts.failed_by_group[question.group] += 1
+        if is_dead {
+          counts.totals.failed_at_retired += 1
+        } else {
+          counts.totals.failed_without_reply += 1
+        }
+      }
+    }
+
+    counts.peak = max(counts.peak, received.sum())
+    waiting.retain(each => each.due > now)
+    for _, edit held in copies { held.seconds_left -= 1 }
+  }
+
+  expect waiting.is_empty()
+  counts
+}
+
+test "a rehearsal agrees with a plain model" (world: SmallWorld) {
+  results = run(world.sample(), 50)
+  expect model(world, 50) == Counts {
+    totals: results.totals,
+    queries: results.seen.servers.map(server => server.meter.queries),
+    dropped: results.dropped(),
+    sent_to_retired: results.seen.sent_to_retired,
+    peak: results.seen.timeline.peak(),
+    failed_by_group: results.seen.groups.map(group => group.failed),
+  }
+
+  // The charts and the table of groups add up to the same totals.
+  seen = results.seen
+  expect seen.timeline.columns.sum(column => column.failed) == results.totals.failed()
+  expect seen.groups.sum(group => group.lookups) == results.totals.started
+  expect seen.groups.sum(group => group.queries)
+    == seen.timeline.queries()
+    == seen.servers.sum(server => server.meter.queries)
 }

@@ -1,0 +1,79 @@
+// Generated scenarios that are small and crowded, so that changes, expiries and retries coincide.
+import ./samples { Sample, move, retire, set_lifetime }
+
+pub type Brief = Int where 0 <= it <= 12
+pub type Second = Int where 0 <= it <= 29
+pub type Few = Int where 0 <= it <= 3
+pub type Which = Int where 0 <= it <= 1
+
+pub data SmallServer { delay: Brief, capacity: Few? }
+
+pub data SmallGroup {
+  more_resolvers: Few,
+  floor: Brief,
+  cap_above_floor: Brief,
+  stale: Brief,
+  retries: Few,
+  longer_wait: Few,
+  forgets: Bool,
+}
+
+pub type SmallEdit = move(Few) | set_lifetime(Brief)
+pub data SmallChange { at: Second, record: Which, update: SmallEdit }
+
+// Records 0 and 1 start at the addresses with their own numbers. Address n is 192.0.2.n.
+pub data SmallWorld {
+  seed: u8,
+  lifetimes: [Brief; 2],
+  servers: [SmallServer; 2],
+  groups: [SmallGroup; 2],
+  edits: List<SmallChange>,
+  retirements: [Second?; 2],
+}
+
+// Of the edits that clash, which a file may not have, only the first counts.
+pub fn SmallWorld.changes(self) -> List<SmallChange> {
+  var seen = Set<(Int, Int, Bool)>(), changes = List<SmallChange>()
+  for change in @edits {
+    key = (Int(change.at), Int(change.record), change.update is :move(_))
+    if not seen.has(key) { changes.push(change) }
+    seen.add(key)
+  }
+
+  changes
+}
+
+fn SmallServer.json(self) -> Text {
+  capacity = if @capacity is some(limit) { "{limit}" } else { "null" }
+  "\{\"name\": \"server\", \"update_delay\": {@delay}, \"capacity\": {capacity}}"
+}
+
+fn SmallGroup.json(self) -> Text {
+  """
+    \{"name": "group", "resolvers": {1 + @more_resolvers}, "lookups_per_hour": 3600,
+    "min_lifetime": {@floor}, "max_lifetime": {@floor + @cap_above_floor}, "serve_stale": {@stale},
+    "retries": {@retries}, "retry_after": {1 + @longer_wait}, "forgets_dead_address": {@forgets}}
+    """
+}
+
+pub fn SmallWorld.sample(self) -> Sample {
+  var timetable = @changes().map(change => match change.update {
+    :move(address) => move(change.at, "192.0.2.{address}", "r{change.record}")
+    :set_lifetime(lifetime) => set_lifetime(change.at, lifetime, "r{change.record}")
+  })
+
+  var records = List<Text>()
+  for index, lifetime in @lifetimes {
+    address = "192.0.2.{index}"
+    records.push("\{\"name\": \"r{index}\", \"address\": \"{address}\", \"lifetime\": {lifetime}}")
+    if @retirements[index] is some(at) { timetable.push(retire(at, address)) }
+  }
+
+  Sample {
+    settings: "\"seed\": {@seed},",
+    records: records.join(", "),
+    servers: @servers.map(server => server.json()).join(", "),
+    groups: @groups.map(group => group.json()).join(", "),
+    timetable,
+  }
+}
