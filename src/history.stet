@@ -53,3 +53,22 @@ pub fn History.answer_at(self, time: Int) -> Answer {
 
 // Returns what a server hands out if updates take `delay` to reach it.
 pub fn History.served_at(self, now: Int, delay: Seconds) -> Answer { @answer_at(now - delay) }
+
+pub fn History.first(self) -> Answer { @past.first()?.answer else @latest }
+
+// Returns the changes that made a difference, in order of time.
+pub fn History.changes(self) -> List<Change> {
+  var changes = List<Change>()
+  for index, period in @past {
+    next = @past.get(index + 1)?.answer else @latest
+    if next.address != period.answer.address {
+      changes.push(Change { at: period.until, update: :move(next.address) })
+    }
+
+    if next.lifetime != period.answer.lifetime {
+      changes.push(Change { at: period.until, update: :set_lifetime(next.lifetime) })
+    }
+  }
+
+  changes
+}

@@ -31,5 +31,6 @@ test "a history agrees with replaying its changes a second at a time" (edits: [(
     }
 
     expect history.answer_at(now) == expected
+    expect History(history.first(), history.changes()).answer_at(now) == expected
   }
 }

@@ -1,0 +1,81 @@
+import ./rehearsal { rehearse }
+import ./samples { Sample, move, set_lifetime }
+import ./small_worlds { Brief, SmallWorld }
+
+// The sample's record has a lifetime of 600 seconds, and its slowest server is 30 behind.
+fn lifetime_changes(sample: Sample, lifetimes: Lifetimes) -> List<(Int, Int)> {
+  draft(sample.scenario(), lifetimes).histories[0].changes().filter_map(change => {
+    if change.update is :set_lifetime(lifetime) { (change.at, Int(lifetime)) } else { none }
+  })
+}
+
+fn retirements(sample: Sample, lifetimes: Lifetimes) -> List<Int?> {
+  draft(sample.scenario(), lifetimes).retired_at
+}
+
+test "a lifetime is shortened just in time, and restored when the old address goes" {
+  sample = Sample { timetable: [move(1000, "192.0.2.2")] }
+  expect lifetime_changes(sample, :shortened_to(60)) == [(460, 60), (1090, 600)]
+  expect retirements(sample, :shortened_to(60)) == [1090, none]
+
+  a_second_later = Sample { timetable: [set_lifetime(461, 60), move(1000, "192.0.2.2")] }
+  expect retirements(a_second_later, :as_timetabled) == [1091, none]
+  expect retirements(a_second_later, :unshortened) == [1630, none]
+}
+
+test "a move that comes too soon waits for the long copies" {
+  sample = Sample { timetable: [move(100, "192.0.2.2")] }
+  expect lifetime_changes(sample, :shortened_to(60)) == [(0, 60), (630, 600)]
+  expect retirements(sample, :shortened_to(60)) == [630, none]
+}
+
+test "moves that are close together share one short spell" {
+  timetable = [move(1000, "192.0.2.2"), move(1630, "192.0.2.3"), move(5000, "192.0.2.4")]
+  expect lifetime_changes(Sample { timetable }, :shortened_to(60))
+    == [(460, 60), (1720, 600), (4460, 60), (5090, 600)]
+}
+
+test "a lifetime is left alone if shortening it wouldn't help" {
+  sample = Sample { timetable: [move(1000, "192.0.2.2")] }
+  expect lifetime_changes(sample, :shortened_to(3600)).is_empty()
+
+  groups = `{"name": "a", "resolvers": 1, "lookups_per_hour": 0, "min_lifetime": 700}`
+  expect lifetime_changes(Sample { ..sample, groups }, :shortened_to(60)).is_empty()
+  expect retirements(Sample { ..sample, groups }, :shortened_to(60)) == [1730, none]
+}
+
+test "a record that doesn't move keeps its timetabled lifetimes" {
+  sample = Sample { timetable: [set_lifetime(5, 90)] }
+  expect lifetime_changes(sample, each(:unshortened, :shortened_to(60))) == [(5, 90)]
+}
+
+test "a draft keeps every move, and sends no visitor to a retired address" (
+  world: SmallWorld,
+  short: Brief,
+) {
+  scenario = world.sample().scenario()
+  timetable = draft(scenario, each(:unshortened, :as_timetabled, :shortened_to(short)))
+  for record, history in scenario.timetable.histories {
+    for now in -1..80 {
+      expect timetable.histories[record].answer_at(now).address == history.answer_at(now).address
+    }
+  }
+
+  expect rehearse(scenario, timetable, 90).seen.sent_to_retired == 0
+}
+
+test "shortening just in time retires addresses as early as shortening at the start" (
+  world: SmallWorld,
+  short: Brief,
+) {
+  scenario = world.sample().scenario()
+  short_throughout = scenario.timetable.histories.map(history => {
+    moves = history.changes().filter(change => change.update is :move(_))
+    lifetime = min(short, history.first().lifetime)
+    History(history.first(), moves + [Change { at: 0, update: :set_lifetime(lifetime) }])
+  })
+
+  for address, retirement in draft(scenario, :shortened_to(short)).retired_at {
+    expect retirement == earliest_retirement(short_throughout, scenario.spread(), address)
+  }
+}
