@@ -23,7 +23,7 @@ pub fn Spread.longest_use(self, lifetime: Seconds) -> Int {
 }
 
 // The last copy is the one that the slowest server hands out in the second before it's updated.
-fn Spread.last_expiry(self, period: Period) -> Int {
+pub fn Spread.last_expiry(self, period: Period) -> Int {
   period.until - 1 + @slowest_delay() + @longest_use(period.answer.lifetime)
 }
 

@@ -48,6 +48,8 @@ pub data Scenario {
   servers: List<Server>,
   groups: List<Group>,
   timetable: Timetable,
+  lifetimes_to_try: List<Seconds>,
+  tolerated_failures: Size,
 }
 
 pub fn Scenario.spread(self) -> Spread {

@@ -23,6 +23,8 @@ data ScenarioEntry is Json {
   servers: List<ServerEntry>,
   resolver_groups: List<GroupEntry>,
   timetable: List<Step>,
+  lifetimes_to_try: List<Span> = [21_600, 3600, 900, 300, 60].map(seconds => Span { seconds }),
+  tolerated_failures: Size = 0,
 }
 
 data RecordEntry { name: Name, address: Addr, lifetime: Span, share: Count = 1 }
@@ -94,6 +96,8 @@ pub fn parse(source: [u8]) -> Scenario {
     servers: entry.servers.map(server => server.server()),
     groups: entry.resolver_groups.map(group => group.group()),
     timetable: draft.timetable(),
+    lifetimes_to_try: entry.lifetimes_to_try.map(lifetime => lifetime.seconds),
+    tolerated_failures: entry.tolerated_failures,
   }
 }
 

@@ -1,0 +1,63 @@
+import ./samples { Sample, move, retire, set_lifetime }
+
+// The record's lifetime is 600 seconds and it moves at 1000. The slowest server is 30 behind.
+fn moving(steps: [Text], settings: Str = "") -> Sample {
+  Sample {
+    settings: `"duration": 2000, "lifetimes_to_try": [1, 300, 60, 900], ` + settings,
+    timetable: [move(1000, "192.0.2.2")] + steps,
+  }
+}
+
+fn proposed(sample: Sample) -> Lifetimes { Study(sample.scenario()).proposal().lifetimes }
+
+test "drafts run from gentle to harsh with no repeats, and face the same lookups" {
+  study = Study(moving([]).scenario())
+  expect study.candidates.map(each => each.lifetimes)
+    == [:unshortened, :shortened_to(300), :shortened_to(60), :shortened_to(1)]
+  expect study.candidates.map(each => each.results.seen.timeline.queries()).is_sorted()
+  expect study.candidates.all(
+    each => each.results.totals.started == study.timetabled.totals.started
+  )
+}
+
+test "the proposal is the gentlest draft that keeps to the timetabled retirement" {
+  expect proposed(moving([retire(1630, "192.0.2.1")])) == :unshortened
+  expect proposed(moving([retire(1629, "192.0.2.1")])) == :shortened_to(300)
+  expect proposed(moving([retire(1329, "192.0.2.1")])) == :shortened_to(60)
+}
+
+test "with no retirement timetabled, or one that's out of reach, it's the quickest" {
+  expect proposed(moving([])) == :shortened_to(1)
+  expect proposed(moving([retire(1000, "192.0.2.1")])) == :shortened_to(1)
+}
+
+test "the registry's own lifetimes are kept if they're the best" {
+  steps = [set_lifetime(900, 500), retire(1530, "192.0.2.1")]
+  expect proposed(moving(steps)) == :as_timetabled
+}
+
+test "a surge that fails lookups is passed over, unless they're tolerated" {
+  servers = `{"name": "a", "update_delay": 30, "capacity": 4}`
+  groups = `{"name": "a", "resolvers": 50, "lookups_per_hour": 720}`
+  expect proposed(Sample { ..moving([]), servers, groups }) == :shortened_to(60)
+
+  tolerant = moving([], `"tolerated_failures": 1000000,`)
+  expect proposed(Sample { ..tolerant, servers, groups }) == :shortened_to(1)
+}
+
+test "if every draft fails lookups, the proposal fails the fewest" {
+  scores = [Score { failed: 9, delay: 0, queries: 0 }, Score { failed: 8, delay: 5, queries: 5 }]
+  expect choose(scores, 0) == 1 and choose(scores, 8) == 1 and choose(scores, 9) == 0
+}
+
+test "a rehearsal runs until the slowest draft has settled, unless it's given a duration" {
+  timetable = [move(10_000, "192.0.2.2")]
+  whole = Study(Sample { timetable: copy timetable }.scenario())
+
+  // The 5m draft restores the lifetime at 10,330, and its last short copy is gone 330 later.
+  expect whole.duration == 10_660 + 1066 and not whole.is_cut_short
+  expect Study(
+    Sample { settings: `"duration": 10001,`, timetable: copy timetable }.scenario()
+  ).is_cut_short
+  expect Study(Sample {}.scenario()).duration == 3600
+}
