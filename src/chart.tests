@@ -1,0 +1,26 @@
+test "a chart has bars, peaks, a ruled limit, a time axis and marks" {
+  var bars = List.filled(14, Bar { value: 0.0 })
+  bars[1] = Bar { value: 0.001 }
+  bars[2] = Bar { value: 1000.0, peak: 2500.0 }
+  bars[3] = Bar { value: 1500.0 }
+  bars[13] = Bar { value: 3000.0 }
+  marks =
+    [(1, "S"), (1, "S"), (3, "M"), (3, "R")].map(((column, letter)) => Mark { column, letter })
+  chart = Chart { bars, column_seconds: 7200, rows: 3, top: 3000, limit: 2500, marks }
+  expect chart.draw().lines() == [
+    "    3,000 ┤╌╌░╌╌╌╌╌╌╌╌╌╌█",
+    "    2,000 ┤  ░▄         █",
+    "    1,000 ┤ ▁██         █",
+    "        0 └┬───────────┬─",
+    "           0s          1d",
+    "            S *",
+  ]
+}
+
+expect round_top(0, 8) == 8
+expect round_top(57, 8) == 64
+
+test "the top is high enough, in whole rows, and wastes at most half of the chart" (largest: u32) {
+  top = round_top(largest, 8)
+  expect top >= largest and top % 8 == 0 and top <= max(2 * Int(largest), 8)
+}
