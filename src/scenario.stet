@@ -14,6 +14,8 @@ pub table RecordType | label: Str {
 // `share` is how often it's looked up, relative to the other records.
 pub data Record { name: Text, type: RecordType, share: Count }
 
+pub fn Record.label(self) -> Text { "{@name} {@type.label}" }
+
 // `capacity` is in queries a second. A server with none answers every query.
 pub data Server { name: Text, update_delay: Seconds, capacity: Size? }
 

@@ -1,0 +1,37 @@
+import ./samples { Sample, move, retire, set_lifetime }
+
+test "steps are listed in order of time, without those that change nothing" {
+  timetable = [
+    retire(900, "192.0.2.1"),
+    set_lifetime(900, 600),
+    move(100, "192.0.2.2"),
+    set_lifetime(100, 60),
+    set_lifetime(5, 600),
+  ]
+  scenario = Sample { timetable }.scenario()
+  expect list(scenario, scenario.timetable).map(step => "{step.at} {step.kind.letter} {step.text}")
+    == [
+      "100 S shorten the lifetime of ns.xx A to 1m",
+      "100 M move ns.xx A to 192.0.2.2",
+      "900 L lengthen the lifetime of ns.xx A to 10m",
+      "900 R retire 192.0.2.1",
+    ]
+}
+
+fn verdicts_after_move(steps: [Text]) -> List<Text> {
+  verdicts(Sample { timetable: [move(90, "192.0.2.2")] + steps }.scenario())
+}
+
+test "a retirement is judged to the second" {
+  expect verdicts_after_move([retire(719, "192.0.2.1")])
+    == ["UNSAFE: 192.0.2.1 is retired 1s too early. It's safe from 12m."]
+  expect verdicts_after_move([retire(720, "192.0.2.1")])
+    == ["192.0.2.1 is retired safely, with 0s to spare."]
+}
+
+test "a forgotten address is pointed out, and so is retiring the wrong one" {
+  expect verdicts_after_move([retire(9000, "192.0.2.2")]) == [
+    "192.0.2.1 is never retired. It could go at 12m.",
+    "UNSAFE: 192.0.2.2 is retired, but a record ends up at it.",
+  ]
+}
