@@ -30,7 +30,7 @@ pub type ServerLoad { pub readonly meter: Meter, pub readonly dropped: Int }
 pub fn ServerLoad.new() -> ServerLoad { ServerLoad { meter: Meter(), dropped: 0 } }
 
 // Returns false if the query is dropped, because this second's capacity is used up.
-pub fn ServerLoad.admit(edit self, now: Int, capacity: Size?) -> Bool {
+pub fn ServerLoad.admit(edit self, now: Int, capacity: u32?) -> Bool {
   position = @meter.count(now)
   if capacity is some(limit) and position > limit {
     @dropped += 1
@@ -81,4 +81,8 @@ pub fn Timeline.queries(self) -> Int { @columns.sum(column => column.load.querie
 
 pub fn Timeline.peak(self) -> Int {
   @columns.map(column => column.load.peak).max() else panic("a timeline has a column")
+}
+
+pub fn Timeline.most_failed(self) -> Int {
+  @columns.map(column => column.failed).max() else panic("a timeline has a column")
 }

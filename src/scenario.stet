@@ -17,7 +17,7 @@ pub data Record { name: Text, type: RecordType, share: Count }
 pub fn Record.label(self) -> Text { "{@name} {@type.label}" }
 
 // `capacity` is in queries a second. A server with none answers every query.
-pub data Server { name: Text, update_delay: Seconds, capacity: Size? }
+pub data Server { name: Text, update_delay: Seconds, capacity: u32? }
 
 // What a resolver does after an attempt has failed.
 pub data Retries { limit: u8, delay: Count, forgets_dead_address: Bool }

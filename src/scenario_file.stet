@@ -2,6 +2,7 @@
 import addr { Addr }
 import json { Json }
 import printf
+import time
 import ./cache { AddressId, Answer, Habits }
 import ./history { Change, Edit, History }
 import ./scenario { Count, Group, Rate, Record, RecordType, Retries, Scenario, Server, Timetable }
@@ -15,8 +16,11 @@ type Name = Text
 
 type Wait = Span where it.seconds >= 1, "must be at least a second"
 
+// A step can be a few centuries after the start, and no date past the year 9999 can be printed.
+type Start = Moment where time.date(it).year < 9000, "must be before the year 9000"
+
 data ScenarioEntry is Json {
-  start: Moment?,
+  start: Start?,
   duration: Wait?,
   seed: Int = 1,
   records: List<RecordEntry>,
@@ -28,7 +32,7 @@ data ScenarioEntry is Json {
 }
 
 data RecordEntry { name: Name, address: Addr, lifetime: Span, share: Count = 1 }
-data ServerEntry { name: Name, update_delay: Span, capacity: Size? }
+data ServerEntry { name: Name, update_delay: Span, capacity: u32? }
 
 data GroupEntry {
   name: Name,
