@@ -1,6 +1,9 @@
 // These tests run the real main on a simulated machine.
 import server/scenarios { CommandResult, run_command, start_command }
 import ./samples { Sample, move, retire, set_lifetime }
+import ./small_worlds { SmallWorld }
+import ./span { Span }
+import ./steps
 
 fn hasty_move() -> Sample {
   Sample {
@@ -22,6 +25,19 @@ test "a timetable is listed, judged and charted" with scenarios {
     expect result.stdout.contains("UNSAFE: 192.0.2.1 is retired 7m40s too early.")
     expect result.stdout.contains("Queries a second")
     expect result.stdout.contains("Failed lookups in each 30s")
+  })
+}
+
+test "the report ends with the proposal's steps" with scenarios {
+  with_tool(() => {
+    printed = run_command("move.json").stdout
+    expect printed.lines().filter(line => line.starts_with("* cut to")).size == 1
+    expect printed.lines().last_items(4) == [
+      "1m      2027-03-01T00:01:00Z  shorten the lifetime of ns.xx A to 1m",
+      "10m     2027-03-01T00:10:00Z  move ns.xx A to 192.0.2.2",
+      "11m30s  2027-03-01T00:11:30Z  lengthen the lifetime of ns.xx A to 10m",
+      "11m30s  2027-03-01T00:11:30Z  retire 192.0.2.1",
+    ]
   })
 }
 
@@ -51,4 +67,38 @@ test "a reader that goes away ends the tool with 141" with scenarios {
     process.close_output()
     expect process.wait_for_exit(1m) == 141
   })
+}
+
+// Turns the proposal, as it's printed, back into the lines of a timetable.
+fn printed_proposal(printed: Str) -> List<Text> {
+  (_, some(section)) = printed.cut_text("\nProposal\n") else panic("there's a proposal")
+  var timetable = List<Text>()
+  for line in section.lines() {
+    words = line.words().list()
+    at = Span.read(words.first() else continue)?.seconds else continue
+    match words[1..] {
+      ["move", name, "A", "to", address] => timetable.push(move(at, address, name))
+      ["retire", address] => timetable.push(retire(at, address))
+      [_, "the", "lifetime", "of", name, "A", "to", lifetime] => {
+        seconds = Span.read(lifetime)?.seconds else panic("that's a lifetime")
+        timetable.push(set_lifetime(at, seconds, name))
+      }
+      else => {}  // It's part of a chart.
+    }
+  }
+
+  timetable
+}
+
+test "the printed proposal is safe to the second when it's given back" (world: SmallWorld) {
+  sample = Sample { ..world.sample(), settings: `"duration": 100, "lifetimes_to_try": [0, 3],` }
+  scenario = sample.scenario()
+  timetable = printed_proposal(report.write(scenario, Study(scenario)))
+  followed = Sample { ..sample, timetable }.scenario()
+  study = Study(followed)
+  expect study.timetabled == Study(scenario).proposal().results
+  expect study.timetabled.seen.sent_to_retired == 0
+
+  verdicts = steps.verdicts(followed)
+  expect verdicts.all(line => line.ends_with("is retired safely, with 0s to spare."))
 }

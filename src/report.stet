@@ -3,6 +3,7 @@ import time
 import unicode
 import ./chart { Bar, Chart, Mark }
 import ./load { Timeline }
+import ./proposal { Lifetimes }
 import ./rehearsal { Results }
 import ./scenario { Scenario }
 import ./span
@@ -15,7 +16,7 @@ const failure_rows = 4
 // Each of the parts that are joined here ends with a newline, so a blank line comes between them.
 pub fn write(scenario: Scenario, study: Study) -> Text {
   page = Page { scenario, study }
-  (page.introduction() + page.timetabled()).join("\n")
+  (page.introduction() + page.timetabled() + page.comparison() + page.proposed()).join("\n")
 }
 
 type Page { scenario: read Scenario, study: read Study }
@@ -51,6 +52,47 @@ fn Page.timetabled(self) -> List<Text> {
   var parts: List<Text> = [heading("Your timetable"), @step_table(listed)]
   if not verdicts.is_empty() { parts.push(as_lines(verdicts)) }
   parts + @rehearsal(@study.timetabled, listed)
+}
+
+fn describe(lifetimes: Lifetimes) -> Text {
+  match lifetimes {
+    :unshortened => "not shortened"
+    :as_timetabled => "as timetabled"
+    :shortened_to(short) => "cut to {span.format(short)}"
+  }
+}
+
+fn Page.comparison(self) -> List<Text> {
+  var rows = List<List<Text>>()
+  for index, candidate in @study.candidates {
+    (results, timeline) = (candidate.results, candidate.results.seen.timeline)
+    last_retirement = candidate.timetable.retired_at.filter_map(each => each).max()
+    counts = [timeline.queries(), timeline.peak(), results.dropped(), results.totals.failed()]
+    var row: List<Text> = [
+      "{if index == @study.chosen { "*" } else { " " }} {describe(candidate.lifetimes)}",
+      last_retirement.map(span.format) else "none",
+    ]
+    rows.push(row + counts.map(count => count.with_commas()))
+  }
+
+  [
+    heading("Safe timetables compared"),
+    number_table(["  Lifetimes", "Last retired", "Queries", "Peak/s", "Dropped", "Failed"], rows),
+    "* is the proposal. Failed lookups count first, then delay to the retirements,\n"
+      + "  and then queries.\n",
+  ]
+}
+
+fn Page.proposed(self) -> List<Text> {
+  proposal = @study.proposal()
+  listed = steps.list(@scenario, proposal.timetable)
+  cautions = steps.cautions(@scenario, proposal.timetable)
+  var parts: List<Text> = [heading("Proposal")] + @rehearsal(proposal.results, listed)
+
+  // The steps come last, since they're what the reader wants left on the screen.
+  parts.push(@step_table(listed))
+  if not cautions.is_empty() { parts.push(as_lines(cautions)) }
+  parts
 }
 
 fn Page.step_table(self, listed: [Step]) -> Text {

@@ -61,3 +61,20 @@ fn verdict(scenario: Scenario, address: AddressId) -> Text? {
     "{name} is retired safely, with {span.format(at - safe)} to spare."
   }
 }
+
+// Points out each timetabled retirement that a proposal can't keep to.
+pub fn cautions(scenario: Scenario, proposal: Timetable) -> List<Text> {
+  var lines = List<Text>()
+  for address, retired_at in scenario.timetable.retired_at {
+    wanted = retired_at else continue
+    name = scenario.addresses[address]
+    match proposal.retired_at[address] {
+      none => lines.push("Don't retire {name}, since a record ends up at it.")
+      some(at) => if at > wanted {
+        lines.push("Keep {name} for {span.format(at - wanted)} longer than you timetabled.")
+      }
+    }
+  }
+
+  lines
+}

@@ -35,3 +35,13 @@ test "a forgotten address is pointed out, and so is retiring the wrong one" {
     "UNSAFE: 192.0.2.2 is retired, but a record ends up at it.",
   ]
 }
+
+test "a proposal says which timetabled retirements it doesn't keep to" {
+  timetable = [move(90, "192.0.2.2"), retire(700, "192.0.2.1"), retire(800, "192.0.2.2")]
+  scenario = Sample { timetable }.scenario()
+  expect cautions(scenario, Timetable { ..scenario.timetable, retired_at: [720, none] }) == [
+    "Keep 192.0.2.1 for 20s longer than you timetabled.",
+    "Don't retire 192.0.2.2, since a record ends up at it.",
+  ]
+  expect cautions(scenario, Timetable { ..scenario.timetable, retired_at: [700, 10] }).is_empty()
+}
