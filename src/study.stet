@@ -1,5 +1,6 @@
 // Rehearses the registry's timetable beside several safe drafts, and chooses the one to propose.
 import parallel
+import ./load { Timeline }
 import ./proposal { Lifetimes }
 import ./rehearsal { Results, rehearse }
 import ./scenario { Scenario, Timetable }
@@ -18,7 +19,7 @@ pub fn Study.new(scenario: Scenario) -> Study {
   drafts = distinct_drafts(scenario)
   timetables = [scenario.timetable] + drafts.map(((_, timetable)) => timetable)
   settled = settled_at(scenario, timetables)
-  duration = scenario.duration else max(settled + settled / 10, 3600)
+  duration = scenario.duration else default_duration(settled)
   results = parallel.map(timetables, timetable => rehearse(scenario, timetable, duration))
 
   var candidates = List<Candidate>()
@@ -68,6 +69,13 @@ fn settled_at(scenario: Scenario, timetables: [Timetable]) -> Int {
   }
 
   last_event + 1
+}
+
+// Runs on for a while, to show the load once things have settled, and fills the charts' last
+// column.
+fn default_duration(settled: Int) -> Int {
+  least = max(settled + settled / 10, 3600)
+  least.round_up(Timeline(least).column_seconds)
 }
 
 // `delay` adds up how long each address outstays the retirement that's timetabled for it. One that

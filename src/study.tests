@@ -55,7 +55,9 @@ test "a rehearsal runs until the slowest draft has settled, unless it's given a 
   whole = Study(Sample { timetable: copy timetable }.scenario())
 
   // The 5m draft restores the lifetime at 10,330, and its last short copy is gone 330 later.
-  expect whole.duration == 10_660 + 1066 and not whole.is_cut_short
+  timetables = whole.candidates.map(each => each.timetable)
+  expect settled_at(Sample {}.scenario(), timetables) == 10_660
+  expect whole.duration == 12_000 and not whole.is_cut_short
   expect Study(
     Sample { settings: `"duration": 10001,`, timetable: copy timetable }.scenario()
   ).is_cut_short
