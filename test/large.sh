@@ -1,0 +1,42 @@
+#!/bin/sh
+# Runs the built program, $PROGRAM, on scenarios at the far ends of what a file can say.
+set -eu
+
+expect_text() {
+  grep -qF -- "$1" report || { echo "expected '$1' in:"; tail -n 20 report; exit 1; }
+}
+
+# Every time is as long as it can be. The retirement is move + delay + lifetime + serve_stale.
+most=2147483647
+"$PROGRAM" - > report <<END
+{"start": "8999-12-31T23:59:59Z", "seed": -9223372036854775808,
+ "records": [{"name": "ns.xx", "address": "192.0.2.1", "lifetime": $most, "share": $most}],
+ "servers": [{"name": "a", "update_delay": $most, "capacity": 4294967295}],
+ "resolver_groups": [{"name": "a", "resolvers": 10, "lookups_per_hour": 0.0001,
+   "min_lifetime": $most, "serve_stale": $most, "retries": 255, "retry_after": $most}],
+ "timetable": [{"at": $most, "action": "move", "name": "ns.xx", "address": "192.0.2.2"},
+   {"at": 0, "action": "retire", "address": "192.0.2.1"}]}
+END
+expect_text '99420d12h56m28s  9272-03-15T12:56:27Z  retire 192.0.2.1'
+
+# A million resolvers.
+"$PROGRAM" - > report <<END
+{"records": [{"name": "ns.xx", "address": "192.0.2.1", "lifetime": "2d"}],
+ "servers": [{"name": "a", "update_delay": "1m", "capacity": 100}], "lifetimes_to_try": ["5m"],
+ "resolver_groups": [{"name": "a", "resolvers": 1000000, "lookups_per_hour": 0.05}],
+ "timetable": [{"at": "2d", "action": "move", "name": "ns.xx", "address": "192.0.2.2"}]}
+END
+expect_text '2d6m  retire 192.0.2.1'
+
+# Two thousand records, which all move.
+for_each_record() {
+  awk -v line="$1" 'BEGIN { for (i = 1; i <= 2000; i++) printf (i > 1 ? "," : "") line, i, i }'
+}
+"$PROGRAM" - > report <<END
+{"records": [$(for_each_record '{"name": "r%d", "address": "2001:db8:1::%d", "lifetime": 900}')],
+ "servers": [{"name": "a", "update_delay": 5}],
+ "resolver_groups": [{"name": "a", "resolvers": 100, "lookups_per_hour": 1000}],
+ "timetable": [$(for_each_record \
+   '{"at": "1h", "action": "move", "name": "r%d", "address": "2001:db8:2::%d"}')]}
+END
+expect_text '1h1m5s  retire 2001:db8:1::2000'
