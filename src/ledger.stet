@@ -10,10 +10,17 @@ pub data Question { group: Size, resolver: Size, record: Size }
 // hand it to the ledger, which ends it or keeps it for a retry.
 pub unique type Lookup { pub readonly question: Question, pub readonly retries: Size } must finish
 
-// `order` keeps the retries that are due in the same second in the order that they were put off.
-data Retry { due: Int, order: Int, question: Question, retries: Size }
+// When an attempt is made. The fraction only orders the attempts within their second, which decides
+// whose queries a busy server drops.
+pub data Due { second: Int, fraction: F64 }
 
-fn is_sooner(a: Retry, b: Retry) -> Bool { (a.due, a.order) < (b.due, b.order) }
+pub fn Due.is_before(self, other: Due) -> Bool {
+  @second < other.second or (@second == other.second and @fraction < other.fraction)
+}
+
+data Retry { due: Due, question: Question, retries: Size }
+
+fn is_sooner(a: Retry, b: Retry) -> Bool { a.due.is_before(b.due) }
 
 pub data Totals {
   started: Int = 0,
@@ -56,16 +63,16 @@ pub fn Ledger.end(edit self, take lookup: Lookup, outcome: Outcome) {
   }
 }
 
-pub fn Ledger.put_off(edit self, take lookup: Lookup, due: Int) {
+pub fn Ledger.put_off(edit self, take lookup: Lookup, due: Due) {
   claim @in_hand() == (old self).in_hand() - 1
 
   Lookup { question, retries } = take lookup
-  @waiting.push(Retry { due, order: @totals.retries, question, retries: retries + 1 }, is_sooner)
+  @waiting.push(Retry { due, question, retries: retries + 1 }, is_sooner)
   @totals.retries += 1
 }
 
 // Returns when the next retry is due, or none if no lookup is waiting.
-pub fn Ledger.next_due(self) -> Int? { @waiting.peek()?.due }
+pub fn Ledger.next_due(self) -> Due? { @waiting.peek()?.due }
 
 pub fn Ledger.resume(edit self) -> Lookup {
   claim @in_hand() == (old self).in_hand() + 1

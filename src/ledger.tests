@@ -12,17 +12,19 @@ test "each outcome is counted under its own heading" {
     == Totals { started: 4, answered: 2, failed_at_retired: 1, failed_without_reply: 1 }
 }
 
-test "retries come back once each, by their time and then by their turn" (dues: List<u8>) {
+test "retries come back once each, in order of their second and then their fraction" (
+  dues: List<u8>,
+) {
   var ledger = Ledger()
   for resolver, due in dues {
     lookup = ledger.start(question(resolver))
-    ledger.put_off(lookup, due % 4)
+    ledger.put_off(lookup, Due { second: due % 4, fraction: F64(resolver) / F64(dues.size) })
   }
 
   var resumed = List<(Int, Int, Int)>()
   while ledger.next_due() is some(due) {
     lookup = ledger.resume()
-    resumed.push((due, lookup.question.resolver, lookup.retries))
+    resumed.push((due.second, lookup.question.resolver, lookup.retries))
     ledger.end(lookup, :answered)
   }
 

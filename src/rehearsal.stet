@@ -2,7 +2,7 @@
 import random
 import ./cache { AddressId, CachedCopy }
 import ./caches { Caches }
-import ./ledger { Ledger, Lookup, Outcome, Question, Totals }
+import ./ledger { Due, Ledger, Lookup, Outcome, Question, Totals }
 import ./load { ServerLoad, Timeline }
 import ./scenario { Scenario, Timetable }
 import ./traffic { Stream, Traffic }
@@ -32,15 +32,14 @@ pub fn rehearse(scenario: Scenario, timetable: Timetable, duration: Int) -> Resu
   loop {
     invariant ledger.in_hand() == 0
 
-    // Within a second, retries go before new lookups.
     arrival = traffic.next_due()
-    if ledger.next_due() is some(due) and due <= (arrival else due) {
+    if ledger.next_due() is some(due) and not (arrival is some(next) and next.is_before(due)) {
       lookup = ledger.resume()
-      world.carry_on(lookup, due, edit ledger)
-    } else if arrival is some(now) {
+      world.carry_on(lookup, due.second, edit ledger)
+    } else if arrival is some(due) {
       lookup = ledger.start(traffic.next_question())
       world.seen.groups[lookup.question.group].lookups += 1
-      world.carry_on(lookup, now, edit ledger)
+      world.carry_on(lookup, due.second, edit ledger)
     } else {
       return Results { totals: ledger.totals, seen: world.seen }
     }
@@ -53,6 +52,7 @@ type World {
   timetable: read Timetable,
   caches: Caches,
   server_choices: random.Rng,
+  retry_times: random.Rng,
   seen: Observations,
 }
 
@@ -62,6 +62,7 @@ fn World.new(scenario: Scenario, timetable: Timetable, duration: Int) -> World {
     timetable,
     caches: Caches(scenario),
     server_choices: Stream.server_choices.rng(scenario.seed),
+    retry_times: Stream.retry_times.rng(scenario.seed),
     seen: Observations {
       timeline: Timeline(duration),
       servers: List.filled(scenario.servers.size, ServerLoad()),
@@ -77,7 +78,12 @@ fn World.carry_on(edit self, take lookup: Lookup, now: Int, edit ledger: Ledger)
   outcome = @attempt(lookup.question, now)
   if outcome is :failed(_) {
     retries = @scenario.groups[lookup.question.group].retries
-    if lookup.retries < retries.limit { return ledger.put_off(lookup, now + retries.delay) }
+    if lookup.retries < retries.limit {
+      // Any fixed place in its second would make a retry always or never beat a server's limit.
+      due = Due { second: now + retries.delay, fraction: @retry_times.float() }
+      return ledger.put_off(lookup, due)
+    }
+
     @seen.timeline.count_failure(now)
     @seen.groups[lookup.question.group].failed += 1
   }

@@ -74,9 +74,9 @@ test "lookups that are still being retried at the end are followed to their end"
 }
 
 // A plain model, which visits every second and counts each copy's time down. It borrows only the
-// random draws: the lookups, the first copies and the choice of server.
+// random draws: the lookups, the first copies, the choice of server and a retry's fraction.
 data ModelCopy { address: Int, seconds_left: Int }
-data ModelLookup { due: Int, question: Question, attempts: Int }
+data ModelLookup { due: Due, question: Question, attempts: Int }
 
 data Counts {
   totals: Totals = Totals {},
@@ -106,6 +106,7 @@ fn first_model_copies(world: SmallWorld) -> Map<Question, ModelCopy> {
 fn model(world: SmallWorld, duration: Int) -> Counts {
   var traffic = Traffic(world.sample().scenario(), duration)
   var choices = Stream.server_choices.rng(world.seed)
+  var fractions = Stream.retry_times.rng(world.seed)
   var copies = first_model_copies(world), waiting = List<ModelLookup>(), counts = Counts {}
   var zones = [[0, 1].map(record => (record, Int(world.lifetimes[record]))); 2]
   changes = world.changes()
@@ -119,13 +120,15 @@ fn model(world: SmallWorld, duration: Int) -> Counts {
       }
     }
 
-    while traffic.next_due() == now {
-      waiting.push(ModelLookup { due: now, question: traffic.next_question(), attempts: 0 })
+    while traffic.next_due() is some(due) and due.second == now {
+      waiting.push(ModelLookup { due, question: traffic.next_question(), attempts: 0 })
       counts.totals.started += 1
     }
 
     var received = [0, 0]
-    for lookup in waiting.filter(each => each.due == now) {
+    for lookup in waiting
+        .filter(each => each.due.second == now)
+        .sorted_by(each => each.due.fraction) {
       question = lookup.question
       group = world.groups[question.group]
       var usable = copies.get(question) else ModelCopy { address: 0, seconds_left: -99 }
@@ -158,7 +161,7 @@ fn model(world: SmallWorld, duration: Int) -> Counts {
         counts.totals.answered += 1
       } else if lookup.attempts < group.retries {
         counts.totals.retries += 1
-        due = now + 1 + group.longer_wait
+        due = Due { second: now + 1 + group.longer_wait, fraction: fractions.float() }
         waiting.push(ModelLookup { due, question, attempts: lookup.attempts + 1 })
       } else {
         counts.failed_by_group[question.group] += 1
@@ -171,7 +174,7 @@ fn model(world: SmallWorld, duration: Int) -> Counts {
     }
 
     counts.peak = max(counts.peak, received.sum())
-    waiting.retain(each => each.due > now)
+    waiting.retain(each => each.due.second > now)
     for _, edit held in copies { held.seconds_left -= 1 }
   }
 
@@ -197,4 +200,17 @@ test "a rehearsal agrees with a plain model" (world: SmallWorld) {
   expect seen.groups.sum(group => group.queries)
     == seen.timeline.queries()
     == seen.servers.sum(server => server.meter.queries)
+}
+
+// Half of all queries are dropped, so about half of the retries should be too.
+test "a retry has no better chance at a busy server than a first attempt" {
+  sample = Sample {
+    records: `{"name": "ns.xx", "address": "192.0.2.1", "lifetime": 0}`,
+    servers: `{"name": "a", "update_delay": 0, "capacity": 75}`,
+    groups: `{"name": "a", "resolvers": 100, "lookups_per_hour": 3600, "retries": 1}`,
+  }
+
+  totals = run(sample, 200).totals
+  expect 47 <= 100 * totals.retries / totals.started <= 53
+  expect 47 <= 100 * totals.failed() / totals.retries <= 53
 }

@@ -1,11 +1,11 @@
 // The seeded lookups. They depend on the scenario's traffic and not on its timetable, so timetables
 // are compared on the very same lookups.
 import random
-import ./ledger { Question }
+import ./ledger { Due, Question }
 import ./scenario { Count, Group, Scenario }
 
 // Each use of the seed has its own stream, so that drawing more from one doesn't shift the others.
-pub type Stream = lookups | first_copies | server_choices
+pub type Stream = lookups | first_copies | server_choices | retry_times
 
 pub fn Stream.rng(self, seed: Int) -> random.Rng { random.stream(seed, Int(self)) }
 
@@ -60,9 +60,9 @@ pub fn Traffic.new(scenario: Scenario, end: Int) -> Traffic {
   traffic
 }
 
-// Returns the second in which the next lookup starts, or none if there are no more.
-pub fn Traffic.next_due(self) -> Int? {
-  if @second < @end { @second } else { none }
+// Returns when the next lookup starts, or none if there are no more.
+pub fn Traffic.next_due(self) -> Due? {
+  if @second < @end { Due { second: @second, fraction: @fraction } } else { none }
 }
 
 pub fn Traffic.next_question(edit self) -> Question {

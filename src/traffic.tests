@@ -2,7 +2,7 @@ import ./samples { Sample }
 
 fn all_lookups(sample: Sample, end: Int) -> List<(Int, Question)> {
   var traffic = Traffic(sample.scenario(), end), lookups = List<(Int, Question)>()
-  while traffic.next_due() is some(due) { lookups.push((due, traffic.next_question())) }
+  while traffic.next_due() is some(due) { lookups.push((due.second, traffic.next_question())) }
   lookups
 }
 
