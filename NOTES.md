@@ -18,3 +18,27 @@
    record still ends up at.
 5. A proposal leaves our moves as we timetabled them.
 6. The same scenario and seed give the same report, and all timetables face the same lookups.
+
+## Other rules
+- A copy that's handed out in second t with lifetime L is fresh until t + L - 1, and expires at t + L,
+  or `serve_stale` later. The proposed retirement is the second after the last such expiry.
+- A group counts toward retirements even if it has no traffic, and a server even if its capacity is 0.
+- Traffic is steady, with no daily rhythm. Caches start as if it had been running for a long time.
+- Each query goes to a server that's chosen at random, so a resolver can get an old answer after a new one.
+- A new address works from the start. A retired one never comes back.
+- A failed lookup is counted under the cause of its last attempt, in the second of that attempt.
+- Lookups that are being retried at the end are followed until they end, in the charts' last column.
+- A timetable may be in any order. Two moves or two lifetimes for one record in one second are refused,
+  as is retiring an address twice, or one that no record ever has.
+- Names ignore ASCII case and a final dot.
+- Apart from "as timetabled", a safe timetable drops your lifetime changes for the records that move,
+  and ends with the lifetimes that they began with. Records that don't move keep your changes.
+- A lifetime is shortened at the last second that doesn't put off the retirement, or at the start if
+  that has passed. It's restored when the last copy from before the move has expired. It's left alone
+  if the declared habits mean that shortening it wouldn't help.
+- Delay is the total time that addresses stay past your retirements. For an old address that you never
+  retire, it counts from the start, so the quickest timetable wins.
+- Safe timetables that come to the same steps are compared once, under the gentlest one's name.
+- With no `duration`, a rehearsal lasts a tenth longer than the slowest timetable takes to settle, at
+  least an hour, and a whole number of chart columns.
+- Bars round up, so that one failure is still visible. A timetable with no failures has no chart of them.
