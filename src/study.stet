@@ -82,7 +82,18 @@ fn default_duration(settled: Int) -> Int {
 // has none is wanted gone as soon as possible, so all of its time counts.
 data Score { failed: Int, delay: Int, queries: Int }
 
+spec fn total_delay(proposed: [Int?], wanted: [Int?]) -> Int {
+  range_list(0, proposed.size).sum(address => {
+    due = if wanted.get(address) is some(some(at)) { at } else { 0 }
+    if proposed[address] is some(at) and at > due { at - due } else { 0 }
+  })
+}
+
 fn Candidate.score(self, scenario: Scenario) -> Score {
+  claim result.failed == @results.totals.failed_at_retired + @results.totals.failed_without_reply
+  claim result.delay == total_delay(@timetable.retired_at, scenario.timetable.retired_at)
+  claim result.queries == @results.seen.timeline.columns.sum(column => column.load.queries)
+
   var delay = 0
   for address, retired_at in @timetable.retired_at {
     proposed = retired_at else continue

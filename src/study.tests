@@ -31,6 +31,27 @@ test "with no retirement timetabled, or one that's out of reach, it's the quicke
   expect proposed(moving([retire(1000, "192.0.2.1")])) == :shortened_to(1)
 }
 
+test "delay is the total over the addresses, and an early one makes up for none of it" {
+  moves = [move(1100, "192.0.2.3"), move(1200, "192.0.2.4"), move(1300, "192.0.2.5")]
+  retirements = [retire(1600, "192.0.2.1"), retire(1999, "192.0.2.2"), retire(1823, "192.0.2.4")]
+  scenario = moving(moves[..] + retirements).scenario()
+  unshortened = Study(scenario).candidates[0]
+  expect unshortened.timetable.retired_at == [1630, 1730, 1830, 1930, none]
+
+  // 192.0.2.3 has no timetabled retirement, so all of its time counts.
+  expect unshortened.score(scenario).delay == 30 + 0 + 1830 + 107
+}
+
+// No draft helps the last address, which is also the latest, since it moves in the first second.
+test "an address that can't be on time doesn't excuse a delay to another" {
+  records = """
+    \{"name": "ns.xx", "address": "192.0.2.1", "lifetime": 600},
+    \{"name": "late.xx", "address": "192.0.2.9", "lifetime": 600}
+    """
+  steps = [move(0, "192.0.2.2", "late.xx"), retire(0, "192.0.2.9"), retire(1330, "192.0.2.1")]
+  expect proposed(Sample { ..moving(steps), records }) == :shortened_to(300)
+}
+
 test "the registry's own lifetimes are kept if they're the best" {
   steps = [set_lifetime(900, 500), retire(1530, "192.0.2.1")]
   expect proposed(moving(steps)) == :as_timetabled
