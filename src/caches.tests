@@ -1,3 +1,4 @@
+import ./rehearsal { rehearse }
 import ./samples { Sample, move }
 
 // Returns the first copies of 10,000 resolvers, for a record whose lifetime is 600 seconds.
@@ -26,4 +27,42 @@ test "idle resolvers start with nothing" { expect first_copies(`"lookups_per_hou
 test "a move in the first second isn't in any cache yet" {
   copies = first_copies(`"lookups_per_hour": 60`, [move(0, "192.0.2.2")])
   expect not copies.is_empty() and copies.all(cached => cached.address == 0)
+}
+
+fn two_records(first_share: Int, second_share: Int) -> Text {
+  """
+    \{"name": "a.xx", "address": "192.0.2.1", "lifetime": 600, "share": {first_share}},
+    \{"name": "b.xx", "address": "192.0.2.2", "lifetime": 1800, "share": {second_share}}
+    """
+}
+
+// Each resolver looks up a.xx three times in its lifetime, and b.xx three times in its own.
+test "a record's first copies follow its part of the traffic, whatever the shares add up to" {
+  scale = each(1, 1000)
+  groups = `{"name": "a", "resolvers": 10000, "lookups_per_hour": 24}`
+  caches = Caches(Sample { records: two_records(3 * scale, scale), groups }.scenario())
+  for record in 0..2 {
+    copies = List
+      .filled_by(10_000, resolver => caches.get(Question { group: 0, resolver, record }))
+      .filter_map(slot => slot)
+    expect 7300 <= copies.size <= 7700 and copies.all(cached => cached.address == record)
+  }
+}
+
+// A slot makes one query in each cycle of a lifetime and a wait for a lookup. The waits are 800 and
+// 2,400 seconds, so ten minutes should bring 10,000 * (600 / 1,400 + 600 / 4,200) = 5,714 queries.
+test "with no changes, the load is steady from the start" {
+  groups = `{"name": "a", "resolvers": 10000, "lookups_per_hour": 6}`
+  scenario = Sample { records: two_records(3, 1), groups }.scenario()
+  columns = rehearse(scenario, scenario.timetable, 3600).seen.timeline.columns
+  for ten_minutes in columns.chunks(10) {
+    expect 5450 <= ten_minutes.sum(column => column.load.queries) <= 5980
+  }
+}
+
+test "a lapsed first copy is kept only if it's within serve_stale" {
+  // Half of the copies have lapsed, and 1 - 1/e of those did so in the last 600 seconds.
+  copies = first_copies(`"lookups_per_hour": 6, "serve_stale": 600`)
+  expect 3000 <= copies.count(cached => cached.stale_at < 0) <= 3320
+  expect copies.all(cached => cached.expires_at >= 0)
 }
