@@ -1,0 +1,108 @@
+import ./samples { Sample, move }
+import ./scenario_file
+import ./small_worlds { SmallWorld }
+
+// Returns the table whose first cell is `corner`, as rows of cells. Two spaces end a cell.
+fn printed_table(printed: Str, corner: Str) -> List<List<Text>> {
+  block = printed.split_text("\n\n").first_where(each => each.trim().starts_with("{corner}  "))
+    else panic("the table is printed")
+  block.lines().map(line => {
+    line.split_text("  ").filter(cell => not cell.is_blank()).map(cell => "{cell.trim()}")
+  })
+}
+
+// Returns the cells below a heading.
+fn column(rows: [List<Text>], title: Str) -> List<Text> {
+  index = rows[0].find_where(cell => cell == title) else panic("the column is printed")
+  rows[1..].map(row => row[index])
+}
+
+fn number(cell: Str) -> Int { cell.replace(",", "").to_int() else panic("it's a number") }
+
+fn numbers(rows: [List<Text>], title: Str) -> List<Int> { column(rows, title).map(number) }
+
+fn check_rehearsal(section: Str, results: Results) {
+  outcomes = Map.of(printed_table(section, "Lookups answered"), row => (row[0], number(row[1])))
+  expect outcomes["Lookups answered"] == results.totals.answered
+  expect outcomes["Failed at a retired address"] == results.totals.failed_at_retired
+  expect outcomes["Failed for want of a reply"] == results.totals.failed_without_reply
+  expect outcomes["Retries"] == results.totals.retries
+  expect outcomes["Visits to retired addresses"] == results.seen.sent_to_retired
+
+  groups = printed_table(section, "Resolver group")
+  expect numbers(groups, "Lookups") == results.seen.groups.map(group => group.lookups)
+  expect numbers(groups, "Queries") == results.seen.groups.map(group => group.queries)
+  expect numbers(groups, "Failed") == results.seen.groups.map(group => group.failed)
+
+  servers = printed_table(section, "Server")
+  expect numbers(servers, "Peak/s") == results.seen.servers.map(server => server.meter.peak)
+  expect numbers(servers, "Dropped") == results.seen.servers.map(server => server.dropped)
+
+  expect section.contains("Failed lookups in each") == (numbers(groups, "Failed").sum() > 0)
+}
+
+fn SmallWorld.scenario(self) -> Scenario {
+  settings = "\"seed\": {@seed}, \"duration\": 60, \"lifetimes_to_try\": [0, 3],"
+  Sample { ..@sample(), settings }.scenario()
+}
+
+fn sections(printed: Str) -> [Str; 2] {
+  (timetabled, some(proposed)) = printed.cut_text("\nProposal\n") else panic("there's a proposal")
+  [timetabled, proposed]
+}
+
+test "each rehearsal's numbers are printed under their own names" (world: SmallWorld) {
+  scenario = world.scenario()
+  study = Study(scenario)
+  printed = write(scenario, study)
+  check_rehearsal(sections(printed)[0], study.timetabled)
+  check_rehearsal(sections(printed)[1], study.proposal().results)
+}
+
+test "the printed outcomes add up to the printed lookups" (world: SmallWorld) {
+  scenario = world.scenario()
+  printed = write(scenario, Study(scenario))
+  ["Rehearsed", _, "with", "seed", _, lookups, "lookups", ..] =
+    printed.lines()[0].words().list() else panic("the first line has the lookups")
+  for section in sections(printed) {
+    outcomes = printed_table(section, "Lookups answered")
+    ended = outcomes.filter(row => row[0] == "Lookups answered" or row[0].starts_with("Failed"))
+    expect ended.sum(row => number(row[1])) == number(lookups)
+    expect numbers(printed_table(section, "Resolver group"), "Lookups").sum() == number(lookups)
+  }
+}
+
+test "the comparison has each draft's own numbers, and stars the proposal" (world: SmallWorld) {
+  scenario = world.scenario()
+  study = Study(scenario)
+  rows = printed_table(write(scenario, study), "Lifetimes")
+  expect rows.size == 1 + study.candidates.size
+  for index, candidate in study.candidates {
+    (totals, seen) = (candidate.results.totals, candidate.results.seen)
+    last_step = steps.list(scenario, candidate.timetable).last_where(step => step.kind == :retire)
+    expect column(rows, "Lifetimes")[index].starts_with("* ") == (candidate == study.proposal())
+    expect column(rows, "Last retired")[index]
+      == (last_step.map(step => span.format(step.at)) else "none")
+    expect numbers(rows, "Queries")[index] == seen.servers.sum(server => server.meter.queries)
+    expect numbers(rows, "Peak/s")[index] == seen.timeline.peak()
+    expect numbers(rows, "Dropped")[index] == seen.servers.sum(server => server.dropped)
+    expect numbers(rows, "Failed")[index] == totals.started - totals.answered
+  }
+}
+
+test "a duration that ends too soon is pointed out" {
+  duration = each(730, 731)  // The old address can be retired in second 730.
+  settings = "\"duration\": {duration}, \"lifetimes_to_try\": [],"
+  scenario = Sample { settings, timetable: [move(100, "192.0.2.2")] }.scenario()
+  expect write(scenario, Study(scenario)).contains("a surge may be missed") == (duration == 730)
+}
+
+const two_moves: [u8] = embed "golden/two_moves.json"
+const two_moves_report: [u8] = embed "golden/two_moves.txt"
+
+// This pins what the tests above don't read: the charts' bars, scales and marks, and the wording.
+// After a deliberate change, save the built program's report on the JSON file, and read the diff.
+test "a whole report is as it was when it was last read through" {
+  scenario = scenario_file.parse(two_moves)
+  expect write(scenario, Study(scenario)).lines() == two_moves_report.utf8_lossy().lines()
+}
