@@ -36,6 +36,9 @@ fn History.publish(edit self, at: Int, answer: Answer) {
     @answer_at(time) == if time < at { (old self).answer_at(time) } else { answer }
   }
 
+  // Otherwise two timetables with the same steps wouldn't be equal.
+  if answer == @latest { return }
+
   if @past.is_empty() or @past[@past.size - 1].until < at {
     @past.push(Period { answer: @latest, until: at })
   }

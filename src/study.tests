@@ -20,6 +20,12 @@ test "drafts run from gentle to harsh with no repeats, and face the same lookups
   )
 }
 
+test "a step that changes nothing doesn't make a draft of its own" {
+  idle_step = each(set_lifetime(5, 600), move(5, "192.0.2.1"))
+  expect Study(moving([idle_step]).scenario()).candidates.map(each => each.lifetimes)
+    == [:unshortened, :shortened_to(300), :shortened_to(60), :shortened_to(1)]
+}
+
 test "the proposal is the gentlest draft that keeps to the timetabled retirement" {
   expect proposed(moving([retire(1630, "192.0.2.1")])) == :unshortened
   expect proposed(moving([retire(1629, "192.0.2.1")])) == :shortened_to(300)
