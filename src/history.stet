@@ -1,8 +1,13 @@
 // What the registry publishes for one record over time.
+part proofs/history
+
 import ./cache { AddressId, Answer, Seconds }
 
+// Nothing can be changed before the rehearsal starts.
+pub type ChangeTime = Int where it >= 0
+
 // An answer that was replaced at the second `until`.
-pub data Period { answer: Answer, until: Int }
+pub data Period { answer: Answer, until: ChangeTime }
 
 // The first answer has stood since long before the rehearsal, and `latest` stands for good.
 pub type History { pub readonly past: List<Period>, pub readonly latest: Answer }
@@ -11,12 +16,58 @@ pub type History { pub readonly past: List<Period>, pub readonly latest: Answer 
   }
 
 pub type Edit = move(AddressId) | set_lifetime(Seconds)
-pub data Change { at: Int, update: Edit }
+pub data Change { at: ChangeTime, update: Edit }
+
+pub spec fn is_same_kind(one: Edit, other: Edit) -> Bool {
+  (one is :move(_)) == (other is :move(_))
+}
+
+// Whether `update` is the latest of its kind by `time`, or there's none and it matches `first`.
+pub spec fn is_in_force(first: Answer, changes: [Change], time: Int, update: Edit) -> Bool {
+  if any change in changes { is_same_kind(change.update, update) and change.at <= time } {
+    any change in changes {
+      change.update == update and change.at <= time and every other in changes {
+        if is_same_kind(other.update, update) { not change.at < other.at <= time }
+      }
+    }
+  } else {
+    update == :move(first.address) or update == :set_lifetime(first.lifetime)
+  }
+}
+
+// Whether it's the answer that these changes call for at `time`.
+pub spec fn is_called_for(first: Answer, changes: [Change], time: Int, answer: Answer) -> Bool {
+  is_in_force(first, changes, time, :move(answer.address))
+    and is_in_force(first, changes, time, :set_lifetime(answer.lifetime))
+}
+
+// A scenario file is refused if it has two moves, or two lifetimes, for a record in one second.
+pub spec fn has_no_clash(changes: [Change]) -> Bool {
+  every one in changes {
+    every other in changes {
+      if one.at == other.at and is_same_kind(one.update, other.update) { one == other }
+    }
+  }
+}
+
+pub spec fn agree_up_to(changes: [Change], revised: [Change], time: Int) -> Bool {
+  (every change in changes { change.at > time or revised.has(change) })
+    and every change in revised { change.at > time or changes.has(change) }
+}
 
 // The changes may be in any order. Those in the same second take effect together.
 pub fn History.new(first: Answer, changes: [Change]) -> History {
+  // Each change holds from its own second until the next of its kind, and at no other time.
+  claim every time: Int { is_called_for(first, changes, time, result.answer_at(time)) }
+
   var history = History { past: [], latest: first }
-  for change in changes.sorted_by(each => each.at) {
+  in_order = changes.sorted_by(each => each.at)
+  for done, change in in_order {
+    invariant every period in history.past { done > 0 and period.until <= in_order[done - 1].at }
+    invariant every time: Int {
+      is_called_for(first, in_order[..done], time, history.answer_at(time))
+    }
+
     answer = match change.update {
       :move(address) => Answer { ..history.latest, address }
       :set_lifetime(lifetime) => Answer { ..history.latest, lifetime }
@@ -25,10 +76,38 @@ pub fn History.new(first: Answer, changes: [Change]) -> History {
     history.publish(change.at, answer)
   }
 
+  prove every time: Int { is_called_for(first, changes, time, history.answer_at(time)) } by {
+    only_earlier_changes_count(first, in_order, changes, time, history.answer_at(time))
+  }
+
   history
 }
 
-fn History.publish(edit self, at: Int, answer: Answer) {
+// Whatever is added to a timetable after a second, or taken out of it, that second's answer stays.
+pub proof fn later_changes_leave_an_answer_alone(
+  first: Answer,
+  changes: [Change],
+  revised: [Change],
+  time: Int,
+) {
+  require has_no_clash(changes), agree_up_to(changes, revised, time)
+
+  claim History(first, revised).answer_at(time) == History(first, changes).answer_at(time)
+
+  answer = History(first, changes).answer_at(time)
+  revised_answer = History(first, revised).answer_at(time)
+  only_earlier_changes_count(first, revised, changes, time, revised_answer)
+  one_is_in_force(first, changes, time, :move(answer.address), :move(revised_answer.address))
+  one_is_in_force(
+    first,
+    changes,
+    time,
+    :set_lifetime(answer.lifetime),
+    :set_lifetime(revised_answer.lifetime),
+  )
+}
+
+fn History.publish(edit self, at: ChangeTime, answer: Answer) {
   require @past.is_empty() or @past[@past.size - 1].until <= at
 
   // A change holds from its own second on, and leaves what was handed out before as it was.
