@@ -140,8 +140,19 @@ pub fn History.first(self) -> Answer { @past.first()?.answer else @latest }
 
 // Returns the changes that made a difference, in order of time.
 pub fn History.changes(self) -> List<Change> {
+  // They tell the whole history.
+  claim has_no_clash(result)
+  claim every time: Int { is_called_for(@first(), result, time, @answer_at(time)) }
+
   var changes = List<Change>()
   for index, period in @past {
+    invariant every change in changes { index > 0 and change.at <= @past[index - 1].until }
+    invariant has_no_clash(changes)
+    invariant every time: Int {
+      reached = if index == 0 { -1 } else { @past[index - 1].until }
+      is_called_for(@first(), changes, time, @answer_at(min(time, reached)))
+    }
+
     next = @past.get(index + 1)?.answer else @latest
     if next.address != period.answer.address {
       changes.push(Change { at: period.until, update: :move(next.address) })

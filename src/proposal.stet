@@ -1,5 +1,7 @@
 // Drafts a safe timetable around the registry's moves: when to shorten each lifetime, when to
 // restore it, and when to retire each old address.
+part proofs/proposal
+
 import ./cache { CachedCopy, Seconds }
 import ./expiry { Spread, earliest_retirement }
 import ./history { Change, History }
@@ -8,7 +10,21 @@ import ./scenario { Group, Scenario, Server, Timetable }
 // What to do with the lifetimes of the records that move.
 pub type Lifetimes = unshortened | as_timetabled | shortened_to(Seconds)
 
+// Whether a record has the same address in both at every second, and the same lifetime too before
+// the start, when it's too late to change anything.
+pub spec fn keeps_moves(timetabled: History, drafted: History) -> Bool {
+  every time: Int {
+    drafted.answer_at(time).address == timetabled.answer_at(time).address
+      and (time >= 0 or drafted.answer_at(time) == timetabled.answer_at(time))
+  }
+}
+
 pub fn draft(scenario: Scenario, lifetimes: Lifetimes) -> Timetable {
+  claim result.histories.size == scenario.timetable.histories.size
+  claim every record, history in scenario.timetable.histories {
+    keeps_moves(history, result.histories[record])
+  }
+
   claim result.retired_at.size == scenario.addresses.size
   claim every address in 0..scenario.addresses.size {
     result.retired_at[address] == earliest_retirement(result.histories, scenario.spread(), address)
@@ -47,13 +63,18 @@ pub proof fn no_visitor_is_sent_to_a_retired_address(
 }
 
 fn rework(history: History, lifetimes: Lifetimes, spread: Spread) -> History {
+  claim keeps_moves(history, result)
+
   moves = history.changes().filter(change => change.update is :move(_))
   if moves.is_empty() { return history }
 
   first = history.first()
   match lifetimes {
     :as_timetabled => history
-    :unshortened => History(first, moves)
+    :unshortened => {
+      proof same_moves_give_same_addresses(history, moves)
+      History(first, moves)
+    }
     :shortened_to(short) => {
       var changes = copy moves
       for window in short_windows(moves, first.lifetime, short, spread) {
@@ -61,6 +82,7 @@ fn rework(history: History, lifetimes: Lifetimes, spread: Spread) -> History {
         changes.push(Change { at: window.until, update: :set_lifetime(first.lifetime) })
       }
 
+      proof same_moves_give_same_addresses(history, changes)
       History(first, changes)
     }
   }
