@@ -138,6 +138,14 @@ pub fn History.served_at(self, now: Int, delay: Seconds) -> Answer { @answer_at(
 
 pub fn History.first(self) -> Answer { @past.first()?.answer else @latest }
 
+pub fn History.has_addresses_below(self, count: Size) -> Bool {
+  claim result == every time: Int { @answer_at(time).address < count }
+
+  prove every period in @past { @answer_at(period.until - 1) == period.answer }
+  prove @answer_at(Int.max_value()) == @latest
+  @latest.address < count and @past.all(period => period.answer.address < count)
+}
+
 // Returns the changes that made a difference, in order of time.
 pub fn History.changes(self) -> List<Change> {
   // They tell the whole history.

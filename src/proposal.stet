@@ -20,12 +20,11 @@ pub spec fn keeps_moves(timetabled: History, drafted: History) -> Bool {
 }
 
 pub fn draft(scenario: Scenario, lifetimes: Lifetimes) -> Timetable {
-  claim result.histories.size == scenario.timetable.histories.size
+  claim result.fits(scenario.records.size, scenario.addresses.size)
   claim every record, history in scenario.timetable.histories {
     keeps_moves(history, result.histories[record])
   }
 
-  claim result.retired_at.size == scenario.addresses.size
   claim every address in 0..scenario.addresses.size {
     result.retired_at[address] == earliest_retirement(result.histories, scenario.spread(), address)
   }
@@ -55,10 +54,9 @@ pub proof fn no_visitor_is_sent_to_a_retired_address(
   claim if draft(scenario, lifetimes) returns timetable
       and timetable.histories.has(history)
       and history.served_at(asked_at, server.update_delay) returns answer
-      and answer.address < scenario.addresses.size
       and CachedCopy(answer, group.habits, asked_at) returns cached
       and (now == asked_at or cached.is_fresh(now) or cached.is_usable(now)) {
-    not timetable.is_retired(cached.address, now)
+    cached.address < timetable.retired_at.size and not timetable.is_retired(cached.address, now)
   }
 }
 

@@ -41,6 +41,13 @@ pub fn Timetable.is_retired(self, address: AddressId, now: Int) -> Bool {
   @retired_at[address] is some(retirement) and now >= retirement
 }
 
+// Whether it covers just these records and addresses, and hands out no other address.
+pub fn Timetable.fits(self, record_count: Size, address_count: Size) -> Bool {
+  @histories.size == record_count
+    and @retired_at.size == address_count
+    and @histories.all(history => history.has_addresses_below(address_count))
+}
+
 pub data Scenario {
   start: Moment?,
   duration: Count?,
@@ -53,6 +60,9 @@ pub data Scenario {
   lifetimes_to_try: List<Seconds>,
   tolerated_failures: Size,
 }
+  where timetable.fits(records.size, addresses.size)
+    and not servers.is_empty()
+    and not groups.is_empty()
 
 pub fn Scenario.spread(self) -> Spread {
   claim every server in @servers { result.delays.has(server.update_delay) }

@@ -138,9 +138,18 @@ type Draft {
   address_ids: Map<Addr, AddressId> = Map(),
   retirements: Map<AddressId, Int> = Map(),
 }
+  // Each address that a record ever has is one of the scenario's.
+  claim every _, id in @address_ids { id < @address_ids.size }
+  claim every record in @records { record.has_addresses_below(@address_ids.size) }
 
 // A change's key is its time and whether it's a move.
 type DraftRecord { record: Record, first: Answer, changes: Map<(Int, Bool), Change> = Map() }
+
+spec fn DraftRecord.has_addresses_below(self, count: Int) -> Bool {
+  @first.address < count and every _, change in @changes {
+    if change.update is :move(address) { address < count }
+  }
+}
 
 // As in DNS, case and a final dot make no difference.
 fn record_key(name: Str, type: RecordType) -> (Text, RecordType) {
@@ -213,6 +222,8 @@ fn Draft.retire(edit self, step: RetireStep, path: Str) {
 }
 
 fn Draft.timetable(self) -> Timetable {
+  claim result.fits(@records.size, @address_ids.size)
+
   Timetable {
     histories: @records.map(each => History(each.first, each.changes.values())),
     retired_at: List.filled_by(@address_ids.size, id => @retirements.get(id)),
