@@ -5,6 +5,7 @@ part proofs/proposal
 import ./cache { CachedCopy, Seconds }
 import ./expiry { Spread, earliest_retirement }
 import ./history { Change, History }
+import ./safety { can_retire, earliest_retirement_is_exact, is_prompt, is_safe }
 import ./scenario { Group, Scenario, Server, Timetable }
 
 // What to do with the lifetimes of the records that move.
@@ -25,6 +26,7 @@ pub fn draft(scenario: Scenario, lifetimes: Lifetimes) -> Timetable {
     keeps_moves(history, result.histories[record])
   }
 
+  claim is_safe(scenario, result) and is_prompt(scenario, result)
   claim every address in 0..scenario.addresses.size {
     result.retired_at[address] == earliest_retirement(result.histories, scenario.spread(), address)
   }
@@ -35,6 +37,18 @@ pub fn draft(scenario: Scenario, lifetimes: Lifetimes) -> Timetable {
     scenario.addresses.size,
     address => earliest_retirement(histories, spread, address),
   )
+
+  prove every address in 0..retired_at.size {
+    every at: Int {
+      if at >= 0 {
+        can_retire(scenario, histories, address, at)
+          == (retired_at[address] is some(safe) and safe <= at)
+      }
+    }
+  } by {
+    earliest_retirement_is_exact(scenario, histories, address, at)
+  }
+
   Timetable { histories, retired_at }
 }
 

@@ -68,6 +68,10 @@ pub fn Scenario.spread(self) -> Spread {
   claim every server in @servers { result.delays.has(server.update_delay) }
   claim every group in @groups { result.habits.has(group.habits) }
 
+  // It has nothing that wasn't declared, which could only put a retirement off.
+  claim every delay in result.delays { @servers.any(server => server.update_delay == delay) }
+  claim every habits in result.habits { @groups.any(group => group.habits == habits) }
+
   Spread {
     delays: @servers.map(server => server.update_delay),
     habits: @groups.map(group => group.habits),

@@ -1,0 +1,38 @@
+part of safety
+
+proof fn no_record_ends_up_there(
+  scenario: Scenario,
+  histories: [History],
+  address: AddressId,
+  at: Int,
+  history: History,
+) {
+  require can_retire(scenario, histories, address, at), histories.has(history)
+
+  claim history.latest.address != address
+
+  prove history.answer_at(Int.max_value()) == history.latest
+  prove scenario.servers.has(scenario.servers[0]) and scenario.groups.has(scenario.groups[0])
+}
+
+// That's the copy which the most stubborn group gets from the slowest server in its last second.
+proof fn last_copy_has_expired(
+  scenario: Scenario,
+  histories: [History],
+  address: AddressId,
+  at: Int,
+  history: History,
+  period: Period,
+) {
+  require can_retire(scenario, histories, address, at), histories.has(history)
+  require history.past.has(period), period.answer.address == address
+
+  spec spread = scenario.spread()
+  claim period.until + spread.slowest_delay() + spread.longest_use(period.answer.lifetime) <= at
+
+  prove history.answer_at(period.until - 1) == period.answer
+  prove any server in scenario.servers { server.update_delay == spread.slowest_delay() }
+  prove any group in scenario.groups {
+    kept_for(period.answer.lifetime, group.habits) == spread.longest_use(period.answer.lifetime)
+  }
+}
