@@ -5,7 +5,7 @@ part proofs/proposal
 import ./cache { CachedCopy, Seconds }
 import ./expiry { Spread, earliest_retirement }
 import ./history { Change, History }
-import ./safety { can_retire, earliest_retirement_is_exact, is_prompt, is_safe }
+import ./safety { earliest_retirement_is_exact, is_always_needed, is_earliest, is_prompt, is_safe }
 import ./scenario { Group, Scenario, Server, Timetable }
 
 // What to do with the lifetimes of the records that move.
@@ -39,14 +39,12 @@ pub fn draft(scenario: Scenario, lifetimes: Lifetimes) -> Timetable {
   )
 
   prove every address in 0..retired_at.size {
-    every at: Int {
-      if at >= 0 {
-        can_retire(scenario, histories, address, at)
-          == (retired_at[address] is some(safe) and safe <= at)
-      }
+    match retired_at[address] {
+      none => is_always_needed(scenario, histories, address)
+      some(at) => is_earliest(scenario, histories, address, at)
     }
   } by {
-    earliest_retirement_is_exact(scenario, histories, address, at)
+    earliest_retirement_is_exact(scenario, histories, address)
   }
 
   Timetable { histories, retired_at }

@@ -35,6 +35,26 @@ pub spec fn can_retire(
   }
 }
 
+// Whether `at` is the first second, from the start on, in which the address can be retired.
+pub spec fn is_earliest(
+  scenario: Scenario,
+  histories: [History],
+  address: AddressId,
+  at: Int,
+) -> Bool {
+  at >= 0 and every second: Int {
+    if second >= 0 {
+      can_retire(scenario, histories, address, second) == (second >= at)
+    }
+  }
+}
+
+pub spec fn is_always_needed(scenario: Scenario, histories: [History], address: AddressId) -> Bool {
+  every second: Int {
+    if second >= 0 { not can_retire(scenario, histories, address, second) }
+  }
+}
+
 pub spec fn is_safe(scenario: Scenario, timetable: Timetable) -> Bool {
   every address, retired_at in timetable.retired_at {
     if retired_at is some(at) { can_retire(scenario, timetable.histories, address, at) }
@@ -57,28 +77,18 @@ pub proof fn earliest_retirement_is_exact(
   scenario: Scenario,
   histories: [History],
   address: AddressId,
-  at: Int,
 ) {
-  require at >= 0
-
-  claim if earliest_retirement(histories, scenario.spread(), address) returns earliest {
-    can_retire(scenario, histories, address, at) == (earliest is some(safe) and safe <= at)
+  spec earliest = earliest_retirement(histories, scenario.spread(), address)
+  claim match earliest {
+    none => is_always_needed(scenario, histories, address)
+    some(at) => is_earliest(scenario, histories, address, at)
   }
 
-  if can_retire(scenario, histories, address, at) {
-    prove every history in histories { history.latest.address != address } by {
-      no_record_ends_up_there(scenario, histories, address, at, history)
+  prove every at: Int {
+    if at >= 0 {
+      can_retire(scenario, histories, address, at) == (earliest is some(safe) and safe <= at)
     }
-
-    spread = scenario.spread()
-    prove every history in histories {
-      every period in history.past {
-        if period.answer.address == address {
-          period.until + spread.slowest_delay() + spread.longest_use(period.answer.lifetime) <= at
-        }
-      }
-    } by {
-      last_copy_has_expired(scenario, histories, address, at, history, period)
-    }
+  } by {
+    is_exact_at(scenario, histories, address, at)
   }
 }

@@ -1,6 +1,8 @@
 // Lists a timetable as the steps that the registry takes, in order.
+import addr { Addr }
 import ./cache { AddressId }
 import ./expiry { earliest_retirement }
+import ./safety { can_retire, earliest_retirement_is_exact, is_always_needed, is_earliest }
 import ./scenario { Scenario, Timetable }
 import ./span
 
@@ -40,26 +42,81 @@ pub fn list(scenario: Scenario, timetable: Timetable) -> List<Step> {
   steps.sorted_by(step => (step.at, Int(step.kind)))
 }
 
-// Judges each of the registry's own retirements by the worst case, whatever the seed turned up.
-pub fn verdicts(scenario: Scenario) -> List<Text> {
-  List
-    .filled_by(scenario.addresses.size, address => verdict(scenario, address))
-    .filter_map(each => each)
+// `earliest` is the first second in which the address can be retired.
+type Verdict =
+  | rightly_kept
+  | never_retired(earliest: Int)
+  | still_needed
+  | too_early(earliest: Int, early_by: Int)
+  | safe(spare: Int)
+
+// Judges one of the registry's own retirements by the worst case, whatever the seed turned up.
+fn judge(scenario: Scenario, address: AddressId) -> Verdict {
+  require address < scenario.addresses.size
+
+  spec histories = scenario.timetable.histories
+  spec planned = scenario.timetable.retired_at[address]
+  claim if result is :safe(_) {
+    planned is some(at) and can_retire(scenario, histories, address, at)
+  }
+
+  // Every verdict is right to the second.
+  claim match result {
+    :rightly_kept => planned is none and is_always_needed(scenario, histories, address)
+    :still_needed => planned is not none and is_always_needed(scenario, histories, address)
+    :never_retired(earliest) =>
+      planned is none and is_earliest(scenario, histories, address, earliest)
+    :too_early(earliest, early_by) => planned is some(at)
+      and early_by == earliest - at > 0
+      and is_earliest(scenario, histories, address, earliest)
+    :safe(spare) =>
+      planned is some(at) and spare >= 0 and is_earliest(scenario, histories, address, at - spare)
+  }
+
+  proof earliest_retirement_is_exact(scenario, histories, address)
+  earliest = earliest_retirement(scenario.timetable.histories, scenario.spread(), address)
+  match (scenario.timetable.retired_at[address], earliest) {
+    (none, none) => :rightly_kept
+    (none, some(safe)) => :never_retired(safe)
+    (some(_), none) => :still_needed
+    (some(at), some(safe)) => if at < safe { :too_early(safe, safe - at) } else { :safe(at - safe) }
+  }
 }
 
 // Returns none for an address that's rightly left in service.
-fn verdict(scenario: Scenario, address: AddressId) -> Text? {
-  name = scenario.addresses[address]
-  earliest = earliest_retirement(scenario.timetable.histories, scenario.spread(), address)
-  at = scenario.timetable.retired_at[address]
-    else return "{name} is never retired. It could go at {span.format(try earliest)}."
-
-  safe = earliest else return "UNSAFE: {name} is retired, but a record ends up at it."
-  if at < safe {
-    "UNSAFE: {name} is retired {span.format(safe - at)} too early. It's safe from {span.format(safe)}."
-  } else {
-    "{name} is retired safely, with {span.format(at - safe)} to spare."
+fn Verdict.line(self, name: Addr) -> Text? {
+  claim (result is some(line) and line.ends_with(" to spare.")) == (self is :safe(_))
+  claim if self is :still_needed | :too_early(_, _) {
+    result is some(line) and line.starts_with("UNSAFE: ")
   }
+
+  match self {
+    :rightly_kept => none
+    :never_retired(earliest) => "{name} is never retired. It could go at {span.format(earliest)}."
+    :still_needed => "UNSAFE: {name} is retired, but a record ends up at it."
+    :too_early(earliest, early_by) =>
+      "UNSAFE: {name} is retired {span.format(early_by)} too early. "
+        + "It's safe from {span.format(earliest)}."
+    :safe(spare) => "{name} is retired safely, with {span.format(spare)} to spare."
+  }
+}
+
+pub fn verdicts(scenario: Scenario) -> List<Text> {
+  // Each address's verdict is there under its own name, and there's nothing else.
+  claim every address, name in scenario.addresses {
+    if judge(scenario, address).line(name) is some(line) { result.has(line) }
+  }
+
+  claim every line in result {
+    any address, name in scenario.addresses { judge(scenario, address).line(name) == line }
+  }
+
+  var lines = List<Text>()
+  for address, name in scenario.addresses {
+    if judge(scenario, address).line(name) is some(line) { lines.push(line) }
+  }
+
+  lines
 }
 
 // Points out each timetabled retirement that a proposal can't keep to.

@@ -1,5 +1,30 @@
 part of safety
 
+proof fn is_exact_at(scenario: Scenario, histories: [History], address: AddressId, at: Int) {
+  require at >= 0
+
+  claim if earliest_retirement(histories, scenario.spread(), address) returns earliest {
+    can_retire(scenario, histories, address, at) == (earliest is some(safe) and safe <= at)
+  }
+
+  if can_retire(scenario, histories, address, at) {
+    prove every history in histories { history.latest.address != address } by {
+      no_record_ends_up_there(scenario, histories, address, at, history)
+    }
+
+    spread = scenario.spread()
+    prove every history in histories {
+      every period in history.past {
+        if period.answer.address == address {
+          period.until + spread.slowest_delay() + spread.longest_use(period.answer.lifetime) <= at
+        }
+      }
+    } by {
+      last_copy_has_expired(scenario, histories, address, at, history, period)
+    }
+  }
+}
+
 proof fn no_record_ends_up_there(
   scenario: Scenario,
   histories: [History],
