@@ -20,13 +20,20 @@ pub spec fn keeps_moves(timetabled: History, drafted: History) -> Bool {
   }
 }
 
-pub fn draft(scenario: Scenario, lifetimes: Lifetimes) -> Timetable {
-  claim result.fits(scenario.records.size, scenario.addresses.size)
-  claim every record, history in scenario.timetable.histories {
-    keeps_moves(history, result.histories[record])
-  }
+// Whether it keeps our moves, and retires each of our addresses as soon as that's safe.
+pub spec fn keeps_the_rules(scenario: Scenario, timetable: Timetable) -> Bool {
+  opaque
 
-  claim is_safe(scenario, result) and is_prompt(scenario, result)
+  timetable.fits(scenario.records.size, scenario.addresses.size)
+    and is_safe(scenario, timetable)
+    and is_prompt(scenario, timetable)
+    and every record, history in scenario.timetable.histories {
+      keeps_moves(history, timetable.histories[record])
+    }
+}
+
+pub fn draft(scenario: Scenario, lifetimes: Lifetimes) -> Timetable {
+  claim keeps_the_rules(scenario, result)
   claim every address in 0..scenario.addresses.size {
     result.retired_at[address] == earliest_retirement(result.histories, scenario.spread(), address)
   }

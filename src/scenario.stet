@@ -61,6 +61,7 @@ pub data Scenario {
   tolerated_failures: Size,
 }
   where timetable.fits(records.size, addresses.size)
+    and not records.is_empty()
     and not servers.is_empty()
     and not groups.is_empty()
 

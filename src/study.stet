@@ -1,7 +1,7 @@
 // Rehearses the registry's timetable beside several safe drafts, and chooses the one to propose.
 import parallel
 import ./load { Timeline }
-import ./proposal { Lifetimes }
+import ./proposal { Lifetimes, keeps_the_rules }
 import ./rehearsal { Results, rehearse }
 import ./scenario { Scenario, Timetable }
 
@@ -16,6 +16,32 @@ pub data Study {
 }
 
 pub fn Study.new(scenario: Scenario) -> Study {
+  claim result.timetabled == rehearse(scenario, scenario.timetable, result.duration)
+
+  // Each candidate is the draft that it's named for, with that draft's own results.
+  claim every candidate in result.candidates {
+    candidate.timetable == proposal.draft(scenario, candidate.lifetimes)
+      and candidate.results == rehearse(scenario, candidate.timetable, result.duration)
+  }
+
+  // No draft is left out.
+  claim every lifetimes: Lifetimes {
+    if is_on_offer(scenario, lifetimes) {
+      any candidate in result.candidates {
+        candidate.timetable == proposal.draft(scenario, lifetimes)
+      }
+    }
+  }
+
+  // The proposal is the best of them.
+  spec proposed = result.proposal()
+  claim every other in result.candidates {
+    is_as_good(proposed.score(scenario), other.score(scenario), scenario.tolerated_failures)
+  }
+
+  claim keeps_the_rules(scenario, proposed.timetable)
+  claim every candidate in result.candidates { keeps_the_rules(scenario, candidate.timetable) }
+
   drafts = distinct_drafts(scenario)
   timetables = [scenario.timetable] + drafts.map(((_, timetable)) => timetable)
   settled = settled_at(scenario, timetables)
@@ -38,15 +64,39 @@ pub fn Study.new(scenario: Scenario) -> Study {
   }
 }
 
-pub fn Study.proposal(self) -> read Candidate { @candidates[@chosen] }
+pub fn Study.proposal(self) -> read Candidate {
+  claim @candidates.get(@chosen) == result  // That's the row which the comparison stars.
+
+  @candidates[@chosen]
+}
+
+spec fn is_on_offer(scenario: Scenario, lifetimes: Lifetimes) -> Bool {
+  if lifetimes is :shortened_to(short) { scenario.lifetimes_to_try.has(short) } else { true }
+}
 
 // Leaves out any draft that comes to the same as an earlier, gentler one.
 fn distinct_drafts(scenario: Scenario) -> List<(Lifetimes, Timetable)> {
+  claim every (_, timetable) in result { keeps_the_rules(scenario, timetable) }
+  claim every (lifetimes, timetable) in result { timetable == proposal.draft(scenario, lifetimes) }
+  claim every lifetimes: Lifetimes {
+    if is_on_offer(scenario, lifetimes) {
+      any (_, timetable) in result { timetable == proposal.draft(scenario, lifetimes) }
+    }
+  }
+
   var choices: List<Lifetimes> = [:unshortened, :as_timetabled]
-  for short in reverse scenario.lifetimes_to_try.sorted() { choices.push(:shortened_to(short)) }
+  choices += scenario.lifetimes_to_try.sorted().reversed().map(short => :shortened_to(short))
+
+  prove every lifetimes: Lifetimes {
+    if is_on_offer(scenario, lifetimes) { choices.has(lifetimes) }
+  }
 
   var drafts = List<(Lifetimes, Timetable)>()
-  for lifetimes in choices {
+  for done, lifetimes in choices {
+    invariant every choice in choices[..done] {
+      any (_, timetable) in drafts { timetable == proposal.draft(scenario, choice) }
+    }
+
     timetable = proposal.draft(scenario, lifetimes)
     if not drafts.any(((_, earlier)) => earlier == timetable) {
       drafts.push((lifetimes, timetable))
@@ -102,6 +152,14 @@ fn Candidate.score(self, scenario: Scenario) -> Score {
   }
 
   Score { failed: @results.totals.failed(), delay, queries: @results.seen.timeline.queries() }
+}
+
+// Failures beyond what's tolerated count first, then delay, and then queries.
+spec fn is_as_good(score: Score, other: Score, tolerated_failures: Int) -> Bool {
+  worst_allowed = max(score.failed, tolerated_failures)
+  score.failed <= max(other.failed, tolerated_failures)
+    and (other.failed > worst_allowed
+      or (score.delay, score.queries) <= (other.delay, other.queries))
 }
 
 fn choose(scores: [Score], tolerated_failures: Size) -> Size {
