@@ -52,14 +52,30 @@ fn first_copy(
   CachedCopy(answer, habits, -age)
 }
 
+// The copy that a resolver has of a record, if there's such a resolver and record.
+pub spec fn Caches.held(self, question: Question) -> CachedCopy? {
+  slots = try @groups.get(question.group)
+  if question.record >= @record_count { return none }
+  try slots.get(question.resolver * @record_count + question.record)
+}
+
 fn Caches.slot(self, question: Question) -> Size {
+  require question.record < @record_count
+
   question.resolver * @record_count + question.record
 }
 
 pub fn Caches.get(self, question: Question) -> CachedCopy? {
+  claim result == @held(question)
+
   @groups[question.group][@slot(question)]
 }
 
 pub fn Caches.put(edit self, question: Question, cached: CachedCopy?) {
+  // No two resolvers or records share a slot.
+  claim every other: Question {
+    @held(other) == if other == question { cached } else { (old self).held(other) }
+  }
+
   @groups[question.group][@slot(question)] = cached
 }

@@ -32,17 +32,24 @@ pub fn rehearse(scenario: Scenario, timetable: Timetable, duration: Int) -> Resu
   loop {
     invariant ledger.in_hand() == 0
 
+    spec before = world.caches
     arrival = traffic.next_due()
-    if ledger.next_due() is some(due) and not (arrival is some(next) and next.is_before(due)) {
-      lookup = ledger.resume()
-      world.carry_on(lookup, due.second, edit ledger)
+    (lookup, now) = if ledger.next_due() is some(due)
+        and not (arrival is some(next) and next.is_before(due)) {
+      (ledger.resume(), due.second)
     } else if arrival is some(due) {
-      lookup = ledger.start(traffic.next_question())
-      world.seen.groups[lookup.question.group].lookups += 1
-      world.carry_on(lookup, due.second, edit ledger)
+      question = traffic.next_question()
+      world.seen.groups[question.group].lookups += 1
+      (ledger.start(question), due.second)
     } else {
       return Results { totals: ledger.totals, seen: world.seen }
     }
+
+    spec asked = lookup.question
+    world.carry_on(lookup, now, edit ledger)
+
+    // This is the rule that nothing affects a copy once it's handed out, and not just a proof step.
+    prove world.keeps_copies(before, asked, now)
   }
 }
 
@@ -71,9 +78,39 @@ fn World.new(scenario: Scenario, timetable: Timetable, duration: Int) -> World {
   }
 }
 
+// Whether `cached` is what one of the servers gives in answer to this question at `now`.
+spec fn World.hands_out(self, question: Question, now: Int, cached: CachedCopy) -> Bool {
+  @timetable.histories.get(question.record) is some(history)
+    and @scenario.groups.get(question.group) is some(group)
+    and any server in @scenario.servers {
+      cached == CachedCopy(history.served_at(now, server.update_delay), group.habits, now)
+    }
+}
+
+// Whether an attempt at `now` has left the copies as they were handed out. The resolver that was
+// asked may renew its copy once that's stale. It may only give up a fresh one if it has the habit
+// of forgetting a dead address, and the address is retired.
+spec fn World.keeps_copies(self, before: Caches, asked: Question, now: Int) -> Bool {
+  every question: Question {
+    (was, held) = (before.held(question), @caches.held(question))
+    is_stale = not (was is some(cached) and now < cached.stale_at)
+    is_dead = was is some(cached)
+      and @timetable.retired_at.get(cached.address) is some(some(at))
+      and at <= now
+    forgets =
+      @scenario.groups.get(question.group) is some(group) and group.retries.forgets_dead_address
+    held == was
+      or (question == asked and match held {
+        some(renewed) => is_stale and @hands_out(question, now, renewed)
+        none => forgets and (is_stale or is_dead)
+      })
+  }
+}
+
 // Makes one attempt, and then either ends the lookup or puts it off for a retry.
 fn World.carry_on(edit self, take lookup: Lookup, now: Int, edit ledger: Ledger) {
   claim ledger.in_hand() == (old ledger).in_hand() - 1
+  claim @keeps_copies(old @caches, (old lookup).question, now)
 
   outcome = @attempt(lookup.question, now)
   if outcome is :failed(_) {
@@ -92,6 +129,8 @@ fn World.carry_on(edit self, take lookup: Lookup, now: Int, edit ledger: Ledger)
 }
 
 fn World.attempt(edit self, question: Question, now: Int) -> Outcome {
+  claim @keeps_copies(old @caches, question, now)
+
   address = @resolve(question, now) else return :failed(:no_reply)
   if not @timetable.is_retired(address, now) { return :answered }
 
@@ -102,6 +141,13 @@ fn World.attempt(edit self, question: Question, now: Int) -> Outcome {
 
 // Returns the address that the resolver gives its visitor, or none if it has nothing to give.
 fn World.resolve(edit self, question: Question, now: Int) -> AddressId? {
+  claim @keeps_copies(old @caches, question, now)
+
+  // A fresh copy is used without asking again, whatever has been published since.
+  claim if (old @caches).held(question) is some(cached) and now < cached.stale_at {
+    result == cached.address and identical(self, old self)
+  }
+
   held = @caches.get(question)
   if held is some(cached) and cached.is_fresh(now) { return cached.address }
 
@@ -115,6 +161,8 @@ fn World.resolve(edit self, question: Question, now: Int) -> AddressId? {
 
 // Asks a server that's chosen at random. Returns none if it drops the query.
 fn World.query(edit self, question: Question, now: Int) -> CachedCopy? {
+  claim if result is some(cached) { @hands_out(question, now, cached) }
+
   @seen.timeline.count_query(now)
   @seen.groups[question.group].queries += 1
 
