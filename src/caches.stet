@@ -2,6 +2,7 @@
 import random
 import ./cache { Answer, CachedCopy, Habits }
 import ./ledger { Question }
+import ./safety { kept_for }
 import ./scenario { Scenario }
 import ./traffic { Stream, random_gap }
 
@@ -11,14 +12,33 @@ pub type Caches { record_count: Size, groups: List<List<CachedCopy?>> }
 // Fills the caches as if the traffic had been running for a long time. Empty ones would begin the
 // rehearsal with a surge that has nothing to do with the move.
 pub fn Caches.new(scenario: Scenario) -> Caches {
+  claim every question: Question {
+    if result.held(question) is some(cached) {
+      scenario.timetable.histories.get(question.record) is some(history)
+        and scenario.groups.get(question.group) is some(group)
+        and is_from_before_the_start(cached, history.answer_at(-1), group.habits)
+    }
+  }
+
   var rng = Stream.first_copies.rng(scenario.seed), groups = List<List<CachedCopy?>>()
   all_shares = F64(scenario.records.sum(record => record.share))
   answers = scenario.timetable.histories.map(history => history.answer_at(-1))
-  for group in scenario.groups {
+  for done, group in scenario.groups {
+    invariant groups.size == done
+    invariant every index in 0..done {
+      is_first_filling(groups[index], answers, scenario.groups[index].habits)
+    }
+
     var slots = List<CachedCopy?>()
     slots.reserve(group.resolvers * scenario.records.size)
-    for _ in 0..group.resolvers {
+    for resolver in 0..group.resolvers {
+      invariant slots.size == resolver * answers.size
+      invariant is_first_filling(slots, answers, group.habits)
+
       for index, record in scenario.records {
+        invariant slots.size == resolver * answers.size + index
+        invariant is_first_filling(slots, answers, group.habits)
+
         per_second = group.lookups_per_hour / 3600.0 * F64(record.share) / all_shares
         slots.push(first_copy(answers[index], group.habits, per_second, edit rng))
       }
@@ -30,6 +50,21 @@ pub fn Caches.new(scenario: Scenario) -> Caches {
   Caches { record_count: scenario.records.size, groups }
 }
 
+// Whether it's a copy of this answer that was handed out in some second before the start.
+pub spec fn is_from_before_the_start(cached: CachedCopy, answer: Answer, habits: Habits) -> Bool {
+  cached.address == answer.address
+    and cached.expires_at == cached.stale_at + habits.serve_stale
+    and cached.expires_at < kept_for(answer.lifetime, habits)
+}
+
+spec fn is_first_filling(slots: [CachedCopy?], answers: [Answer], habits: Habits) -> Bool {
+  answers.size > 0 and every index, slot in slots {
+    if slot is some(cached) {
+      is_from_before_the_start(cached, answers[index % answers.size], habits)
+    }
+  }
+}
+
 // A slot goes round a cycle: its copy is fresh for a fixed time, and then it waits for the next
 // lookup. This picks a random moment in that cycle.
 fn first_copy(
@@ -38,6 +73,8 @@ fn first_copy(
   per_second: F64,
   edit rng: random.Rng,
 ) -> CachedCopy? {
+  claim if result is some(cached) { is_from_before_the_start(cached, answer, habits) }
+
   if per_second == 0.0 { return none }
 
   fresh_for = habits.fresh_for(answer.lifetime)
@@ -48,8 +85,8 @@ fn first_copy(
 
   waited = random_gap(edit rng) / per_second
   if waited >= F64(habits.serve_stale) { return none }
-  age = fresh_for + 1 + (waited.floor().to_int() else panic("it's less than serve_stale"))
-  CachedCopy(answer, habits, -age)
+  lapsed_for = waited.floor().to_int(0, habits.serve_stale) else panic("it's within serve_stale")
+  CachedCopy(answer, habits, -(fresh_for + 1 + lapsed_for))
 }
 
 // The copy that a resolver has of a record, if there's such a resolver and record.

@@ -4,6 +4,7 @@ import ./cache { AddressId, CachedCopy }
 import ./caches { Caches }
 import ./ledger { Due, Ledger, Lookup, Outcome, Question, Totals }
 import ./load { ServerLoad, Timeline }
+import ./safety { is_safe }
 import ./scenario { Scenario, Timetable }
 import ./traffic { Stream, Traffic }
 
@@ -27,10 +28,18 @@ pub fn rehearse(scenario: Scenario, timetable: Timetable, duration: Int) -> Resu
   claim result.totals.started
     == result.totals.answered + result.totals.failed_at_retired + result.totals.failed_without_reply
 
+  // If the retirements are safe, no visitor is sent to a retired address, even for one attempt.
+  claim if can_do_no_harm(scenario, timetable) {
+    result.seen.sent_to_retired == 0 and result.totals.failed_at_retired == 0
+  }
+
   var world = World(scenario, timetable, duration)
   var traffic = Traffic(scenario, duration), ledger = Ledger()
   loop {
     invariant ledger.in_hand() == 0
+    invariant if can_do_no_harm(scenario, timetable) {
+      world.is_unharmed() and ledger.totals.failed_at_retired == 0
+    }
 
     spec before = world.caches
     arrival = traffic.next_due()
@@ -53,6 +62,16 @@ pub fn rehearse(scenario: Scenario, timetable: Timetable, duration: Int) -> Resu
   }
 }
 
+// The caches are filled from the scenario's own timetable, so this one has to start the same way.
+pub spec fn can_do_no_harm(scenario: Scenario, timetable: Timetable) -> Bool {
+  opaque
+
+  is_safe(scenario, timetable) and every record, history in scenario.timetable.histories {
+    timetable.histories.get(record) is some(rehearsed)
+      and rehearsed.answer_at(-1) == history.answer_at(-1)
+  }
+}
+
 // The resolvers and the servers.
 type World {
   scenario: read Scenario,
@@ -64,6 +83,9 @@ type World {
 }
 
 fn World.new(scenario: Scenario, timetable: Timetable, duration: Int) -> World {
+  claim identical(result.scenario, scenario) and identical(result.timetable, timetable)
+  claim if can_do_no_harm(scenario, timetable) { result.is_unharmed() }
+
   World {
     scenario,
     timetable,
@@ -107,10 +129,30 @@ spec fn World.keeps_copies(self, before: Caches, asked: Question, now: Int) -> B
   }
 }
 
+spec fn expires_in_time(timetable: Timetable, cached: CachedCopy) -> Bool {
+  if timetable.retired_at.get(cached.address) is some(some(at)) {
+    cached.stale_at < at and cached.expires_at < at
+  } else {
+    true
+  }
+}
+
+// Whether nobody has been sent to a retired address, and no copy that's held could send them.
+spec fn World.is_unharmed(self) -> Bool {
+  @seen.sent_to_retired == 0 and every question: Question {
+    if @caches.held(question) is some(cached) { expires_in_time(@timetable, cached) }
+  }
+}
+
+spec fn World.is_safe(self) -> Bool { can_do_no_harm(@scenario, @timetable) and @is_unharmed() }
+
 // Makes one attempt, and then either ends the lookup or puts it off for a retry.
 fn World.carry_on(edit self, take lookup: Lookup, now: Int, edit ledger: Ledger) {
   claim ledger.in_hand() == (old ledger).in_hand() - 1
   claim @keeps_copies(old @caches, (old lookup).question, now)
+  claim if (old self).is_safe() {
+    @is_safe() and ledger.totals.failed_at_retired == old ledger.totals.failed_at_retired
+  }
 
   outcome = @attempt(lookup.question, now)
   if outcome is :failed(_) {
@@ -130,6 +172,7 @@ fn World.carry_on(edit self, take lookup: Lookup, now: Int, edit ledger: Ledger)
 
 fn World.attempt(edit self, question: Question, now: Int) -> Outcome {
   claim @keeps_copies(old @caches, question, now)
+  claim if (old self).is_safe() { @is_safe() and result != :failed(:retired_address) }
 
   address = @resolve(question, now) else return :failed(:no_reply)
   if not @timetable.is_retired(address, now) { return :answered }
@@ -142,6 +185,12 @@ fn World.attempt(edit self, question: Question, now: Int) -> Outcome {
 // Returns the address that the resolver gives its visitor, or none if it has nothing to give.
 fn World.resolve(edit self, question: Question, now: Int) -> AddressId? {
   claim @keeps_copies(old @caches, question, now)
+  claim if (old self).is_safe() { @is_safe() }
+  claim if (old self).is_safe()
+      and result is some(address)
+      and @timetable.retired_at.get(address) is some(some(at)) {
+    now < at
+  }
 
   // A fresh copy is used without asking again, whatever has been published since.
   claim if (old @caches).held(question) is some(cached) and now < cached.stale_at {
@@ -162,6 +211,9 @@ fn World.resolve(edit self, question: Question, now: Int) -> AddressId? {
 // Asks a server that's chosen at random. Returns none if it drops the query.
 fn World.query(edit self, question: Question, now: Int) -> CachedCopy? {
   claim if result is some(cached) { @hands_out(question, now, cached) }
+  claim if result is some(cached) and can_do_no_harm(@scenario, @timetable) {
+    now <= cached.stale_at and expires_in_time(@timetable, cached)
+  }
 
   @seen.timeline.count_query(now)
   @seen.groups[question.group].queries += 1

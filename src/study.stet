@@ -70,6 +70,18 @@ pub fn Study.proposal(self) -> read Candidate {
   @candidates[@chosen]
 }
 
+// This holds for any seed and duration, and doesn't rest on the check in `Study.new`.
+pub proof fn no_rehearsed_draft_reaches_a_retired_address(
+  scenario: Scenario,
+  lifetimes: Lifetimes,
+  duration: Int,
+) {
+  claim if proposal.draft(scenario, lifetimes) returns timetable
+      and rehearse(scenario, timetable, duration) returns results {
+    results.seen.sent_to_retired == 0 and results.totals.failed_at_retired == 0
+  }
+}
+
 spec fn is_on_offer(scenario: Scenario, lifetimes: Lifetimes) -> Bool {
   if lifetimes is :shortened_to(short) { scenario.lifetimes_to_try.has(short) } else { true }
 }
