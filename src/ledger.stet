@@ -32,7 +32,14 @@ pub data Totals {
 
 pub fn Totals.failed(self) -> Int { @failed_at_retired + @failed_without_reply }
 
-pub type Ledger { pub readonly totals: Totals = Totals {}, waiting: Heap<Retry> = Heap() }
+pub type Ledger {
+  pub readonly totals: Totals = Totals {},
+  waiting: Heap<Retry> = Heap(),
+  pub readonly started: ProofOnly<List<Question>> = proof_only([]),
+  pub readonly ended: ProofOnly<List<Question>> = proof_only([]),
+}
+  claim @started.size == @totals.started
+  claim @ended.size == @totals.answered + @totals.failed_at_retired + @totals.failed_without_reply
 
 pub fn Ledger.new() -> Ledger { Ledger {} }
 
@@ -45,17 +52,34 @@ pub spec fn Ledger.in_hand(self) -> Int {
     - @waiting.size
 }
 
-pub fn Ledger.start(edit self, question: Question) -> Lookup {
-  claim @in_hand() == (old self).in_hand() + 1
+// The same, for one question.
+pub spec fn Ledger.in_hand_for(self, question: Question) -> Int {
+  @started.count_of(question)
+    - @ended.count_of(question)
+    - @waiting.items().count(retry => retry.question == question)
+}
 
+// Whether the only difference in what's in hand is `change` more lookups with this question.
+pub spec fn Ledger.has_in_hand(self, before: Ledger, question: Question, change: Int) -> Bool {
+  @in_hand() == before.in_hand() + change and every other: Question {
+    @in_hand_for(other) == before.in_hand_for(other) + if other == question { change } else { 0 }
+  }
+}
+
+pub fn Ledger.start(edit self, question: Question) -> Lookup {
+  claim @has_in_hand(old self, question, 1) and result.question == question
+  claim @started == old @started + [question]
+
+  @started = proof_only(@started + [question])
   @totals.started += 1
   Lookup { question, retries: 0 }
 }
 
 pub fn Ledger.end(edit self, take lookup: Lookup, outcome: Outcome) {
-  claim @in_hand() == (old self).in_hand() - 1
+  claim @has_in_hand(old self, (old lookup).question, -1)
 
-  Lookup { question: _, retries: _ } = take lookup
+  Lookup { question, retries: _ } = take lookup
+  @ended = proof_only(@ended + [question])
   match outcome {
     :answered => @totals.answered += 1
     :failed(:retired_address) => @totals.failed_at_retired += 1
@@ -64,7 +88,7 @@ pub fn Ledger.end(edit self, take lookup: Lookup, outcome: Outcome) {
 }
 
 pub fn Ledger.put_off(edit self, take lookup: Lookup, due: Due) {
-  claim @in_hand() == (old self).in_hand() - 1
+  claim @has_in_hand(old self, (old lookup).question, -1)
 
   Lookup { question, retries } = take lookup
   @waiting.push(Retry { due, question, retries: retries + 1 }, is_sooner)
@@ -75,7 +99,7 @@ pub fn Ledger.put_off(edit self, take lookup: Lookup, due: Due) {
 pub fn Ledger.next_due(self) -> Due? { @waiting.peek()?.due }
 
 pub fn Ledger.resume(edit self) -> Lookup {
-  claim @in_hand() == (old self).in_hand() + 1
+  claim @has_in_hand(old self, result.question, 1)
 
   retry = @waiting.pop(is_sooner) else panic("a retry is due")
   Lookup { question: retry.question, retries: retry.retries }

@@ -6,7 +6,7 @@ import ./ledger { Due, Ledger, Lookup, Outcome, Question, Totals }
 import ./load { ServerLoad, Timeline }
 import ./safety { is_safe }
 import ./scenario { Scenario, Timetable }
-import ./traffic { Stream, Traffic }
+import ./traffic { Stream, Traffic, has_one_size }
 
 pub data GroupResults { lookups: Int = 0, queries: Int = 0, failed: Int = 0 }
 
@@ -28,6 +28,9 @@ pub fn rehearse(scenario: Scenario, timetable: Timetable, duration: Int) -> Resu
   claim result.totals.started
     == result.totals.answered + result.totals.failed_at_retired + result.totals.failed_without_reply
 
+  // Those are all of the traffic's lookups and no others, whatever the timetable.
+  claim Traffic(scenario, duration).has_exactly(result.totals.started)
+
   // If the retirements are safe, no visitor is sent to a retired address, even for one attempt.
   claim if can_do_no_harm(scenario, timetable) {
     result.seen.sent_to_retired == 0 and result.totals.failed_at_retired == 0
@@ -37,6 +40,10 @@ pub fn rehearse(scenario: Scenario, timetable: Timetable, duration: Int) -> Resu
   var traffic = Traffic(scenario, duration), ledger = Ledger()
   loop {
     invariant ledger.in_hand() == 0
+    invariant every question: Question { ledger.in_hand_for(question) == 0 }
+    invariant Traffic(scenario, duration).after(ledger.totals.started) is some(progress)
+      and identical(progress.rest, traffic)
+      and progress.asked == ledger.started
     invariant if can_do_no_harm(scenario, timetable) {
       world.is_unharmed() and ledger.totals.failed_at_retired == 0
     }
@@ -51,6 +58,13 @@ pub fn rehearse(scenario: Scenario, timetable: Timetable, duration: Int) -> Resu
       world.seen.groups[question.group].lookups += 1
       (ledger.start(question), due.second)
     } else {
+      // This is the rule for each resolver and record, and not just a proof step: none of the
+      // traffic's lookups was lost, ended twice, or came back from a retry as someone else's.
+      prove Traffic(scenario, duration).after(ledger.totals.started) is some(progress)
+        and every question: Question {
+          ledger.ended.count_of(question) == progress.asked.count_of(question)
+        }
+
       return Results { totals: ledger.totals, seen: world.seen }
     }
 
@@ -60,6 +74,20 @@ pub fn rehearse(scenario: Scenario, timetable: Timetable, duration: Int) -> Resu
     // This is the rule that nothing affects a copy once it's handed out, and not just a proof step.
     prove world.keeps_copies(before, asked, now)
   }
+}
+
+pub proof fn all_timetables_face_as_many_lookups(
+  scenario: Scenario,
+  one: Timetable,
+  other: Timetable,
+  duration: Int,
+) {
+  claim if rehearse(scenario, one, duration) returns first
+      and rehearse(scenario, other, duration) returns second {
+    first.totals.started == second.totals.started
+  }
+
+  has_one_size(Traffic(scenario, duration))
 }
 
 // The caches are filled from the scenario's own timetable, so this one has to start the same way.
@@ -148,7 +176,7 @@ spec fn World.is_safe(self) -> Bool { can_do_no_harm(@scenario, @timetable) and 
 
 // Makes one attempt, and then either ends the lookup or puts it off for a retry.
 fn World.carry_on(edit self, take lookup: Lookup, now: Int, edit ledger: Ledger) {
-  claim ledger.in_hand() == (old ledger).in_hand() - 1
+  claim ledger.has_in_hand(old ledger, (old lookup).question, -1)
   claim @keeps_copies(old @caches, (old lookup).question, now)
   claim if (old self).is_safe() {
     @is_safe() and ledger.totals.failed_at_retired == old ledger.totals.failed_at_retired

@@ -75,6 +75,56 @@ pub fn Traffic.next_question(edit self) -> Question {
   Question { group, resolver, record }
 }
 
+// Returns the next lookup and the traffic after it, for claims, which can't call a method that
+// edits.
+fn Traffic.split_first(self) -> (Question, Traffic)? {
+  if @next_due() is none { return none }
+
+  var rest = copy self
+  question = rest.next_question()
+  (question, rest)
+}
+
+pub spec data Progress { asked: List<Question>, rest: Traffic }
+
+// Returns the first `count` lookups and the traffic after them, or none if there aren't that many.
+pub spec fn Traffic.after(self, count: Int) -> Progress? {
+  if count <= 0 { return Progress { asked: [], rest: self } }
+
+  before = try @after(count - 1)
+  (question, rest) = try before.rest.split_first()
+  Progress { asked: before.asked + [question], rest }
+}
+
+pub spec fn Traffic.has_exactly(self, count: Int) -> Bool {
+  count >= 0 and @after(count) is some(progress) and progress.rest.next_due() is none
+}
+
+pub proof fn has_one_size(traffic: Traffic) {
+  claim every one: Int {
+    every other: Int {
+      if traffic.has_exactly(one) and traffic.has_exactly(other) { one == other }
+    }
+  } by {
+    if one < other and traffic.has_exactly(one) {
+      nothing_follows_the_last_lookup(traffic, one, other)
+    }
+
+    if other < one and traffic.has_exactly(other) {
+      nothing_follows_the_last_lookup(traffic, other, one)
+    }
+  }
+}
+
+proof fn nothing_follows_the_last_lookup(traffic: Traffic, count: Int, more: Int) {
+  require traffic.has_exactly(count), more > count
+  decreases more - count
+
+  claim traffic.after(more) is none
+
+  if more > count + 1 { nothing_follows_the_last_lookup(traffic, count, more - 1) }
+}
+
 fn Traffic.advance(edit self) {
   ahead = @fraction + random_gap(edit @rng) / @groups.total
   if ahead < F64(@end - @second) {
