@@ -1,4 +1,5 @@
 import ./samples { Sample, move, retire, set_lifetime }
+import ./small_worlds { SmallWorld }
 
 const dual_stack = """
   \{"name": "ns.xx", "address": "192.0.2.1", "lifetime": "10m", "share": 3},
@@ -31,6 +32,47 @@ test "a lifetime is set for both of a name's records, unless a type is given" {
   expect scenario.timetable.histories.map(history => history.latest.lifetime) == [7, 60]
 }
 
+test "a lifetime can be set for just the AAAA record, if there is one" {
+  step = `{"at": 9, "action": "set_lifetime", "name": "ns.xx", "type": "AAAA", "lifetime": 7}`
+  scenario = Sample { records: dual_stack, timetable: [step] }.scenario()
+  expect scenario.timetable.histories.map(history => history.latest.lifetime) == [600, 7]
+  expect complaint(Sample { timetable: [step] }) == "timetable[0]: there's no AAAA record for ns.xx"
+}
+
+// The proofs start from the scenario, so a line that was misread would get past them all.
+test "a scenario has the file's own timetable, second by second" (world: SmallWorld) {
+  scenario = world.sample().scenario()
+  for record, history in scenario.timetable.histories {
+    var address = record, lifetime = world.lifetimes[record]
+    for now in -1..=30 {
+      for change in world.changes().filter(each => each.record == record and each.at == now) {
+        match change.update {
+          :move(next) => address = next
+          :set_lifetime(next) => lifetime = next
+        }
+      }
+
+      answer = history.answer_at(now)
+      expect "{scenario.addresses[answer.address]}" == "192.0.2.{address}"
+      expect answer.lifetime == lifetime
+    }
+
+    expect scenario.timetable.retired_at[record] == world.retirements[record]
+  }
+}
+
+// A default that capped lifetimes would make the proposed retirement too early.
+test "what's left out has the default that README.md gives" {
+  scenario = Sample {}.scenario()
+  expect scenario.start is none and scenario.duration is none
+  expect scenario.seed == 1 and scenario.tolerated_failures == 0
+  expect scenario.lifetimes_to_try == [6 * 3600, 3600, 15 * 60, 5 * 60, 60]
+  expect scenario.records[0].share == 1 and scenario.servers[0].capacity is none
+  expect scenario.groups[0].retries == Retries { limit: 2, delay: 2, forgets_dead_address: false }
+  expect scenario.groups[0].habits
+    == Habits { min_lifetime: 0, max_lifetime: 2_147_483_647, serve_stale: 0 }
+}
+
 test "every habit and delay is read" {
   groups = """
     \{"name": "odd", "resolvers": 4, "lookups_per_hour": 0.5, "min_lifetime": 1, "max_lifetime": 2,
@@ -53,6 +95,8 @@ test "a timetable that makes no sense is refused" {
     == "timetable[0]: there's no record for www.xx"
   expect complaint(Sample { timetable: [move(60, "192.0.2.2"), move(60, "192.0.2.3")] })
     == "timetable[1]: clashes with another change to ns.xx at 1m"
+  expect complaint(Sample { timetable: [set_lifetime(60, 5), set_lifetime(60, 6)] })
+    == "timetable[1]: clashes with another change to ns.xx at 1m"
   expect complaint(Sample { timetable: [retire(1, "192.0.2.9")] })
     == "timetable[0]: no record ever has the address 192.0.2.9"
   expect complaint(Sample { timetable: [retire(1, "192.0.2.1"), retire(2, "192.0.2.1")] })
@@ -61,7 +105,25 @@ test "a timetable that makes no sense is refused" {
     == "timetable[0]: must come before the end of the duration"
 }
 
+test "each kind of step may be in the last second of the duration, and no later" {
+  step = each(move(60, "192.0.2.2"), set_lifetime(60, 5), retire(60, "192.0.2.1"))
+  expect complaint(Sample { settings: `"duration": 61,`, timetable: [step] }) == "accepted"
+  expect complaint(Sample { settings: `"duration": 60,`, timetable: [step] })
+    == "timetable[0]: must come before the end of the duration"
+}
+
+test "a time that couldn't be rehearsed or printed is refused" {
+  expect complaint(Sample { settings: `"duration": 0,` }) == "duration: must be at least a second"
+  expect complaint(Sample { settings: `"start": "9000-01-01T00:00:00Z",` })
+    == "start: must be before the year 9000"
+
+  groups = `{"name": "a", "resolvers": 1, "lookups_per_hour": 1, "retry_after": 0}`
+  expect complaint(Sample { groups }) == "resolver_groups[0].retry_after: must be at least a second"
+}
+
 test "records, servers and groups are checked" {
+  expect complaint(Sample { servers: `{"name": " ", "update_delay": 0}` })
+    == "servers[0].name: must be a printable name"
   expect complaint(Sample { records: "" }) == "records: must not be empty"
   expect complaint(Sample { servers: "" }) == "servers: must not be empty"
   expect complaint(Sample { groups: "" }) == "resolver_groups: must not be empty"
