@@ -79,3 +79,55 @@ test "shortening just in time retires addresses as early as shortening at the st
     expect retirement == earliest_retirement(short_throughout, scenario.spread(), address)
   }
 }
+
+// Returns the seconds in which a record's address really changes.
+fn SmallWorld.move_times(self, record: Size) -> List<Int> {
+  var address = Int(record), times = List<Int>()
+  for change in @changes().filter(each => each.record == record).sorted_by(each => each.at) {
+    if change.update is :move(next) and next != address {
+      times.push(change.at)
+      address = next
+    }
+  }
+
+  times
+}
+
+fn SmallWorld.longest_kept(self, lifetime: Int) -> Int {
+  [one, other] = @groups.map(group => {
+    lifetime.clamp(group.floor, group.floor + group.cap_above_floor) + group.stale
+  }) else panic("there are two groups")
+
+  max(one, other)
+}
+
+test "a draft's lifetimes are as NOTES.md says, second by second" (
+  world: SmallWorld,
+  short: Brief,
+) {
+  scenario = world.sample().scenario()
+  slowest = max(world.servers[0].delay, world.servers[1].delay)
+  (unshortened, shortened) = (draft(scenario, :unshortened), draft(scenario, :shortened_to(short)))
+  expect draft(scenario, :as_timetabled).histories == scenario.timetable.histories
+  for record, usual in world.lifetimes {
+    moves = world.move_times(record)
+    if moves.is_empty() {
+      expect unshortened.histories[record] == scenario.timetable.histories[record]
+      expect shortened.histories[record] == scenario.timetable.histories[record]
+      continue
+    }
+
+    (long_use, short_use) = (world.longest_kept(usual), world.longest_kept(short))
+    for now in -1..100 {
+      is_short = short_use < long_use and now >= 0 and moves.any(at => {
+        would_outlast_the_move = now + long_use >= at + short_use
+        all_have_expired = now >= slowest + max(at + short_use, long_use)
+        would_outlast_the_move and not all_have_expired
+      })
+
+      expect shortened.histories[record].answer_at(now).lifetime
+        == if is_short { short } else { usual }
+      expect unshortened.histories[record].answer_at(now).lifetime == usual
+    }
+  }
+}

@@ -90,3 +90,9 @@ test "a rehearsal runs until the slowest draft has settled, unless it's given a 
   ).is_cut_short
   expect Study(Sample {}.scenario()).duration == 3600
 }
+
+test "a rehearsal also runs until the registry's own last retirement" {
+  study =
+    Study(Sample { timetable: [move(100, "192.0.2.2"), retire(9000, "192.0.2.1")] }.scenario())
+  expect study.duration == 10_200 and not study.is_cut_short
+}
