@@ -18,6 +18,8 @@ test "columns cover the duration exactly" (extra: u32) {
   expect widths.size <= 68 and widths.all(width => width >= 1) and widths.sum() == duration
 }
 
+expect Timeline(100 * 86_400).column_seconds == 2 * 86_400
+
 test "events are counted in their column, and late ones in the last" {
   var timeline = Timeline(600)
   for now in [9, 10, 10, 19, 700] { timeline.count_query(now) }

@@ -46,6 +46,9 @@ test "the seed decides the report" with scenarios {
     first = run_command("move.json")
     expect run_command("- --seed 7", input: hasty_move().json()) == first
     expect run_command("move.json --seed 8").stdout.lines()[1..] != first.stdout.lines()[1..]
+
+    eighth = hasty_move().json().replace(`"seed": 7`, `"seed": 8`)
+    expect run_command("-", input: eighth) == run_command("move.json --seed 8")
   })
 }
 

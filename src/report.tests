@@ -90,11 +90,68 @@ test "the comparison has each draft's own numbers, and stars the proposal" (worl
   }
 }
 
+fn report_on(sample: Sample) -> Text {
+  scenario = sample.scenario()
+  write(scenario, Study(scenario))
+}
+
 test "a duration that ends too soon is pointed out" {
   duration = each(730, 731)  // The old address can be retired in second 730.
   settings = "\"duration\": {duration}, \"lifetimes_to_try\": [],"
-  scenario = Sample { settings, timetable: [move(100, "192.0.2.2")] }.scenario()
-  expect write(scenario, Study(scenario)).contains("a surge may be missed") == (duration == 730)
+  printed = report_on(Sample { settings, timetable: [move(100, "192.0.2.2")] })
+  expect printed.contains("a surge may be missed") == (duration == 730)
+}
+
+// Returns the lines of a section's chart of load, from its title down.
+fn load_chart(section: Str) -> List<Str> {
+  section.split_text("\n\n").first_where(block => block.starts_with("Queries a second"))?.lines()
+    else panic("the load is charted")
+}
+
+test "capacity is ruled on the chart only if every server has one, and it's in range" {
+  (capacity, shown, is_ruled) =
+    each(("3", "3", true), ("null", "any", false), ("5000", "5,000", false))
+  servers = """
+    \{"name": "a", "update_delay": 0, "capacity": 4},
+    \{"name": "b", "update_delay": 0, "capacity": {capacity}}
+    """
+  printed = report_on(Sample { servers })
+  expect column(printed_table(printed, "Server"), "Capacity/s") == ["4", shown]
+  expect load_chart(printed)[0].contains("capacity") == is_ruled
+  expect load_chart(printed)[1..].any(line => line.contains("╌")) == is_ruled
+}
+
+test "both charts have the same scale when it's the proposal that surges" {
+  sample = Sample {
+    settings: `"duration": 1200, "lifetimes_to_try": [0],`,
+    groups: `{"name": "a", "resolvers": 10, "lookups_per_hour": 10800}`,
+    timetable: [move(900, "192.0.2.2")],
+  }
+
+  peak = Study(sample.scenario()).proposal().results.seen.timeline.peak()
+  printed = report_on(sample)
+  tops = sections(printed).map(section => number(load_chart(section)[1].cut_text("┤").0.trim()))
+  expect tops[0] == tops[1] >= peak > 30
+}
+
+// Every lookup is a query, so the load is some 100 a second. The last column has 5 seconds of 10.
+test "a short last column is averaged over its own seconds" {
+  printed = report_on(Sample {
+    settings: `"duration": 605,`,
+    records: `{"name": "ns.xx", "address": "192.0.2.1", "lifetime": 0}`,
+    groups: `{"name": "a", "resolvers": 50, "lookups_per_hour": 7200}`,
+  })
+
+  expect load_chart(printed).has("       80 ┤{"█".repeat(61)}")
+}
+
+test "a proposed step that's after the end isn't marked on the chart" {
+  printed = report_on(Sample {
+    settings: `"duration": 60, "lifetimes_to_try": [],`,
+    timetable: [move(10, "192.0.2.2")],
+  })
+
+  expect load_chart(sections(printed)[1]).last_items(2)[0].trim() == "M"
 }
 
 const two_moves: [u8] = embed "golden/two_moves.json"

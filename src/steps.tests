@@ -18,6 +18,17 @@ test "steps are listed in order of time, without those that change nothing" {
     ]
 }
 
+test "a step names its own record, and compares a lifetime with the one just before it" {
+  records = `{"name": "ns.xx", "address": "2001:db8::1", "lifetime": 600}`
+  timetable = [set_lifetime(5, 60), set_lifetime(6, 300), move(7, "2001:db8::2")]
+  scenario = Sample { records, timetable }.scenario()
+  expect list(scenario, scenario.timetable).map(step => step.text) == [
+    "shorten the lifetime of ns.xx AAAA to 1m",
+    "lengthen the lifetime of ns.xx AAAA to 5m",
+    "move ns.xx AAAA to 2001:db8::2",
+  ]
+}
+
 fn verdicts_after_move(steps: [Text]) -> List<Text> {
   verdicts(Sample { timetable: [move(90, "192.0.2.2")] + steps }.scenario())
 }
@@ -27,6 +38,8 @@ test "a retirement is judged to the second" {
     == ["UNSAFE: 192.0.2.1 is retired 1s too early. It's safe from 12m."]
   expect verdicts_after_move([retire(720, "192.0.2.1")])
     == ["192.0.2.1 is retired safely, with 0s to spare."]
+  expect verdicts_after_move([retire(785, "192.0.2.1")])
+    == ["192.0.2.1 is retired safely, with 1m5s to spare."]
 }
 
 test "a forgotten address is pointed out, and so is retiring the wrong one" {
@@ -43,5 +56,7 @@ test "a proposal says which timetabled retirements it doesn't keep to" {
     "Keep 192.0.2.1 for 20s longer than you timetabled.",
     "Don't retire 192.0.2.2, since a record ends up at it.",
   ]
+  expect cautions(scenario, Timetable { ..scenario.timetable, retired_at: [701, 800] })
+    == ["Keep 192.0.2.1 for 1s longer than you timetabled."]
   expect cautions(scenario, Timetable { ..scenario.timetable, retired_at: [700, 10] }).is_empty()
 }
