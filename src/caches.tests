@@ -66,3 +66,16 @@ test "a lapsed first copy is kept only if it's within serve_stale" {
   expect 3000 <= copies.count(cached => cached.stale_at < 0) <= 3320
   expect copies.all(cached => cached.expires_at >= 0)
 }
+
+test "each group's first copies follow its own traffic and habits" {
+  groups = """
+    \{"name": "idle", "resolvers": 100, "lookups_per_hour": 0},
+    \{"name": "capped", "resolvers": 10000, "lookups_per_hour": 180, "max_lifetime": 60}
+    """
+  [idle, capped] = Caches(Sample { groups }.scenario()).groups else panic("there are two groups")
+  expect idle.all(slot => slot is none)
+
+  copies = capped.filter_map(slot => slot)
+  expect 7300 <= copies.size <= 7700
+  expect Set.of(copies.map(cached => cached.stale_at)) == Set.of(List.filled_by(60, at => at))
+}
