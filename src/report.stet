@@ -14,7 +14,7 @@ const load_rows = 8
 const failure_rows = 4
 
 // Each of the parts that are joined here ends with a newline, so a blank line comes between them.
-pub fn write(scenario: Scenario, study: Study) -> Text {
+pub fn write(scenario: Scenario, study: Study) -> Text uses nothing {
   page = Page { scenario, study }
   (page.introduction() + page.timetabled() + page.comparison() + page.proposed()).join("\n")
 }

@@ -61,7 +61,7 @@ fn Step.at(self) -> Int {
   }
 }
 
-pub fn parse(source: [u8]) -> Scenario {
+pub fn parse(source: [u8]) -> Scenario uses nothing {
   entry = json.decode_strict<ScenarioEntry>(source) catch e {
     fail Invalid { path: e.path, reason: "{e.reason}" }
   }

@@ -15,7 +15,8 @@ pub data Study {
   chosen: Size,
 }
 
-pub fn Study.new(scenario: Scenario) -> Study {
+// It reads no clock and draws only on the seed, so the same scenario gives the same study.
+pub fn Study.new(scenario: Scenario) -> Study uses nothing {
   claim result.timetabled == rehearse(scenario, scenario.timetable, result.duration)
 
   // Each candidate is the draft that it's named for, with that draft's own results.
