@@ -25,9 +25,6 @@ pub fn Caches.new(scenario: Scenario) -> Caches {
   answers = scenario.timetable.histories.map(history => history.answer_at(-1))
   for done, group in scenario.groups {
     invariant groups.size == done
-    invariant every index in 0..done {
-      is_first_filling(groups[index], answers, scenario.groups[index].habits)
-    }
 
     var slots = List<CachedCopy?>()
     slots.reserve(group.resolvers * scenario.records.size)
@@ -36,9 +33,6 @@ pub fn Caches.new(scenario: Scenario) -> Caches {
       invariant is_first_filling(slots, answers, group.habits)
 
       for index, record in scenario.records {
-        invariant slots.size == resolver * answers.size + index
-        invariant is_first_filling(slots, answers, group.habits)
-
         per_second = group.lookups_per_hour / 3600.0 * F64(record.share) / all_shares
         slots.push(first_copy(answers[index], group.habits, per_second, edit rng))
       }

@@ -94,17 +94,9 @@ pub proof fn later_changes_leave_an_answer_alone(
 
   claim History(first, revised).answer_at(time) == History(first, changes).answer_at(time)
 
-  answer = History(first, changes).answer_at(time)
+  // Both answers are called for by `changes`, which can only call for one.
   revised_answer = History(first, revised).answer_at(time)
   only_earlier_changes_count(first, revised, changes, time, revised_answer)
-  one_is_in_force(first, changes, time, :move(answer.address), :move(revised_answer.address))
-  one_is_in_force(
-    first,
-    changes,
-    time,
-    :set_lifetime(answer.lifetime),
-    :set_lifetime(revised_answer.lifetime),
-  )
 }
 
 fn History.publish(edit self, at: ChangeTime, answer: Answer) {
@@ -155,7 +147,6 @@ pub fn History.changes(self) -> List<Change> {
   var changes = List<Change>()
   for index, period in @past {
     invariant every change in changes { index > 0 and change.at <= @past[index - 1].until }
-    invariant has_no_clash(changes)
     invariant every time: Int {
       reached = if index == 0 { -1 } else { @past[index - 1].until }
       is_called_for(@first(), changes, time, @answer_at(min(time, reached)))

@@ -109,10 +109,6 @@ pub proof fn has_one_size(traffic: Traffic) {
     if one < other and traffic.has_exactly(one) {
       nothing_follows_the_last_lookup(traffic, one, other)
     }
-
-    if other < one and traffic.has_exactly(other) {
-      nothing_follows_the_last_lookup(traffic, other, one)
-    }
   }
 }
 

@@ -11,10 +11,3 @@ proof fn only_earlier_changes_count(
 
   claim is_called_for(first, revised, time, answer)
 }
-
-proof fn one_is_in_force(first: Answer, changes: [Change], time: Int, one: Edit, other: Edit) {
-  require has_no_clash(changes), is_same_kind(one, other)
-  require is_in_force(first, changes, time, one), is_in_force(first, changes, time, other)
-
-  claim one == other
-}

@@ -36,8 +36,8 @@ proof fn no_record_ends_up_there(
 
   claim history.latest.address != address
 
+  // Otherwise it would still be handed out at the end of time.
   prove history.answer_at(Int.max_value()) == history.latest
-  prove scenario.servers.has(scenario.servers[0]) and scenario.groups.has(scenario.groups[0])
 }
 
 // That's the copy which the most stubborn group gets from the slowest server in its last second.
@@ -56,7 +56,11 @@ proof fn last_copy_has_expired(
   claim period.until + spread.slowest_delay() + spread.longest_use(period.answer.lifetime) <= at
 
   prove history.answer_at(period.until - 1) == period.answer
+
+  // The scenario really has such a server.
   prove any server in scenario.servers { server.update_delay == spread.slowest_delay() }
+
+  // And it really has such a group.
   prove any group in scenario.groups {
     kept_for(period.answer.lifetime, group.habits) == spread.longest_use(period.answer.lifetime)
   }
