@@ -30,6 +30,7 @@
 - Lookups that are being retried at the end are followed until they end, in the charts' last column.
 - A timetable may be in any order. Two moves or two lifetimes for one record in one second are refused,
   as is retiring an address twice, or one that no record ever has.
+- A step that sets an address or a lifetime to what it already is isn't listed, and has no effect.
 - Names ignore ASCII case and a final dot.
 - Apart from "as timetabled", a safe timetable drops your lifetime changes for the records that move,
   and ends with the lifetimes that they began with. Records that don't move keep your changes.
