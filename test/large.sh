@@ -40,3 +40,26 @@ for_each_record() {
    '{"at": "1h", "action": "move", "name": "r%d", "address": "2001:db8:2::%d"}')]}
 END
 expect_text '1h1m5s  retire 2001:db8:1::2000'
+
+# The time taken has to grow with the file, and not with its square. Each of these takes a second or
+# two, where comparing every pair of entries would take minutes.
+rehearse_promptly() {
+  timeout 30 "$PROGRAM" scenario.json > report || { echo "$1 failed, or took too long"; exit 1; }
+}
+
+# Prints 100,000 list entries. In each, & is its number, and \1 and \2 are that number's halves.
+many() {
+  seq 100000 199999 | sed "s/\(...\)\(...\)/$1/" | paste -s -d , -
+}
+
+one_server='{"name": "a", "update_delay": 5}'
+one_group='{"name": "a", "resolvers": 1, "lookups_per_hour": 1}'
+write_scenario() {
+  printf '{"records": [%s], "timetable": [%s], "servers": [%s], "resolver_groups": [%s]}' \
+    "$1" "$2" "${3:-$one_server}" "${4:-$one_group}" > scenario.json
+}
+
+write_scenario "$(many '{"name": "r&", "address": "2001:db8:1::\1:\2", "lifetime": "1d"}')" \
+  "$(many '{"at": "2d", "action": "move", "name": "r&", "address": "2001:db8:2::\1:\2"}')"
+rehearse_promptly 'moving many records'
+expect_text '2d1m5s  retire 2001:db8:1::199:999'
