@@ -44,7 +44,7 @@ expect_text '1h1m5s  retire 2001:db8:1::2000'
 # The time taken has to grow with the file, and not with its square. Each of these takes a second or
 # two, where comparing every pair of entries would take minutes.
 rehearse_promptly() {
-  timeout 30 "$PROGRAM" scenario.json > report || { echo "$1 failed, or took too long"; exit 1; }
+  timeout 20 "$PROGRAM" scenario.json > report || { echo "$1 failed, or took too long"; exit 1; }
 }
 
 # Prints 100,000 list entries. In each, & is its number, and \1 and \2 are that number's halves.
@@ -63,3 +63,24 @@ write_scenario "$(many '{"name": "r&", "address": "2001:db8:1::\1:\2", "lifetime
   "$(many '{"at": "2d", "action": "move", "name": "r&", "address": "2001:db8:2::\1:\2"}')"
 rehearse_promptly 'moving many records'
 expect_text '2d1m5s  retire 2001:db8:1::199:999'
+
+write_scenario "$(many '{"name": "r&", "address": "2001:db8:1::\1:\2", "lifetime": "1d"}')" ''
+rehearse_promptly 'keeping many records'
+expect_text 'Nothing changes.'
+
+one_record='{"name": "r", "address": "2001:db8::1", "lifetime": 600}'
+write_scenario "$one_record" \
+  "$(many '{"at": &, "action": "move", "name": "r", "address": "2001:db8:2::\1:\2"}')"
+rehearse_promptly 'moving one record many times'
+expect_text '2d7h34m24s   retire 2001:db8:2::199:998'
+
+write_scenario "$one_record" \
+  "$(many '{"at": &, "action": "set_lifetime", "name": "r", "lifetime": 1\2}')"
+rehearse_promptly 'changing one lifetime many times'
+expect_text '2d7h33m19s   lengthen the lifetime of r AAAA to 33m19s'
+
+write_scenario "$one_record" '{"at": "1h", "action": "move", "name": "r", "address": "2001:db8::2"}' \
+  "$(many '{"name": "s&", "update_delay": &}')" \
+  "$(many '{"name": "g&", "resolvers": 1, "lookups_per_hour": 0.01, "serve_stale": &}')"
+rehearse_promptly 'many servers and groups'
+expect_text '4d16h7m38s  retire 2001:db8::1'
