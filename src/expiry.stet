@@ -27,45 +27,66 @@ pub fn Spread.last_expiry(self, period: Period) -> Int {
   period.until - 1 + @slowest_delay() + @longest_use(period.answer.lifetime)
 }
 
-// Returns the second after the last copy of this address has expired, or none if a record ends up
-// at the address, so that copies never stop being handed out. An address that was never handed out
-// can go at once.
-pub fn earliest_retirement(histories: [History], spread: Spread, address: AddressId) -> Int? {
-  claim (result is none) == histories.any(history => history.latest.address == address)
-  claim if result is some(retirement) {
-    every history in histories {
-      every period in history.past {
-        if period.answer.address == address {
-          period.until + spread.slowest_delay() + spread.longest_use(period.answer.lifetime)
-            <= retirement
-        }
-      }
+// Whether `retirement` is the second after the last copy of this address has expired. It's none if
+// a record ends up at the address, so that copies never stop being handed out. An address that was
+// never handed out can go at once.
+pub spec fn follows_last_copy(
+  histories: [History],
+  spread: Spread,
+  address: AddressId,
+  retirement: Int?,
+) -> Bool {
+  is_in_use = histories.any(history => history.latest.address == address)
+  at = retirement else return is_in_use
+  not is_in_use and is_called_for(histories, spread, address, at) and every history in histories {
+    every period in history.past {
+      if period.answer.address == address { gone_by(spread, period) <= at }
     }
   }
+}
 
-  // It's no later than some copy requires.
-  claim if result is some(retirement) and retirement != 0 {
-    any history in histories {
-      any period in history.past {
-        period.answer.address == address
-          and retirement
-            == period.until + spread.slowest_delay() + spread.longest_use(period.answer.lifetime)
-      }
+// Whether it's no later than some copy requires.
+spec fn is_called_for(histories: [History], spread: Spread, address: AddressId, at: Int) -> Bool {
+  at == 0 or any history in histories {
+    any period in history.past {
+      period.answer.address == address and gone_by(spread, period) == at
     }
   }
+}
 
-  if histories.any(history => history.latest.address == address) { return none }
+spec fn gone_by(spread: Spread, period: Period) -> Int {
+  period.until + spread.slowest_delay() + spread.longest_use(period.answer.lifetime)
+}
 
-  var retirement = 0
+// Returns the first second in which each address can be retired, or none if it never can.
+pub fn earliest_retirements(
+  histories: [History],
+  spread: Spread,
+  address_count: Size,
+) -> List<Int?> {
+  claim result.size == address_count
+  claim every address, retirement in result {
+    follows_last_copy(histories, spread, address, retirement)
+  }
+
+  var gone_at = List.filled(address_count, 0)
   for history in histories {
+    invariant every address, at in gone_at { is_called_for(histories, spread, address, at) }
+
     for period in history.past {
-      if period.answer.address == address {
-        retirement = max(retirement, spread.last_expiry(period) + 1)
-      }
+      invariant every address, at in gone_at { is_called_for(histories, spread, address, at) }
+
+      edit at = gone_at[period.answer.address]
+      at = max(at, spread.last_expiry(period) + 1)
     }
   }
 
-  retirement
+  in_use = Set.of(histories.map(history => history.latest.address))
+  List.filled_by(address_count, address => if in_use.has(address) {
+    none
+  } else {
+    gone_at[address]
+  })
 }
 
 // Whichever resolver asks whichever server for whichever record, and whenever it does, a copy of
@@ -73,6 +94,7 @@ pub fn earliest_retirement(histories: [History], spread: Spread, address: Addres
 pub proof fn no_copy_outlives_its_address(
   histories: [History],
   spread: Spread,
+  address_count: Size,
   history: History,
   delay: Seconds,
   habits: Habits,
@@ -80,8 +102,9 @@ pub proof fn no_copy_outlives_its_address(
 ) {
   require histories.has(history) and spread.delays.has(delay) and spread.habits.has(habits)
 
-  spec cached = CachedCopy(history.served_at(asked_at, delay), habits, asked_at)
-  claim if earliest_retirement(histories, spread, cached.address) is some(retirement) {
+  claim if CachedCopy(history.served_at(asked_at, delay), habits, asked_at) returns cached
+      and earliest_retirements(histories, spread, address_count) returns retirements
+      and retirements.get(cached.address) is some(some(retirement)) {
     asked_at < retirement and cached.expires_at < retirement and every now: Int {
       if cached.is_fresh(now) or cached.is_usable(now) { now < retirement }
     }

@@ -8,6 +8,11 @@ fn move_at(at: Int, address: AddressId) -> Change { Change { at, update: :move(a
 
 fn shorten_at(at: Int) -> Change { Change { at, update: :set_lifetime(60) } }
 
+// These tests have three addresses.
+fn earliest_retirement(histories: [History], spread: Spread, address: AddressId) -> Int? {
+  earliest_retirements(histories, spread, 3)[address]
+}
+
 test "an address is kept for the slowest server's delay and one lifetime" {
   histories = [History(two_days, [move_at(1000, 1)])]
   expect earliest_retirement(histories, obedient, 0) == 1000 + 30 + 172_800

@@ -3,7 +3,7 @@
 part proofs/proposal
 
 import ./cache { CachedCopy, Seconds }
-import ./expiry { Spread, earliest_retirement }
+import ./expiry { Spread, earliest_retirements }
 import ./history { Change, History }
 import ./safety { earliest_retirement_is_exact, is_always_needed, is_earliest, is_prompt, is_safe }
 import ./scenario { Group, Scenario, Server, Timetable }
@@ -34,16 +34,12 @@ pub spec fn keeps_the_rules(scenario: Scenario, timetable: Timetable) -> Bool {
 
 pub fn draft(scenario: Scenario, lifetimes: Lifetimes) -> Timetable {
   claim keeps_the_rules(scenario, result)
-  claim every address in 0..scenario.addresses.size {
-    result.retired_at[address] == earliest_retirement(result.histories, scenario.spread(), address)
-  }
+  claim result.retired_at
+    == earliest_retirements(result.histories, scenario.spread(), scenario.addresses.size)
 
   spread = scenario.spread()
   histories = scenario.timetable.histories.map(history => rework(history, lifetimes, spread))
-  retired_at = List.filled_by(
-    scenario.addresses.size,
-    address => earliest_retirement(histories, spread, address),
-  )
+  retired_at = earliest_retirements(histories, spread, scenario.addresses.size)
 
   prove every address in 0..retired_at.size {
     match retired_at[address] {
@@ -51,7 +47,7 @@ pub fn draft(scenario: Scenario, lifetimes: Lifetimes) -> Timetable {
       some(at) => is_earliest(scenario, histories, address, at)
     }
   } by {
-    earliest_retirement_is_exact(scenario, histories, address)
+    earliest_retirement_is_exact(scenario, histories, address, retired_at[address])
   }
 
   Timetable { histories, retired_at }

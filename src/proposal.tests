@@ -75,9 +75,8 @@ test "shortening just in time retires addresses as early as shortening at the st
     History(history.first(), moves + [Change { at: 0, update: :set_lifetime(lifetime) }])
   })
 
-  for address, retirement in draft(scenario, :shortened_to(short)).retired_at {
-    expect retirement == earliest_retirement(short_throughout, scenario.spread(), address)
-  }
+  expect draft(scenario, :shortened_to(short)).retired_at
+    == earliest_retirements(short_throughout, scenario.spread(), scenario.addresses.size)
 }
 
 // Returns the seconds in which a record's address really changes.

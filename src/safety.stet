@@ -5,7 +5,7 @@
 part proofs/safety
 
 import ./cache { AddressId, Habits, Seconds }
-import ./expiry { earliest_retirement }
+import ./expiry { follows_last_copy }
 import ./history { History, Period }
 import ./scenario { Scenario, Timetable }
 
@@ -77,8 +77,10 @@ pub proof fn earliest_retirement_is_exact(
   scenario: Scenario,
   histories: [History],
   address: AddressId,
+  earliest: Int?,
 ) {
-  spec earliest = earliest_retirement(histories, scenario.spread(), address)
+  require follows_last_copy(histories, scenario.spread(), address, earliest)
+
   claim match earliest {
     none => is_always_needed(scenario, histories, address)
     some(at) => is_earliest(scenario, histories, address, at)
@@ -89,6 +91,6 @@ pub proof fn earliest_retirement_is_exact(
       can_retire(scenario, histories, address, at) == (earliest is some(safe) and safe <= at)
     }
   } by {
-    is_exact_at(scenario, histories, address, at)
+    is_exact_at(scenario, histories, address, earliest, at)
   }
 }

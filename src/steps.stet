@@ -1,7 +1,7 @@
 // Lists a timetable as the steps that the registry takes, in order.
 import addr { Addr }
 import ./cache { AddressId }
-import ./expiry { earliest_retirement }
+import ./expiry { earliest_retirements }
 import ./safety { can_retire, earliest_retirement_is_exact, is_always_needed, is_earliest }
 import ./scenario { Scenario, Timetable }
 import ./span
@@ -20,12 +20,13 @@ pub fn list(scenario: Scenario, timetable: Timetable) -> List<Step> {
   var steps = List<Step>()
   for record, history in timetable.histories {
     name = scenario.records[record].label()
+    var lifetime_so_far = history.first().lifetime
     for change in history.changes() {
-      before = history.answer_at(change.at - 1)
       (kind, text) = match change.update {
         :move(address) => (Kind.move, "move {name} to {scenario.addresses[address]}")
         :set_lifetime(lifetime) => {
-          way: Kind = if lifetime < before.lifetime { :shorten } else { :lengthen }
+          way: Kind = if lifetime < lifetime_so_far { :shorten } else { :lengthen }
+          lifetime_so_far = lifetime
           (way, "{way.name} the lifetime of {name} to {span.format(lifetime)}")
         }
       }
@@ -50,18 +51,11 @@ type Verdict =
   | too_early(earliest: Int, early_by: Int)
   | safe(spare: Int)
 
-// Judges one of the registry's own retirements by the worst case, whatever the seed turned up.
-fn judge(scenario: Scenario, address: AddressId) -> Verdict {
-  require address < scenario.addresses.size
-
-  spec histories = scenario.timetable.histories
-  spec planned = scenario.timetable.retired_at[address]
-  claim if result is :safe(_) {
-    planned is some(at) and can_retire(scenario, histories, address, at)
-  }
-
-  // Every verdict is right to the second.
-  claim match result {
+// Whether it's right to the second.
+spec fn Verdict.is_right(self, scenario: Scenario, address: AddressId) -> Bool {
+  histories = scenario.timetable.histories
+  planned = scenario.timetable.retired_at.get(address) else return false
+  match self {
     :rightly_kept => planned is none and is_always_needed(scenario, histories, address)
     :still_needed => planned is not none and is_always_needed(scenario, histories, address)
     :never_retired(earliest) =>
@@ -72,15 +66,44 @@ fn judge(scenario: Scenario, address: AddressId) -> Verdict {
     :safe(spare) =>
       planned is some(at) and spare >= 0 and is_earliest(scenario, histories, address, at - spare)
   }
+}
 
-  proof earliest_retirement_is_exact(scenario, histories, address)
-  earliest = earliest_retirement(scenario.timetable.histories, scenario.spread(), address)
-  match (scenario.timetable.retired_at[address], earliest) {
+fn Verdict.new(planned: Int?, earliest: Int?) -> Verdict {
+  match (planned, earliest) {
     (none, none) => :rightly_kept
     (none, some(safe)) => :never_retired(safe)
     (some(_), none) => :still_needed
     (some(at), some(safe)) => if at < safe { :too_early(safe, safe - at) } else { :safe(at - safe) }
   }
+}
+
+// Judges the registry's own plan for each address by the worst case, whatever the seed turned up.
+fn judge(scenario: Scenario) -> List<Verdict> {
+  spec histories = scenario.timetable.histories
+  claim result.size == scenario.addresses.size
+  claim every address, verdict in result { verdict.is_right(scenario, address) }
+  claim every address, verdict in result {
+    if verdict is :safe(_) {
+      scenario.timetable.retired_at[address] is some(at)
+        and can_retire(scenario, histories, address, at)
+    }
+  }
+
+  timetable = scenario.timetable
+  earliest = earliest_retirements(timetable.histories, scenario.spread(), scenario.addresses.size)
+  prove every address in 0..earliest.size {
+    match earliest[address] {
+      none => is_always_needed(scenario, histories, address)
+      some(at) => is_earliest(scenario, histories, address, at)
+    }
+  } by {
+    earliest_retirement_is_exact(scenario, histories, address, earliest[address])
+  }
+
+  List.filled_by(
+    earliest.size,
+    address => Verdict(timetable.retired_at[address], earliest[address]),
+  )
 }
 
 // Returns none for an address that's rightly left in service.
@@ -104,16 +127,16 @@ fn Verdict.line(self, name: Addr) -> Text? {
 pub fn verdicts(scenario: Scenario) -> List<Text> {
   // Each address's verdict is there under its own name, and there's nothing else.
   claim every address, name in scenario.addresses {
-    if judge(scenario, address).line(name) is some(line) { result.has(line) }
+    if judge(scenario)[address].line(name) is some(line) { result.has(line) }
   }
 
   claim every line in result {
-    any address, name in scenario.addresses { judge(scenario, address).line(name) == line }
+    any address, name in scenario.addresses { judge(scenario)[address].line(name) == line }
   }
 
   var lines = List<Text>()
-  for address, name in scenario.addresses {
-    if judge(scenario, address).line(name) is some(line) { lines.push(line) }
+  for address, verdict in judge(scenario) {
+    if verdict.line(scenario.addresses[address]) is some(line) { lines.push(line) }
   }
 
   lines

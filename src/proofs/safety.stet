@@ -1,11 +1,15 @@
 part of safety
 
-proof fn is_exact_at(scenario: Scenario, histories: [History], address: AddressId, at: Int) {
-  require at >= 0
+proof fn is_exact_at(
+  scenario: Scenario,
+  histories: [History],
+  address: AddressId,
+  earliest: Int?,
+  at: Int,
+) {
+  require follows_last_copy(histories, scenario.spread(), address, earliest), at >= 0
 
-  claim if earliest_retirement(histories, scenario.spread(), address) returns earliest {
-    can_retire(scenario, histories, address, at) == (earliest is some(safe) and safe <= at)
-  }
+  claim can_retire(scenario, histories, address, at) == (earliest is some(safe) and safe <= at)
 
   if can_retire(scenario, histories, address, at) {
     prove every history in histories { history.latest.address != address } by {
