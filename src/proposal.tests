@@ -44,6 +44,32 @@ test "a lifetime is left alone if shortening it wouldn't help" {
   expect retirements(Sample { ..sample, groups }, :shortened_to(60)) == [1730, none]
 }
 
+fn with_a_second_record(address: Str, timetable: List<Text>) -> Sample {
+  records = """
+    \{"name": "ns.xx", "address": "192.0.2.1", "lifetime": 600},
+    \{"name": "www.xx", "address": "{address}", "lifetime": 600}
+    """
+  Sample { records, timetable }
+}
+
+test "a lifetime is left alone if the old address stays in service" {
+  sample = with_a_second_record("192.0.2.1", [move(1000, "192.0.2.2")])
+  expect lifetime_changes(sample, :shortened_to(60)).is_empty()
+}
+
+test "a lifetime is left alone for a move in the first second, when it's too late to help" {
+  sample = Sample { timetable: [move(0, "192.0.2.2")] }
+  expect lifetime_changes(sample, :shortened_to(60)).is_empty()
+}
+
+test "a lifetime is shortened later, or not at all, if another record holds the address up" {
+  (at, changes) = each((1200, [(660, 60), (1290, 600)].list()), (1540, []))
+  moves = [move(1000, "192.0.2.2"), move(at, "192.0.2.2", "www.xx")]
+  sample = with_a_second_record("192.0.2.1", moves)
+  expect lifetime_changes(sample, :shortened_to(60)) == changes
+  expect retirements(sample, :shortened_to(60)) == [at + 90, none]
+}
+
 test "a record that doesn't move keeps its timetabled lifetimes" {
   sample = Sample { timetable: [set_lifetime(5, 90)] }
   expect lifetime_changes(sample, each(:unshortened, :shortened_to(60))) == [(5, 90)]

@@ -72,6 +72,24 @@ test "a surge that fails lookups is passed over, unless they're tolerated" {
   expect proposed(Sample { ..tolerant, servers, groups }) == :shortened_to(1)
 }
 
+// Shortening www.xx would swamp the server, and its old address stays in service for mail.xx.
+test "a move that frees no address doesn't make another's retirement late" {
+  sample = Sample {
+    ..moving([move(1000, "192.0.2.8", "www.xx"), retire(1031, "192.0.2.1")]),
+    records: """
+      \{"name": "ns.xx", "address": "192.0.2.1", "lifetime": 600},
+      \{"name": "www.xx", "address": "192.0.2.9", "lifetime": 600, "share": 100},
+      \{"name": "mail.xx", "address": "192.0.2.9", "lifetime": 600}
+      """,
+    servers: `{"name": "a", "update_delay": 30, "capacity": 4}`,
+    groups: `{"name": "a", "resolvers": 50, "lookups_per_hour": 720}`,
+  }
+
+  study = Study(sample.scenario())
+  expect study.proposal().timetable.retired_at[0] == 1031
+  expect study.proposal().results.totals.failed() == 0
+}
+
 test "if every draft fails lookups, the proposal fails the fewest" {
   scores = [Score { failed: 9, delay: 0, queries: 0 }, Score { failed: 8, delay: 5, queries: 5 }]
   expect choose(scores, 0) == 1 and choose(scores, 8) == 1 and choose(scores, 9) == 0
