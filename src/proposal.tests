@@ -105,6 +105,28 @@ test "shortening just in time retires addresses as early as shortening at the st
     == earliest_retirements(short_throughout, scenario.spread(), scenario.addresses.size)
 }
 
+// Every second of a surge has to be paid for by an earlier retirement.
+test "no shortening could be a second later without putting off a retirement" (
+  world: SmallWorld,
+  short: Brief,
+) {
+  scenario = world.sample().scenario()
+  timetable = draft(scenario, :shortened_to(short))
+  for record, history in timetable.histories {
+    if world.move_times(record).is_empty() { continue }
+
+    for index, change in history.changes() {
+      if change.update != :set_lifetime(short) { continue }
+
+      var changes = history.changes(), histories = copy timetable.histories
+      changes[index].at += 1
+      histories[record] = History(history.first(), changes)
+      expect earliest_retirements(histories, scenario.spread(), scenario.addresses.size)
+        != timetable.retired_at
+    }
+  }
+}
+
 // Returns the seconds in which a record's address really changes.
 fn SmallWorld.move_times(self, record: Size) -> List<Int> {
   var address = Int(record), times = List<Int>()
