@@ -34,9 +34,10 @@
 - Names ignore ASCII case and a final dot.
 - Apart from "as timetabled", a safe timetable drops your lifetime changes for the records that move,
   and ends with the lifetimes that they began with. Records that don't move keep your changes.
-- A lifetime is shortened at the last second that doesn't put off the retirement, or at the start if
-  that has passed. It's restored when the last copy from before the move has expired. It's left alone
-  if the declared habits mean that shortening it wouldn't help.
+- A lifetime is shortened at the last second that doesn't put off a retirement, or at the start if
+  that has passed. It's restored when the old address is retired. It's left alone if shortening it
+  would bring no retirement forward: the declared habits undo it, the move is in the first second, or
+  the old address stays in service or is held up by a later move.
 - Delay is the total time that addresses stay past your retirements. For an old address that you never
   retire, it counts from the start, so the quickest timetable wins.
 - Safe timetables that come to the same steps are compared once, under the gentlest one's name.

@@ -4,7 +4,7 @@ part proofs/proposal
 
 import ./cache { CachedCopy, Seconds }
 import ./expiry { Spread, earliest_retirements }
-import ./history { Change, History }
+import ./history { Change, ChangeTime, History }
 import ./safety { earliest_retirement_is_exact, is_always_needed, is_earliest, is_prompt, is_safe }
 import ./scenario { Group, Scenario, Server, Timetable }
 
@@ -37,9 +37,8 @@ pub fn draft(scenario: Scenario, lifetimes: Lifetimes) -> Timetable {
   claim result.retired_at
     == earliest_retirements(result.histories, scenario.spread(), scenario.addresses.size)
 
-  spread = scenario.spread()
-  histories = scenario.timetable.histories.map(history => rework(history, lifetimes, spread))
-  retired_at = earliest_retirements(histories, spread, scenario.addresses.size)
+  histories = rework(scenario, lifetimes)
+  retired_at = earliest_retirements(histories, scenario.spread(), scenario.addresses.size)
 
   prove every address in 0..retired_at.size {
     match retired_at[address] {
@@ -75,57 +74,71 @@ pub proof fn no_visitor_is_sent_to_a_retired_address(
   }
 }
 
-fn rework(history: History, lifetimes: Lifetimes, spread: Spread) -> History {
-  claim keeps_moves(history, result)
+fn rework(scenario: Scenario, lifetimes: Lifetimes) -> List<History> {
+  claim result.size == scenario.timetable.histories.size
+  claim every record, history in scenario.timetable.histories {
+    keeps_moves(history, result[record])
+  }
 
-  moves = history.changes().filter(change => change.update is :move(_))
-  if moves.is_empty() { return history }
-
-  first = history.first()
+  histories = scenario.timetable.histories
   match lifetimes {
-    :as_timetabled => history
-    :unshortened => {
-      proof same_moves_give_same_addresses(history, moves)
-      History(first, moves)
-    }
+    :as_timetabled => histories
+    :unshortened => histories.map(history => with_lifetimes(history, []))
     :shortened_to(short) => {
-      var changes = copy moves
-      for window in short_windows(moves, first.lifetime, short, spread) {
-        changes.push(Change { at: window.from, update: :set_lifetime(short) })
-        changes.push(Change { at: window.until, update: :set_lifetime(first.lifetime) })
-      }
+      spread = scenario.spread()
+      short_throughout = histories.map(history => {
+        with_lifetimes(history, [(0, min(short, history.first().lifetime))])
+      })
 
-      proof same_moves_give_same_addresses(history, changes)
-      History(first, changes)
+      soonest = earliest_retirements(short_throughout, spread, scenario.addresses.size)
+      histories.map(history => shortened(history, short, soonest, spread))
     }
   }
 }
 
-data Window { from: Int, until: Int }
+// Puts these changes of lifetime in place of the timetabled ones, if the record moves.
+fn with_lifetimes(history: History, lifetimes: [(ChangeTime, Seconds)]) -> History {
+  claim keeps_moves(history, result)
+
+  var changes = history.changes().filter(change => change.update is :move(_))
+  if changes.is_empty() { return history }
+
+  for (at, lifetime) in lifetimes { changes.push(Change { at, update: :set_lifetime(lifetime) }) }
+  proof same_moves_give_same_addresses(history, changes)
+  History(history.first(), changes)
+}
+
+// Shortens a record's lifetime just where it has to be, for each address to go at its `soonest`.
+fn shortened(history: History, short: Seconds, soonest: [Int?], spread: Spread) -> History {
+  claim keeps_moves(history, result)
+
+  usual = history.first().lifetime
+  windows = short_windows(with_lifetimes(history, []), soonest, spread)
+  with_lifetimes(history, windows.flat_map(each => [(each.from, short), (each.until, usual)]))
+}
+
+data Window { from: ChangeTime, until: ChangeTime }
 
 // Returns the times when a record's lifetime is short. A window opens at the last second that
-// doesn't put off the retirement, which keeps the surge brief. It stays open until the old address
+// doesn't put off a retirement, which keeps the surge brief. It stays open until the old address
 // can go, so that until then the move can be undone quickly.
-fn short_windows(moves: [Change], usual: Seconds, short: Seconds, spread: Spread) -> List<Window> {
-  notice = notice_needed(usual, short, spread)
+fn short_windows(unshortened: History, soonest: [Int?], spread: Spread) -> List<Window> {
   var windows = List<Window>()
-  if notice <= 0 { return windows }
+  for index, period in unshortened.past {
+    retirement = soonest[period.answer.address] else continue
+    arrival = if index == 0 { 0 } else { unshortened.past[index - 1].until }
 
-  for move in moves {
-    from = max(move.at - notice, 0)  // It's too late to shorten anything before the start.
-    until = from + spread.slowest_delay() + spread.longest_use(usual)
+    // Each second that's taken off the period brings its last expiry a second forward.
+    overrun = spread.last_expiry(period) + 1 - retirement
+    from = max(period.until - overrun, arrival)
+    if from >= period.until { continue }
+
     if edit windows.last() is some(previous) and from <= previous.until {
-      previous.until = until
+      previous.until = max(previous.until, retirement)
     } else {
-      windows.push(Window { from, until })
+      windows.push(Window { from, until: retirement })
     }
   }
 
   windows
-}
-
-// Returns how long before a move a lifetime has to be shortened, for the last long copy to expire
-// no later than the last short one. It isn't positive if shortening wouldn't help.
-pub fn notice_needed(usual: Seconds, short: Seconds, spread: Spread) -> Int {
-  spread.longest_use(usual) - spread.longest_use(short)
 }

@@ -164,12 +164,12 @@ test "a draft's lifetimes are as NOTES.md says, second by second" (
       continue
     }
 
-    (long_use, short_use) = (world.longest_kept(usual), world.longest_kept(short))
+    long_use = world.longest_kept(usual)
     for now in -1..100 {
-      is_short = short_use < long_use and now >= 0 and moves.any(at => {
-        would_outlast_the_move = now + long_use >= at + short_use
-        all_have_expired = now >= slowest + max(at + short_use, long_use)
-        would_outlast_the_move and not all_have_expired
+      // It's short once a long copy would outlast its address, until that address has gone.
+      is_short = List.filled_by(now + 1, second => second).any(second => {
+        address = scenario.timetable.histories[record].answer_at(second).address
+        shortened.retired_at[address] is some(at) and now < at <= second + slowest + long_use
       })
 
       expect shortened.histories[record].answer_at(now).lifetime
