@@ -145,6 +145,21 @@ test "a short last column is averaged over its own seconds" {
   expect load_chart(printed).has("       80 ┤{"█".repeat(61)}")
 }
 
+// The load is steady at some 150 queries a second, of which the server drops most. Two minutes of
+// retries are still to come at the end, and the last column has just one second.
+test "retries after the end aren't charted as a surge" {
+  printed = report_on(Sample {
+    settings: `"duration": 601,`,
+    records: `{"name": "ns.xx", "address": "192.0.2.1", "lifetime": 0}`,
+    servers: `{"name": "a", "update_delay": 0, "capacity": 10}`,
+    groups: `{"name": "a", "resolvers": 50, "lookups_per_hour": 3600, "retry_after": 60}`,
+  })
+
+  expect numbers(printed_table(printed, "Server"), "Peak/s")[0] < 210
+  expect load_chart(printed)[1] == "      240 ┤"
+  expect printed.contains("Failed lookups in each 10s\n      600 ┤")
+}
+
 test "a proposed step that's after the end isn't marked on the chart" {
   printed = report_on(Sample {
     settings: `"duration": 60, "lifetimes_to_try": [],`,
