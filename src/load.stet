@@ -73,9 +73,28 @@ pub fn Timeline.seconds_in(self, column: Size) -> Int {
   min(@column_seconds, @duration - column * @column_seconds)
 }
 
-pub fn Timeline.count_query(edit self, now: Int) { @columns[@column_at(now)].load.count(now) }
+// Whether a second is one of those that a column stands for on a chart.
+spec fn Timeline.covers(self, column: Int, now: Int) -> Bool {
+  column * @column_seconds <= now < min((column + 1) * @column_seconds, @duration)
+}
 
-pub fn Timeline.count_failure(edit self, now: Int) { @columns[@column_at(now)].failed += 1 }
+pub fn Timeline.count_query(edit self, now: Int) {
+  // A column counts what happens in its own seconds, and nothing else.
+  claim every index, column in @columns {
+    column.load.queries
+      == (old @columns)[index].load.queries + if @covers(index, now) { 1 } else { 0 }
+  }
+
+  @columns[@column_at(now)].load.count(now)
+}
+
+pub fn Timeline.count_failure(edit self, now: Int) {
+  claim every index, column in @columns {
+    column.failed == (old @columns)[index].failed + if @covers(index, now) { 1 } else { 0 }
+  }
+
+  @columns[@column_at(now)].failed += 1
+}
 
 pub fn Timeline.queries(self) -> Int { @columns.sum(column => column.load.queries) }
 

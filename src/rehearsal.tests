@@ -85,6 +85,7 @@ data Counts {
   sent_to_retired: Int = 0,
   peak: Int = 0,
   failed_by_group: List<Int> = [0, 0],
+  by_second: List<(Int, Int)> = [],  // the queries and the failed lookups, until the end
 }
 
 fn first_model_copies(world: SmallWorld) -> Map<Question, ModelCopy> {
@@ -126,6 +127,7 @@ fn model(world: SmallWorld, duration: Int) -> Counts {
     }
 
     var received = [0, 0]
+    failed_before = counts.totals.failed()
     for lookup in waiting
         .filter(each => each.due.second == now)
         .sorted_by(each => each.due.fraction) {
@@ -174,6 +176,10 @@ fn model(world: SmallWorld, duration: Int) -> Counts {
     }
 
     counts.peak = max(counts.peak, received.sum())
+    if now < duration {
+      counts.by_second.push((received.sum(), counts.totals.failed() - failed_before))
+    }
+
     waiting.retain(each => each.due.second > now)
     for _, edit held in copies { held.seconds_left -= 1 }
   }
@@ -191,6 +197,7 @@ test "a rehearsal agrees with a plain model" (world: SmallWorld) {
     sent_to_retired: results.seen.sent_to_retired,
     peak: results.seen.timeline.peak(),
     failed_by_group: results.seen.groups.map(group => group.failed),
+    by_second: results.seen.timeline.columns.map(column => (column.load.queries, column.failed)),
   }
 
   // The charts and the table of groups add up to the same totals.
