@@ -27,7 +27,8 @@
 - Each query goes to a server that's chosen at random, so a resolver can get an old answer after a new one.
 - A new address works from the start. A retired one never comes back.
 - A failed lookup is counted under the cause of its last attempt, in the second of that attempt.
-- Lookups that are being retried at the end are followed until they end, in the charts' last column.
+- Lookups that are being retried at the end are followed until they end. The tables count those retries.
+  The charts stop at the end, and say how much they leave out.
 - A timetable may be in any order. Two moves or two lifetimes for one record in one second are refused,
   as is retiring an address twice, or one that no record ever has.
 - A step that sets an address or a lifetime to what it already is isn't listed, and has no effect.

@@ -42,11 +42,14 @@ pub fn ServerLoad.admit(edit self, now: Int, capacity: u32?) -> Bool {
 
 pub data Column { load: Meter, failed: Int = 0 }
 
+pub type Width = Int where it >= 1
+
 // The rehearsal, cut into equal spans of time for its charts.
 pub type Timeline {
   pub readonly duration: Int,
-  pub readonly column_seconds: Int,
+  pub readonly column_seconds: Width,
   pub readonly columns: List<Column>,
+  pub readonly after_end: Column,  // for the lookups that are still being retried at the end
 }
 
 const max_columns = 68  // With its labels, a chart then fits in a terminal of 80 characters.
@@ -61,12 +64,17 @@ pub fn Timeline.new(duration: Int) -> Timeline {
 
   least = duration.ceil_div(max_columns)
   column_seconds = round_widths.first_where(width => width >= least) else least.round_up(86_400)
-  columns = List.filled(duration.ceil_div(column_seconds), Column { load: Meter() })
-  Timeline { duration, column_seconds, columns }
+  empty = Column { load: Meter() }
+  columns = List.filled(duration.ceil_div(column_seconds), empty)
+  Timeline { duration, column_seconds, columns, after_end: empty }
 }
 
-// Lookups that are still being retried at the end belong to the last column.
-pub fn Timeline.column_at(self, now: Int) -> Size { min(now, @duration - 1) / @column_seconds }
+// Returns none after the end.
+pub fn Timeline.column_at(self, now: Int) -> Size? {
+  require now >= 0
+
+  if now < @duration { now / @column_seconds } else { none }
+}
 
 // The last column may be shorter than the others.
 pub fn Timeline.seconds_in(self, column: Size) -> Int {
@@ -85,7 +93,8 @@ pub fn Timeline.count_query(edit self, now: Int) {
       == (old @columns)[index].load.queries + if @covers(index, now) { 1 } else { 0 }
   }
 
-  @columns[@column_at(now)].load.count(now)
+  edit column = if @column_at(now) is some(index) { @columns[index] } else { @after_end }
+  column.load.count(now)
 }
 
 pub fn Timeline.count_failure(edit self, now: Int) {
@@ -93,12 +102,17 @@ pub fn Timeline.count_failure(edit self, now: Int) {
     column.failed == (old @columns)[index].failed + if @covers(index, now) { 1 } else { 0 }
   }
 
-  @columns[@column_at(now)].failed += 1
+  edit column = if @column_at(now) is some(index) { @columns[index] } else { @after_end }
+  column.failed += 1
 }
 
-pub fn Timeline.queries(self) -> Int { @columns.sum(column => column.load.queries) }
+pub fn Timeline.queries(self) -> Int {
+  @columns.sum(column => column.load.queries) + @after_end.load.queries
+}
 
-pub fn Timeline.peak(self) -> Int {
+pub fn Timeline.peak(self) -> Int { max(@charted_peak(), @after_end.load.peak) }
+
+pub fn Timeline.charted_peak(self) -> Int {
   @columns.map(column => column.load.peak).max() else panic("a timeline has a column")
 }
 

@@ -20,12 +20,15 @@ test "columns cover the duration exactly" (extra: u32) {
 
 expect Timeline(100 * 86_400).column_seconds == 2 * 86_400
 
-test "events are counted in their column, and late ones in the last" {
+test "events are counted in their column, and late ones apart" {
   var timeline = Timeline(600)
   for now in [9, 10, 10, 19, 700] { timeline.count_query(now) }
   timeline.count_failure(700)
   expect timeline.column_seconds == 10
   expect timeline.columns[0].load.queries == 1 and timeline.columns[1].load.queries == 3
-  expect timeline.columns[59].load.queries == 1 and timeline.columns[59].failed == 1
-  expect timeline.queries() == 5 and timeline.peak() == 2
+  expect timeline.after_end.load.queries == 1 and timeline.after_end.failed == 1
+  expect timeline.queries() == 5 and timeline.peak() == 2 and timeline.most_failed() == 0
+
+  for now in [700, 700] { timeline.count_query(now) }
+  expect timeline.peak() == 3 and timeline.charted_peak() == 2
 }

@@ -202,7 +202,8 @@ test "a rehearsal agrees with a plain model" (world: SmallWorld) {
 
   // The charts and the table of groups add up to the same totals.
   seen = results.seen
-  expect seen.timeline.columns.sum(column => column.failed) == results.totals.failed()
+  expect seen.timeline.columns.sum(column => column.failed) + seen.timeline.after_end.failed
+    == results.totals.failed()
   expect seen.groups.sum(group => group.lookups) == results.totals.started
   expect seen.groups.sum(group => group.queries)
     == seen.timeline.queries()

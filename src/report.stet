@@ -109,9 +109,11 @@ fn Page.step_table(self, listed: [Step]) -> Text {
 
 fn Page.rehearsal(self, results: Results, listed: [Step]) -> List<Text> {
   timeline = results.seen.timeline
-  marks = listed
-    .filter(step => step.at < timeline.duration)
-    .map(step => Mark { column: timeline.column_at(step.at), letter: step.kind.letter })
+  marks = listed.filter_map(step => Mark {
+    column: try timeline.column_at(step.at),
+    letter: step.kind.letter,
+  })
+
   var parts: List<Text> = [outcomes(results), @load_chart(timeline, marks)]
   if results.totals.failed() > 0 { parts.push(@failure_chart(timeline, marks)) }
   parts + [@group_table(results), @server_table(results)]
@@ -144,7 +146,7 @@ fn Page.load_chart(self, timeline: Timeline, marks: List<Mark>) -> Text {
     Bar { value: F64(load.queries) / F64(timeline.seconds_in(column)), peak: F64(load.peak) }
   })
 
-  top = @shared_top(load_rows, each => each.peak())
+  top = @shared_top(load_rows, each => each.charted_peak())
   limit = @total_capacity()
   drawing = Chart {
     bars,
@@ -162,7 +164,13 @@ fn Page.load_chart(self, timeline: Timeline, marks: List<Mark>) -> Text {
     text.add("           S shorten, M move, L lengthen, R retire, * several\n")
   }
 
-  text
+  text + uncharted(timeline.after_end.load.queries, "query", "queries")
+}
+
+fn uncharted(count: Int, one: Str, several: Str) -> Text {
+  if count == 0 { return "" }
+
+  "Not charted: {count.with_noun(one, several)} in retries after the end.\n"
 }
 
 // Returns none if any server has no limit.
@@ -182,6 +190,7 @@ fn Page.failure_chart(self, timeline: Timeline, marks: List<Mark>) -> Text {
   }
 
   "Failed lookups in each {span.format(timeline.column_seconds)}\n{drawing.draw()}"
+    + uncharted(timeline.after_end.failed, "failed lookup", "failed lookups")
 }
 
 fn Page.group_table(self, results: Results) -> Text {

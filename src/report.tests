@@ -38,6 +38,11 @@ fn check_rehearsal(section: Str, results: Results) {
   expect numbers(servers, "Peak/s") == results.seen.servers.map(server => server.meter.peak)
   expect numbers(servers, "Dropped") == results.seen.servers.map(server => server.dropped)
 
+  after_end = results.seen.timeline.after_end
+  notes = section.lines().filter_map(line => line.strip_prefix("Not charted: "))
+  expect notes.map(note => number(note.cut(' ').0))
+    == [after_end.load.queries, after_end.failed].filter(count => count > 0)
+
   expect section.contains("Failed lookups in each") == (numbers(groups, "Failed").sum() > 0)
 }
 
@@ -157,7 +162,7 @@ test "retries after the end aren't charted as a surge" {
 
   expect numbers(printed_table(printed, "Server"), "Peak/s")[0] < 210
   expect load_chart(printed)[1] == "      240 ┤"
-  expect printed.contains("Failed lookups in each 10s\n      600 ┤")
+  expect printed.contains("Failed lookups in each 10s\n      800 ┤")
 }
 
 test "a proposed step that's after the end isn't marked on the chart" {

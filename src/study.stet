@@ -155,7 +155,9 @@ spec fn total_delay(proposed: [Int?], wanted: [Int?]) -> Int {
 fn Candidate.score(self, scenario: Scenario) -> Score {
   claim result.failed == @results.totals.failed_at_retired + @results.totals.failed_without_reply
   claim result.delay == total_delay(@timetable.retired_at, scenario.timetable.retired_at)
-  claim result.queries == @results.seen.timeline.columns.sum(column => column.load.queries)
+  spec timeline = @results.seen.timeline
+  claim result.queries
+    == timeline.columns.sum(column => column.load.queries) + timeline.after_end.load.queries
 
   var delay = 0
   for address, retired_at in @timetable.retired_at {
