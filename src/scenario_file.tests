@@ -133,6 +133,16 @@ test "records, servers and groups are checked" {
     == "servers[0].name: must be a printable name"
 }
 
+// A visitor who's given ::ffff:192.0.2.1 goes to 192.0.2.1, so that couldn't be retired safely.
+test "an IPv4 address can't be passed off as a different, IPv6 one" {
+  reason = "must not be an IPv4 address in IPv6 form"
+  mapped = each("::ffff:192.0.2.1", "0:0:0:0:0:FFFF:c000:201")
+  expect complaint(Sample { records: dual_stack.replace("2001:db8::1", mapped) })
+    == "records[1].address: {reason}"
+  expect complaint(Sample { records: dual_stack, timetable: [move(1, mapped)] })
+    == "timetable[0].address: {reason}"
+}
+
 // A habit that was skipped would make the proposed retirement too early.
 test "a misspelled or contradictory habit is refused" {
   group = `{"name": "a", "resolvers": 1, "lookups_per_hour": 1, `
