@@ -32,7 +32,7 @@
 - A timetable may be in any order. Two moves or two lifetimes for one record in one second are refused,
   as is retiring an address twice, or one that no record ever has.
 - A step that sets an address or a lifetime to what it already is isn't listed, and has no effect.
-- Names ignore ASCII case and a final dot.
+- Names ignore ASCII case and a final dot. An IPv4 address in IPv6 form, as in `::ffff:192.0.2.1`, is refused.
 - Apart from "as timetabled", a safe timetable drops your lifetime changes for the records that move,
   and ends with the lifetimes that they began with. Records that don't move keep your changes.
 - A lifetime is shortened at the last second that doesn't put off a retirement, or at the start if

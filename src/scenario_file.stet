@@ -14,6 +14,9 @@ pub data Invalid { path: Text, reason: Text }
 type Name = Text
   where not it.is_blank() and printf.replace_control_chars(it) == it, "must be a printable name"
 
+// Visitors to ::ffff:192.0.2.1 go to 192.0.2.1, but the two would be retired separately.
+type Address = Addr where it.unmapped() == it, "must not be an IPv4 address in IPv6 form"
+
 type Wait = Span where it.seconds >= 1, "must be at least a second"
 
 // A step can be a few centuries after the start, and no date past the year 9999 can be printed.
@@ -31,7 +34,7 @@ data ScenarioEntry is Json {
   tolerated_failures: Size = 0,
 }
 
-data RecordEntry { name: Name, address: Addr, lifetime: Span, share: Count = 1 }
+data RecordEntry { name: Name, address: Address, lifetime: Span, share: Count = 1 }
 data ServerEntry { name: Name, update_delay: Span, capacity: u32? }
 
 data GroupEntry {
@@ -50,8 +53,8 @@ type Step = set_lifetime(LifetimeStep) | move(MoveStep) | retire(RetireStep)
 Step is Json { tag = :member("action") }
 
 data LifetimeStep { at: Span, name: Name, type: Text?, lifetime: Span }
-data MoveStep { at: Span, name: Name, address: Addr }
-data RetireStep { at: Span, address: Addr }
+data MoveStep { at: Span, name: Name, address: Address }
+data RetireStep { at: Span, address: Address }
 
 fn Step.at(self) -> Int {
   match self {
@@ -135,7 +138,7 @@ fn GroupEntry.group(self) -> Group {
 type Draft {
   records: List<DraftRecord> = [],
   record_ids: Map<(Text, RecordType), Size> = Map(),
-  address_ids: Map<Addr, AddressId> = Map(),
+  address_ids: Map<Address, AddressId> = Map(),
   retirements: Map<AddressId, Int> = Map(),
 }
   // Each address that a record ever has is one of the scenario's.
@@ -160,7 +163,7 @@ fn type_of(address: Addr) -> RecordType {
   if address is :v4(_) { :a } else { :aaaa }
 }
 
-fn Draft.address_id(edit self, address: Addr) -> AddressId {
+fn Draft.address_id(edit self, address: Address) -> AddressId {
   next_id = @address_ids.size
   @address_ids.get_or_insert(address, next_id)
 }
