@@ -17,6 +17,18 @@ test "a chart has bars, peaks, a ruled limit, a time axis and marks" {
   ]
 }
 
+test "a label of ten million doesn't push its row out of line" {
+  bars = [0.0, 12e6].map(value => Bar { value })
+  marks = [Mark { column: 1, letter: "R" }]
+  expect Chart { bars, column_seconds: 1, rows: 2, top: 12_000_000, marks }.draw().lines() == [
+    "12,000,000 ┤ █",
+    " 6,000,000 ┤ █",
+    "         0 └┬─",
+    "            0s",
+    "             R",
+  ]
+}
+
 expect round_top(0, 8) == 8
 expect round_top(57, 8) == 64
 
