@@ -29,6 +29,17 @@ test "a label of ten million doesn't push its row out of line" {
   ]
 }
 
+type Digits = Int where 0 <= it <= 17
+
+test "a bar stands over its own tick and its own mark, on any scale" (digits: Digits, factor: u8) {
+  top = round_top(10.pow(digits) / 255 * factor, 4)
+  marks = [Mark { column: 0, letter: "R" }]
+  lines = Chart { bars: [Bar { value: F64(top) }], column_seconds: 1, rows: 4, top, marks }.draw()
+    .lines()
+    .map(line => line.trim_suffix("s").char_count())
+  expect lines.size == 7 and lines.all(width => width == lines[0])
+}
+
 expect round_top(0, 8) == 8
 expect round_top(57, 8) == 64
 
