@@ -16,7 +16,7 @@ pub data Chart {
   marks: List<Mark> = [],
 }
 
-const label_width = 9
+const least_label_width = 9
 const eighths: [Str; 9] = [" ", "▁", "▂", "▃", "▄", "▅", "▆", "▇", "█"]
 const columns_per_tick = 12
 
@@ -36,7 +36,7 @@ pub fn Chart.draw(self) -> Text {
   var lines = List<Text>()
   for row in reverse 0..@rows { lines.push(@draw_row(row)) }
 
-  var axis = "0".pad_start(label_width) + " └", times = " ".repeat(label_width + 2)
+  var axis = "0".pad_start(@label_width()) + " └", times = " ".repeat(@label_width() + 2)
   for column in 0..@bars.size {
     is_tick = column % columns_per_tick == 0
     axis.add(if is_tick { "┬" } else { "─" })
@@ -51,11 +51,13 @@ pub fn Chart.draw(self) -> Text {
   lines.map(line => "{line.trim_end()}\n").join("")
 }
 
+fn Chart.label_width(self) -> Size { max(@top.with_commas().size, least_label_width) }
+
 fn Chart.draw_row(self, row: Size) -> Text {
   step = @top / @rows
   (low, high) = (row * step, (row + 1) * step)
   is_ruled = @limit is some(limit) and low < limit <= high
-  var line = high.with_commas().pad_start(label_width) + " ┤"
+  var line = high.with_commas().pad_start(@label_width()) + " ┤"
   for bar in @bars {
     // Rounding up keeps even one failure in sight beside thousands.
     filled = ((bar.value - F64(low)) / F64(step) * 8.0).ceil().to_int_clamped(0, 8)
@@ -77,7 +79,7 @@ fn Chart.draw_row(self, row: Size) -> Text {
 
 // A column with different marks gets a star.
 fn Chart.draw_marks(self) -> Text {
-  var line = " ".repeat(label_width + 2)
+  var line = " ".repeat(@label_width() + 2)
   for column in 0..@bars.size {
     letters = @marks.filter(mark => mark.column == column).map(mark => mark.letter)
     line.add(match letters {

@@ -52,7 +52,7 @@ pub type Timeline {
   pub readonly after_end: Column,  // for the lookups that are still being retried at the end
 }
 
-const max_columns = 68  // With its labels, a chart then fits in a terminal of 80 characters.
+const max_columns = 68  // With labels below 100 million, a chart then fits in 80 characters.
 
 // Widths that make round numbers on a time axis. After these come whole days.
 const round_widths = [
