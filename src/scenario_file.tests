@@ -116,6 +116,8 @@ test "a time that couldn't be rehearsed or printed is refused" {
   expect complaint(Sample { settings: `"duration": 0,` }) == "duration: must be at least a second"
   expect complaint(Sample { settings: `"start": "9000-01-01T00:00:00Z",` })
     == "start: must be before the year 9000"
+  expect complaint(Sample { settings: `"start": "0000-01-01T00:00:00+14:00",` })
+    == "start: must not be before the year 0"
 
   groups = `{"name": "a", "resolvers": 1, "lookups_per_hour": 1, "retry_after": 0}`
   expect complaint(Sample { groups }) == "resolver_groups[0].retry_after: must be at least a second"
