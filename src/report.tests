@@ -174,6 +174,24 @@ test "a proposed step that's after the end isn't marked on the chart" {
   expect load_chart(sections(printed)[1]).last_items(2)[0].trim() == "M"
 }
 
+test "a start is refused, or each step is printed at the start plus its own time" {
+  day = each("0000-01-01", "1969-12-31", "2028-02-28", "8999-12-31", "9999-12-31")
+  start = "{day}T{each("00:00:00", "23:59:59")}{each("Z", "+14:00", "-12:00")}"
+  sample = Sample {
+    settings: "\"start\": \"{start}\", \"duration\": 60, \"lifetimes_to_try\": [],",
+    timetable: [move(10, "192.0.2.2")],
+  }
+
+  printed = report_on(sample) catch e {
+    expect e.path == "start" and (day == "0000-01-01" or day >= "8999")
+    return
+  }
+
+  ["10m40s", shown, "retire", _] = printed.lines().last_items(1)[0].words().list()
+    else panic("the report ends with the retirement")
+  expect time.parse(shown) is some(moment) and time.parse(start) == moment - 640s
+}
+
 const two_moves: [u8] = embed "golden/two_moves.json"
 const two_moves_report: [u8] = embed "golden/two_moves.txt"
 
