@@ -19,8 +19,10 @@ type Address = Addr where it.unmapped() == it, "must not be an IPv4 address in I
 
 type Wait = Span where it.seconds >= 1, "must be at least a second"
 
-// A step can be a few centuries after the start, and no date past the year 9999 can be printed.
-type Start = Moment where time.date(it).year < 9000, "must be before the year 9000"
+// Only dates in the years 0 to 9999 can be printed, and a step can be centuries after the start.
+const year_zero = Moment.from_seconds(-62_167_219_200)
+type Date = Moment where it >= year_zero, "must not be before the year 0"
+type Start = Date where time.date(it).year < 9000, "must be before the year 9000"
 
 data ScenarioEntry is Json {
   start: Start?,
