@@ -157,6 +157,16 @@ spec fn World.keeps_copies(self, before: Caches, asked: Question, now: Int) -> B
   }
 }
 
+// The address of the resolver's copy, if that's still fresh.
+spec fn World.fresh_address(self, question: Question, now: Int) -> AddressId? {
+  cached = try @caches.held(question)
+  if now < cached.stale_at { cached.address } else { none }
+}
+
+spec fn is_in_service(timetable: Timetable, address: AddressId, now: Int) -> Bool {
+  not (timetable.retired_at.get(address) is some(some(at)) and at <= now)
+}
+
 spec fn expires_in_time(timetable: Timetable, cached: CachedCopy) -> Bool {
   if timetable.retired_at.get(cached.address) is some(some(at)) {
     cached.stale_at < at and cached.expires_at < at
@@ -182,6 +192,13 @@ fn World.carry_on(edit self, take lookup: Lookup, now: Int, edit ledger: Ledger)
     @is_safe() and ledger.totals.failed_at_retired == old ledger.totals.failed_at_retired
   }
 
+  // With a fresh copy, no server is asked, and that copy's address decides how the attempt goes.
+  claim if (old self).fresh_address((old lookup).question, now) is some(address) {
+    identical(@seen.servers, old @seen.servers)
+      and (ledger.totals.answered > old ledger.totals.answered)
+        == is_in_service(@timetable, address, now)
+  }
+
   outcome = @attempt(lookup.question, now)
   if outcome is :failed(_) {
     retries = @scenario.groups[lookup.question.group].retries
@@ -201,6 +218,15 @@ fn World.carry_on(edit self, take lookup: Lookup, now: Int, edit ledger: Ledger)
 fn World.attempt(edit self, question: Question, now: Int) -> Outcome {
   claim @keeps_copies(old @caches, question, now)
   claim if (old self).is_safe() { @is_safe() and result != :failed(:retired_address) }
+  claim if (old self).fresh_address(question, now) is some(address) {
+    identical(@seen.servers, old @seen.servers)
+      and result
+        == if is_in_service(@timetable, address, now) {
+          :answered
+        } else {
+          :failed(:retired_address)
+        }
+  }
 
   address = @resolve(question, now) else return :failed(:no_reply)
   if not @timetable.is_retired(address, now) { return :answered }
@@ -221,8 +247,8 @@ fn World.resolve(edit self, question: Question, now: Int) -> AddressId? {
   }
 
   // A fresh copy is used without asking again, whatever has been published since.
-  claim if (old @caches).held(question) is some(cached) and now < cached.stale_at {
-    result == cached.address and identical(self, old self)
+  claim if (old self).fresh_address(question, now) is some(address) {
+    result == address and identical(self, old self)
   }
 
   held = @caches.get(question)
