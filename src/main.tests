@@ -52,6 +52,37 @@ test "the seed decides the report" with scenarios {
   })
 }
 
+// A thorough run damages this in many ways, and none of them may crash the tool.
+test "a file with every member is rehearsed" with scenarios {
+  sample = Sample {
+    settings: """
+      "start": "2027-03-01T00:00:00+02:00", "duration": "2m", "seed": -3,
+      "lifetimes_to_try": [0, "5s"], "tolerated_failures": 9,
+      """,
+    records: """
+      \{"name": "ns.xx", "address": "192.0.2.1", "lifetime": "1m17s", "share": 3},
+      \{"name": "NS.xx.", "address": "2001:db8::1", "lifetime": 20}
+      """,
+    servers: `{"name": "a", "update_delay": "2s", "capacity": 1}`,
+    groups: """
+      \{"name": "a", "resolvers": 3, "lookups_per_hour": 90.5, "min_lifetime": 3, "max_lifetime": 80,
+      "serve_stale": 4, "retries": 1, "retry_after": 3, "forgets_dead_address": true}
+      """,
+    timetable: [
+      `{"at": 9, "action": "set_lifetime", "name": "ns.xx", "type": "AAAA", "lifetime": 7}`,
+      move(40, "192.0.2.2"),
+      move(40, "2001:db8::2"),
+      retire(50, "192.0.2.1"),
+    ],
+  }
+
+  with_tool(() => {
+    printed = run_command("-", input: sample.json()).stdout
+    expect printed.contains("UNSAFE: 192.0.2.1 is retired 1m13s too early. It's safe from 2m3s.")
+    expect printed.contains("2001:db8::1 is never retired. It could go at 53s.")
+  })
+}
+
 test "each kind of mistake has its exit code" with scenarios {
   with_tool(() => {
     expect run_command("-", input: Sample { servers: "" }.json())
