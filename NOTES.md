@@ -3,11 +3,24 @@
 ## Open questions
 - **Does a move change where resolvers send their own queries?** The spec speaks of visitors who
   are sent to retired addresses, so a record is taken to be where visitors go. The registry's
-  servers hand out the records, and can be reached throughout.
+  servers hand out the records, and can be reached throughout. So a copy of a name server's address
+  in the root zone isn't rehearsed, and it could outlast a retirement that's called safe. To allow for
+  it, add a server with the root's delay and a group whose `min_lifetime` is the root's lifetime.
 - **May a proposal reschedule a move?** It's taken not to. It only chooses lifetimes and
   retirements, even where a later move would help.
 - **How is a surge weighed against a late retirement?** The spec doesn't say. Failed lookups come
-  first, then keeping to the timetable's retirements, and then the number of queries.
+  first, then keeping to the timetable's retirements, and then the number of queries. By default one
+  failure in one seed's sample outweighs any delay.
+- **Should a proposal end with the lifetime that your timetable ends with?** For a record that moves,
+  it may end with the first one, with no warning. If the record starts at 3h and you raise it to 2d after
+  the move, "cut to 15m" goes back to 3h for good. It could keep your last lifetime, or warn you.
+- **Should a lifetime be shortened for a retirement that would be on time anyway?** Each safe timetable
+  uses one short lifetime, for every record whose old address can then go sooner, even if you timetabled
+  that retirement much later. Aiming at your own dates would make less of a surge, and retire later.
+- **May a name have several addresses of one kind?** A second A or AAAA record is refused, though DNS
+  allows it. Giving each its own name keeps the retirements right, but splits up the queries.
+- **How large a zone must fit?** Memory grows with resolvers times records (see README.md), so a whole
+  country's zone doesn't. Keeping only the copies that exist would take less, and be slower.
 
 ## Rules that must always hold
 1. Shortening a record's lifetime never affects copies already handed out.
@@ -44,4 +57,6 @@
 - Safe timetables that come to the same steps are compared once, under the gentlest one's name.
 - With no `duration`, a rehearsal lasts a tenth longer than the slowest timetable takes to settle, at
   least an hour, and a whole number of chart columns.
+- A `duration` can cut the charts' last column short. Its load is averaged over its own seconds, and its
+  failures are just those of its own seconds.
 - Bars round up, so that one failure is still visible. A timetable with no failures has no chart of them.
