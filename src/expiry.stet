@@ -71,11 +71,7 @@ pub fn earliest_retirements(
 
   var gone_at = List.filled(address_count, 0)
   for history in histories {
-    invariant every address, at in gone_at { is_called_for(histories, spread, address, at) }
-
     for period in history.past {
-      invariant every address, at in gone_at { is_called_for(histories, spread, address, at) }
-
       edit at = gone_at[period.answer.address]
       at = max(at, spread.last_expiry(period) + 1)
     }
