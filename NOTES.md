@@ -6,6 +6,7 @@
   servers hand out the records, and can be reached throughout. So a copy of a name server's address
   in the root zone isn't rehearsed, and it could outlast a retirement that's called safe. To allow for
   it, add a server with the root's delay and a group whose `min_lifetime` is the root's lifetime.
+  That server then takes a share of the queries, so judge the load without it.
 - **May a proposal reschedule a move?** It's taken not to. It only chooses lifetimes and
   retirements, even where a later move would help.
 - **How is a surge weighed against a late retirement?** The spec doesn't say. Failed lookups come
