@@ -38,7 +38,7 @@ pub spec fn follows_last_copy(
 ) -> Bool {
   is_in_use = histories.any(history => history.latest.address == address)
   at = retirement else return is_in_use
-  not is_in_use and is_called_for(histories, spread, address, at) and every history in histories {
+  not is_in_use and is_required(histories, spread, address, at) and every history in histories {
     every period in history.past {
       if period.answer.address == address { gone_by(spread, period) <= at }
     }
@@ -46,7 +46,7 @@ pub spec fn follows_last_copy(
 }
 
 // Whether it's no later than some copy requires.
-spec fn is_called_for(histories: [History], spread: Spread, address: AddressId, at: Int) -> Bool {
+spec fn is_required(histories: [History], spread: Spread, address: AddressId, at: Int) -> Bool {
   at == 0 or any history in histories {
     any period in history.past {
       period.answer.address == address and gone_by(spread, period) == at
@@ -78,10 +78,8 @@ pub fn earliest_retirements(
   }
 
   in_use = Set.of(histories.map(history => history.latest.address))
-  List.filled_by(address_count, address => if in_use.has(address) {
-    none
-  } else {
-    gone_at[address]
+  List.filled_by(address_count, address => {
+    if in_use.has(address) { none } else { gone_at[address] }
   })
 }
 
