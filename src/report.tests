@@ -1,4 +1,4 @@
-import ./samples { Sample, move }
+import ./samples { Sample, move, retire, set_lifetime }
 import ./scenario_file
 import ./small_worlds { SmallWorld }
 
@@ -175,21 +175,94 @@ test "a proposed step that's after the end isn't marked on the chart" {
 }
 
 test "a start is refused, or each step is printed at the start plus its own time" {
-  day = each("0000-01-01", "1969-12-31", "2028-02-28", "8999-12-31", "9999-12-31")
-  start = "{day}T{each("00:00:00", "23:59:59")}{each("Z", "+14:00", "-12:00")}"
+  date = each("0000-01-01", "1969-12-31", "2028-02-28", "8999-12-31", "9999-12-31")
+  start = "{date}T{each("00:00:00", "23:59:59")}{each("Z", "+14:00", "-12:00")}"
   sample = Sample {
     settings: "\"start\": \"{start}\", \"duration\": 60, \"lifetimes_to_try\": [],",
     timetable: [move(10, "192.0.2.2")],
   }
 
   printed = report_on(sample) catch e {
-    expect e.path == "start" and (day == "0000-01-01" or day >= "8999")
+    expect e.path == "start" and (date == "0000-01-01" or date >= "8999")
     return
   }
 
   ["10m40s", shown, "retire", _] = printed.lines().last_items(1)[0].words().list()
     else panic("the report ends with the retirement")
   expect time.parse(shown) is some(moment) and time.parse(start) == moment - 640s
+}
+
+const minute = 60
+const hour = 3600
+const day = 86_400
+
+// Record n is nsn.nic.xx, at 192.0.2.n. The slowest server is 10m behind, and there's no traffic.
+fn registry(lifetimes: [Str], lifetimes_to_try: Str, timetable: List<Text>) -> Sample {
+  records = List.filled_by(lifetimes.size, index => """
+    \{"name": "ns{index + 1}.nic.xx", "address": "192.0.2.{index + 1}",
+    "lifetime": "{lifetimes[index]}"}
+    """)
+
+  Sample {
+    settings: "\"lifetimes_to_try\": [{lifetimes_to_try}],",
+    records: records.join(", "),
+    servers: `{"name": "capital", "update_delay": "5s"}, {"name": "island", "update_delay": "10m"}`,
+    groups: `{"name": "ISPs", "resolvers": 100, "lookups_per_hour": 0}`,
+    timetable,
+  }
+}
+
+// Returns each timetable that's compared, with its last retirement, and then all that's printed
+// after the proposal's tables.
+fn advice(sample: Sample) -> Text {
+  printed = report_on(sample)
+  compared = printed_table(printed, "Lifetimes")[1..].map(row => "{row[0]}: {row[1]}")
+  blocks = sections(printed)[1].trim().split_text("\n\n")
+  servers = blocks.find_where(block => block.starts_with("Server  ")) else panic("it's printed")
+  "{compared.join("\n")}\n\n{blocks[servers + 1..].join("\n\n")}"
+}
+
+test "a lifetime that's raised after the move is restored first, and then raised on time" {
+  sample = registry(["3h"], `"15m"`, [
+    move(day, "198.51.100.1", "ns1.nic.xx"),
+    retire(day + hour, "192.0.2.1"),
+    set_lifetime(day + 12 * hour, 2 * day, "ns1.nic.xx"),
+  ])
+
+  expect advice(sample) == """
+    not shortened: 1d3h10m
+    * cut to 15m: 1d25m
+
+    21h15m  shorten the lifetime of ns1.nic.xx A to 15m
+    1d      move ns1.nic.xx A to 198.51.100.1
+    1d25m   lengthen the lifetime of ns1.nic.xx A to 3h
+    1d25m   retire 192.0.2.1
+    1d12h   lengthen the lifetime of ns1.nic.xx A to 2d
+    """
+}
+
+test "a lasting lifetime that's due before the shortening ends takes the place of restoring" {
+  sample = registry(["3h", "3h"], `"15m"`, [
+    move(day, "198.51.100.1", "ns1.nic.xx"),
+    set_lifetime(day + 5 * minute, hour, "ns1.nic.xx"),
+    set_lifetime(2 * hour, 2 * day, "ns2.nic.xx"),
+    move(day, "198.51.100.2", "ns2.nic.xx"),
+  ])
+
+  expect advice(sample) == """
+    not shortened: 1d3h10m
+    as timetabled: 3d10m
+    * cut to 15m: 1d25m
+
+    21h15m  shorten the lifetime of ns1.nic.xx A to 15m
+    21h15m  shorten the lifetime of ns2.nic.xx A to 15m
+    1d      move ns1.nic.xx A to 198.51.100.1
+    1d      move ns2.nic.xx A to 198.51.100.2
+    1d25m   lengthen the lifetime of ns1.nic.xx A to 1h
+    1d25m   lengthen the lifetime of ns2.nic.xx A to 2d
+    1d25m   retire 192.0.2.1
+    1d25m   retire 192.0.2.2
+    """
 }
 
 const two_moves: [u8] = embed "golden/two_moves.json"
