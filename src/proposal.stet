@@ -32,8 +32,27 @@ pub spec fn keeps_the_rules(scenario: Scenario, timetable: Timetable) -> Bool {
     }
 }
 
+// Whether a record is left with a lifetime that's shorter than its first, and that it has had ever
+// since a move.
+spec fn ends_in_preparation(history: History) -> Bool {
+  history.latest.lifetime < history.first().lifetime and any before_move: Int {
+    history.answer_at(before_move).address != history.latest.address and every time: Int {
+      time <= before_move or history.answer_at(time).lifetime == history.latest.lifetime
+    }
+  }
+}
+
+spec fn ends_with_lasting_lifetime(timetabled: History, drafted: History) -> Bool {
+  lasting = if ends_in_preparation(timetabled) { timetabled.first() } else { timetabled.latest }
+  drafted.latest.lifetime == lasting.lifetime
+}
+
 pub fn draft(scenario: Scenario, lifetimes: Lifetimes) -> Timetable {
   claim keeps_the_rules(scenario, result)
+  claim every record, history in scenario.timetable.histories {
+    lifetimes == :as_timetabled or ends_with_lasting_lifetime(history, result.histories[record])
+  }
+
   claim result.retired_at
     == earliest_retirements(result.histories, scenario.spread(), scenario.addresses.size)
 

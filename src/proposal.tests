@@ -140,6 +140,21 @@ fn SmallWorld.move_times(self, record: Size) -> List<Int> {
   times
 }
 
+// Returns the lasting lifetime of a record that moves, and the second that was timetabled for it.
+fn SmallWorld.lasting(self, record: Size) -> (Int, Int) {
+  first = @lifetimes[record]
+  var lifetime = first, set_at = 0
+  for change in @changes().filter(each => each.record == record).sorted_by(each => each.at) {
+    if change.update is :set_lifetime(next) and next != lifetime {
+      lifetime = next
+      set_at = change.at
+    }
+  }
+
+  was_preparation = lifetime < first and @move_times(record).any(at => set_at <= at)
+  if was_preparation { (first, 0) } else { (lifetime, set_at) }
+}
+
 fn SmallWorld.longest_kept(self, lifetime: Int) -> Int {
   [one, other] = @groups.map(group => {
     lifetime.clamp(group.floor, group.floor + group.cap_above_floor) + group.stale
@@ -164,17 +179,28 @@ test "a draft's lifetimes are as NOTES.md says, second by second" (
       continue
     }
 
+    // It's short once a long copy would outlast its address, until that address has gone.
     long_use = world.longest_kept(usual)
-    for now in -1..100 {
-      // It's short once a long copy would outlast its address, until that address has gone.
-      is_short = List.filled_by(now + 1, second => second).any(second => {
-        address = scenario.timetable.histories[record].answer_at(second).address
-        shortened.retired_at[address] is some(at) and now < at <= second + slowest + long_use
-      })
+    seconds = List.filled_by(100, second => second)
+    short_seconds = seconds.filter(now => seconds[..now + 1].any(second => {
+      address = scenario.timetable.histories[record].answer_at(second).address
+      shortened.retired_at[address] is some(at) and now < at <= second + slowest + long_use
+    }))
 
+    (lasting, set_at) = world.lasting(record)
+    for now in -1..100 {
+      is_due = now >= set_at and moves.all(at => at <= now)
+      expect unshortened.histories[record].answer_at(now).lifetime
+        == if is_due { lasting } else { usual }
+
+      is_lasting = is_due and short_seconds.all(second => second < now)
       expect shortened.histories[record].answer_at(now).lifetime
-        == if is_short { short } else { usual }
-      expect unshortened.histories[record].answer_at(now).lifetime == usual
+        == if is_lasting { lasting } else if short_seconds.has(now) { short } else { usual }
+    }
+
+    // Nothing but its steps tells it from another draft, or it could be compared twice.
+    for history in [unshortened.histories[record], shortened.histories[record]] {
+      expect History(history.first(), history.changes()) == history
     }
   }
 }
