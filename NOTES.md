@@ -12,9 +12,6 @@
 - **How is a surge weighed against a late retirement?** The spec doesn't say. Failed lookups come
   first, then keeping to the timetable's retirements, and then the number of queries. By default one
   failure in one seed's sample outweighs any delay.
-- **Should a proposal end with the lifetime that your timetable ends with?** For a record that moves,
-  it may end with the first one, with no warning. If the record starts at 3h and you raise it to 2d after
-  the move, "cut to 15m" goes back to 3h for good. It could keep your last lifetime, or warn you.
 - **Should a lifetime be shortened for a retirement that would be on time anyway?** Each safe timetable
   uses one short lifetime, for every record whose old address can then go sooner, even if you timetabled
   that retirement much later. Aiming at your own dates would make less of a surge, and retire later.
@@ -47,12 +44,15 @@
   as is retiring an address twice, or one that no record ever has.
 - A step that sets an address or a lifetime to what it already is isn't listed, and has no effect.
 - Names ignore ASCII case and a final dot. An IPv4 address in IPv6 form, as in `::ffff:192.0.2.1`, is refused.
-- Apart from "as timetabled", a safe timetable drops your lifetime changes for the records that move,
-  and ends with the lifetimes that they began with. Records that don't move keep your changes.
+- A record's lasting lifetime is the one that your timetable leaves it with. But if that's shorter than
+  its first, and was set no later than its last move, it was only preparation, and the first is the lasting one.
+- Apart from "as timetabled", a safe timetable drops your other lifetime changes for a record that moves.
+  It takes its lasting lifetime at the latest of the second that you timetabled, its last move, and the end
+  of its last shortening, where it takes the place of restoring. Records that don't move keep your changes.
 - A lifetime is shortened at the last second that doesn't put off a retirement, or at the start if
-  that has passed. It's restored when the old address is retired. It's left alone if shortening it
-  would bring no retirement forward: the declared habits undo it, the move is in the first second, or
-  the old address stays in service or is held up by a later move.
+  that has passed. The first lifetime is restored when the old address is retired. It's left alone if
+  shortening it would bring no retirement forward: the declared habits undo it, the move is in the first
+  second, or the old address stays in service or is held up by a later move.
 - Delay is the total time that addresses stay past your retirements. For an old address that you never
   retire, it counts from the start, so the quickest timetable wins.
 - Safe timetables that come to the same steps are compared once, under the gentlest one's name.

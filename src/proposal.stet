@@ -102,7 +102,7 @@ fn rework(scenario: Scenario, lifetimes: Lifetimes) -> List<History> {
   histories = scenario.timetable.histories
   match lifetimes {
     :as_timetabled => histories
-    :unshortened => histories.map(history => with_lifetimes(history, []))
+    :unshortened => histories.map(history => with_lasting_lifetime(history, []))
     :shortened_to(short) => {
       spread = scenario.spread()
       short_throughout = histories.map(history => {
@@ -127,13 +127,36 @@ fn with_lifetimes(history: History, lifetimes: [(ChangeTime, Seconds)]) -> Histo
   History(history.first(), changes)
 }
 
+// Returns the lifetime that a record is meant to end with, and the second from which it can have
+// it, or none if it doesn't move. That's never before its last move, so it changes no retirement.
+fn lasting_lifetime(history: History) -> (ChangeTime, Seconds)? {
+  (past, first, latest) = (history.past, history.first(), history.latest)
+  moved_at = try past.last_where(period => period.answer.address != latest.address)?.until
+  set_at = past.last_where(period => period.answer.lifetime != latest.lifetime)?.until else 0
+  was_preparation = latest.lifetime < first.lifetime and set_at <= moved_at
+  (max(set_at, moved_at), if was_preparation { first.lifetime } else { latest.lifetime })
+}
+
+// Follows these changes of lifetime with the lasting one. It waits for the last of them, and takes
+// its place if they'd be in the same second.
+fn with_lasting_lifetime(history: History, lifetimes: [(ChangeTime, Seconds)]) -> History {
+  claim keeps_moves(history, result)
+
+  (due, lasting) = lasting_lifetime(history) else return history
+  from = max(due, lifetimes.map(((at, _)) => at).max() else 0)
+  with_lifetimes(history, lifetimes.filter(((at, _)) => at < from) + [(from, lasting)])
+}
+
 // Shortens a record's lifetime just where it has to be, for each address to go at its `soonest`.
 fn shortened(history: History, short: Seconds, soonest: [Int?], spread: Spread) -> History {
   claim keeps_moves(history, result)
 
   usual = history.first().lifetime
   windows = short_windows(with_lifetimes(history, []), soonest, spread)
-  with_lifetimes(history, windows.flat_map(each => [(each.from, short), (each.until, usual)]))
+  with_lasting_lifetime(history, windows.flat_map(each => [
+    (each.from, short),
+    (each.until, usual),
+  ]))
 }
 
 data Window { from: ChangeTime, until: ChangeTime }

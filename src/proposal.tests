@@ -75,6 +75,20 @@ test "a record that doesn't move keeps its timetabled lifetimes" {
   expect lifetime_changes(sample, each(:unshortened, :shortened_to(60))) == [(5, 90)]
 }
 
+test "a lasting lifetime that's the short one just carries on" {
+  sample = Sample { timetable: [move(1000, "192.0.2.2"), set_lifetime(1001, 60)] }
+  expect lifetime_changes(sample, :unshortened) == [(1001, 60)]
+  expect lifetime_changes(sample, :shortened_to(60)) == [(460, 60)]
+}
+
+test "a step that changes nothing neither makes a lifetime last nor puts it off" {
+  prepared = [set_lifetime(500, 90), move(1000, "192.0.2.2"), set_lifetime(2000, 90)]
+  expect lifetime_changes(Sample { timetable: prepared }, :unshortened).is_empty()
+
+  lowered = [move(1000, "192.0.2.2"), set_lifetime(1500, 90), move(2000, "192.0.2.2")]
+  expect lifetime_changes(Sample { timetable: lowered }, :unshortened) == [(1500, 90)]
+}
+
 test "a draft keeps every move, and sends no visitor to a retired address" (
   world: SmallWorld,
   short: Brief,
@@ -113,10 +127,12 @@ test "no shortening could be a second later without putting off a retirement" (
   scenario = world.sample().scenario()
   timetable = draft(scenario, :shortened_to(short))
   for record, history in timetable.histories {
-    if world.move_times(record).is_empty() { continue }
-
+    last_move = world.move_times(record).last() else continue
     for index, change in history.changes() {
       if change.update != :set_lifetime(short) { continue }
+
+      // The lasting lifetime may happen to be the short one.
+      if change.at >= last_move and world.lasting(record).0 == short { continue }
 
       var changes = history.changes(), histories = copy timetable.histories
       changes[index].at += 1
