@@ -265,6 +265,33 @@ test "a lasting lifetime that's due before the shortening ends takes the place o
     """
 }
 
+test "a short lifetime that was only preparation isn't kept, and the report says so" {
+  sample = registry(["1d", "1d"], `"15m"`, [
+    set_lifetime(20 * hour, 5 * minute, "ns1.nic.xx"),
+    move(day, "198.51.100.1", "ns1.nic.xx"),
+    set_lifetime(day, hour, "ns2.nic.xx"),
+    move(day, "198.51.100.2", "ns2.nic.xx"),
+  ])
+
+  expect advice(sample) == """
+    not shortened: 2d10m
+    as timetabled: 2d10m
+    * cut to 15m: 1d25m
+
+    15m    shorten the lifetime of ns1.nic.xx A to 15m
+    15m    shorten the lifetime of ns2.nic.xx A to 15m
+    1d     move ns1.nic.xx A to 198.51.100.1
+    1d     move ns2.nic.xx A to 198.51.100.2
+    1d25m  lengthen the lifetime of ns1.nic.xx A to 1d
+    1d25m  lengthen the lifetime of ns2.nic.xx A to 1d
+    1d25m  retire 192.0.2.1
+    1d25m  retire 192.0.2.2
+
+    ns1.nic.xx A ends with a lifetime of 1d, not the 5m that you timetabled.
+    ns2.nic.xx A ends with a lifetime of 1d, not the 1h that you timetabled.
+    """
+}
+
 const two_moves: [u8] = embed "golden/two_moves.json"
 const two_moves_report: [u8] = embed "golden/two_moves.txt"
 
