@@ -136,3 +136,32 @@ test "the printed proposal is safe to the second when it's given back" (world: S
   verdicts = steps.verdicts(followed)
   expect verdicts.all(line => line.ends_with("is retired safely, with 0s to spare."))
 }
+
+test "the printed proposal leaves each record with our lifetime, or says that it doesn't" (
+  world: SmallWorld,
+) {
+  sample = Sample { ..world.sample(), settings: `"duration": 100, "lifetimes_to_try": [0, 3],` }
+  scenario = sample.scenario()
+  printed = report.write(scenario, Study(scenario))
+  followed = Sample { ..sample, timetable: printed_proposal(printed) }.scenario()
+
+  var warnings = List<Text>()
+  for record, history in scenario.timetable.histories {
+    ours = span.format(history.latest.lifetime)
+    proposed = span.format(followed.timetable.histories[record].latest.lifetime)
+    if proposed == ours { continue }
+
+    warnings.push(
+      "r{record} A ends with a lifetime of {proposed}, not the {ours} that you timetabled."
+    )
+  }
+
+  // They end the last paragraph, after any lines about retirements, and appear nowhere else.
+  last_paragraph = printed.split_text("\n\n").last_items(1)[0].lines()
+  about_retirements =
+    printed.lines().count(line => line.starts_with("Keep ") or line.starts_with("Don't retire "))
+  expect printed.lines().count(line => line.contains(" ends with ")) == warnings.size
+  if not warnings.is_empty() {
+    expect last_paragraph[about_retirements..].join("\n") == warnings.join("\n")
+  }
+}
