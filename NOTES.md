@@ -29,6 +29,8 @@
    record still ends up at.
 5. A proposal leaves our moves as we timetabled them.
 6. The same scenario and seed give the same report, and all timetables face the same lookups.
+7. A proposal leaves every record with the lifetime that our timetable leaves it with, or else tells us
+   that it doesn't.
 
 ## Other rules
 - A copy that's handed out in second t with lifetime L is fresh until t + L - 1, and expires at t + L,
@@ -49,6 +51,8 @@
 - Apart from "as timetabled", a safe timetable drops your other lifetime changes for a record that moves.
   It takes its lasting lifetime at the latest of the second that you timetabled, its last move, and the end
   of its last shortening, where it takes the place of restoring. Records that don't move keep your changes.
+- Each record that the proposal leaves with another lifetime than yours gets a line, in the file's order,
+  after the "Keep" and "Don't retire" lines.
 - A lifetime is shortened at the last second that doesn't put off a retirement, or at the start if
   that has passed. The first lifetime is restored when the old address is retired. It's left alone if
   shortening it would bring no retirement forward: the declared habits undo it, the move is in the first

@@ -28,15 +28,17 @@ test "a timetable is listed, judged and charted" with scenarios {
   })
 }
 
-test "the report ends with the proposal's steps" with scenarios {
+test "the report ends with the proposal's steps and its cautions" with scenarios {
   with_tool(() => {
     printed = run_command("move.json").stdout
     expect printed.lines().filter(line => line.starts_with("* cut to")).size == 1
-    expect printed.lines().last_items(4) == [
+    expect printed.lines().last_items(6) == [
       "1m      2027-03-01T00:01:00Z  shorten the lifetime of ns.xx A to 1m",
       "10m     2027-03-01T00:10:00Z  move ns.xx A to 192.0.2.2",
       "11m30s  2027-03-01T00:11:30Z  lengthen the lifetime of ns.xx A to 10m",
       "11m30s  2027-03-01T00:11:30Z  retire 192.0.2.1",
+      "",
+      "ns.xx A ends with a lifetime of 10m, not the 1m that you timetabled.",
     ]
   })
 }

@@ -1,9 +1,9 @@
 // Lists a timetable as the steps that the registry takes, in order.
 import addr { Addr }
-import ./cache { AddressId }
+import ./cache { AddressId, Seconds }
 import ./expiry { earliest_retirements }
 import ./safety { can_retire, earliest_retirement_is_exact, is_always_needed, is_earliest }
-import ./scenario { Scenario, Timetable }
+import ./scenario { Record, Scenario, Timetable }
 import ./span
 
 // Steps in the same second are listed in this order.
@@ -142,8 +142,14 @@ pub fn verdicts(scenario: Scenario) -> List<Text> {
   lines
 }
 
-// Points out each timetabled retirement that a proposal can't keep to.
+// Points out each timetabled retirement that a proposal can't keep to, and then each record that it
+// leaves with another lifetime.
 pub fn cautions(scenario: Scenario, proposal: Timetable) -> List<Text> {
+  claim every record, history in scenario.timetable.histories {
+    (proposed, wanted) = (proposal.histories[record].latest.lifetime, history.latest.lifetime)
+    proposed == wanted or result.has(lifetime_caution(scenario.records[record], proposed, wanted))
+  }
+
   var lines = List<Text>()
   for address, retired_at in scenario.timetable.retired_at {
     wanted = retired_at else continue
@@ -156,5 +162,17 @@ pub fn cautions(scenario: Scenario, proposal: Timetable) -> List<Text> {
     }
   }
 
+  for record, history in scenario.timetable.histories {
+    (proposed, wanted) = (proposal.histories[record].latest.lifetime, history.latest.lifetime)
+    if proposed != wanted {
+      lines.push(lifetime_caution(scenario.records[record], proposed, wanted))
+    }
+  }
+
   lines
+}
+
+fn lifetime_caution(record: Record, proposed: Seconds, wanted: Seconds) -> Text {
+  "{record.label()} ends with a lifetime of {span.format(proposed)}, "
+    + "not the {span.format(wanted)} that you timetabled."
 }

@@ -110,3 +110,4 @@ away             30s           2       3        4
 9m10s  retire 192.0.2.1
 
 Keep 192.0.2.1 for 2m10s longer than you timetabled.
+ns.xx A ends with a lifetime of 5m, not the 5s that you timetabled.
