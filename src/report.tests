@@ -292,6 +292,74 @@ test "a short lifetime that was only preparation isn't kept, and the report says
     """
 }
 
+test "a lifetime is shortened for an address that's a second late or never retired, and no other" {
+  sample = registry(["6h", "6h", "6h"], `"1h", "15m"`, [
+    move(day, "198.51.100.1", "ns1.nic.xx"),
+    move(day, "198.51.100.2", "ns2.nic.xx"),
+    move(day, "198.51.100.3", "ns3.nic.xx"),
+    retire(day + 6 * hour + 10 * minute, "192.0.2.1"),
+    retire(day + 6 * hour + 10 * minute - 1, "192.0.2.2"),
+  ])
+
+  expect advice(sample) == """
+    not shortened: 1d6h10m
+    cut to 1h: 1d6h10m
+    * cut to 15m: 1d6h10m
+
+    18h15m   shorten the lifetime of ns2.nic.xx A to 15m
+    18h15m   shorten the lifetime of ns3.nic.xx A to 15m
+    1d       move ns1.nic.xx A to 198.51.100.1
+    1d       move ns2.nic.xx A to 198.51.100.2
+    1d       move ns3.nic.xx A to 198.51.100.3
+    1d25m    lengthen the lifetime of ns2.nic.xx A to 6h
+    1d25m    lengthen the lifetime of ns3.nic.xx A to 6h
+    1d25m    retire 192.0.2.2
+    1d25m    retire 192.0.2.3
+    1d6h10m  retire 192.0.2.1
+    """
+}
+
+test "an address is on time if putting off a raise until the move is enough" {
+  sample = registry(["3h"], `"1h", "15m"`, [
+    set_lifetime(12 * hour, 2 * day, "ns1.nic.xx"),
+    move(day, "198.51.100.1", "ns1.nic.xx"),
+    retire(2 * day, "192.0.2.1"),
+  ])
+
+  expect advice(sample) == """
+    * not shortened: 1d3h10m
+    as timetabled: 3d10m
+
+    1d       move ns1.nic.xx A to 198.51.100.1
+    1d       lengthen the lifetime of ns1.nic.xx A to 2d
+    1d3h10m  retire 192.0.2.1
+    """
+}
+
+test "a record that leaves two addresses is shortened just for the late one" {
+  sample = registry(["6h"], `"15m"`, [
+    move(day, "198.51.100.1", "ns1.nic.xx"),
+    retire(day + hour, "192.0.2.1"),
+    set_lifetime(day + 12 * hour, day, "ns1.nic.xx"),
+    move(2 * day, "198.51.100.2", "ns1.nic.xx"),
+    retire(2 * day + 12 * hour, "198.51.100.1"),
+  ])
+
+  expect advice(sample) == """
+    not shortened: 2d6h10m
+    as timetabled: 3d10m
+    * cut to 15m: 2d6h10m
+
+    18h15m   shorten the lifetime of ns1.nic.xx A to 15m
+    1d       move ns1.nic.xx A to 198.51.100.1
+    1d25m    lengthen the lifetime of ns1.nic.xx A to 6h
+    1d25m    retire 192.0.2.1
+    2d       move ns1.nic.xx A to 198.51.100.2
+    2d       lengthen the lifetime of ns1.nic.xx A to 1d
+    2d6h10m  retire 198.51.100.1
+    """
+}
+
 const two_moves: [u8] = embed "golden/two_moves.json"
 const two_moves_report: [u8] = embed "golden/two_moves.txt"
 

@@ -9,6 +9,15 @@ grep -qF 'UNSAFE: 192.0.2.1 is retired 20h40m too early.' report
 # The timetables are rehearsed on several cores, which must make no difference.
 "$PROGRAM" - < "$example" | diff report -
 
+# A second move, whose old address is on time anyway, brings no surge that could hold up the first.
+sed '/"timetable": \[/a\
+{"at": "3d", "action": "move", "name": "ns2.nic.xx", "address": "198.51.100.2"},\
+{"at": "7d", "action": "retire", "address": "192.0.2.2"},
+' "$example" | "$PROGRAM" - > report
+grep -q '^3d2h40m .* retire 192.0.2.1$' report
+grep -q '^4d40m .* retire 192.0.2.2$' report
+[ "$(grep -cF 'the lifetime of ns2.nic.xx' report)" -eq 0 ]
+
 # A report that can't be written is an error, where there's a device that's always full.
 if [ -w /dev/full ]; then
   status=0
