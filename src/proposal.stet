@@ -2,7 +2,7 @@
 // restore it, and when to retire each old address.
 part proofs/proposal
 
-import ./cache { CachedCopy, Seconds }
+import ./cache { AddressId, CachedCopy, Seconds }
 import ./expiry { Spread, earliest_retirements }
 import ./history { Change, ChangeTime, History }
 import ./safety { earliest_retirement_is_exact, is_always_needed, is_earliest, is_prompt, is_safe }
@@ -90,6 +90,44 @@ pub proof fn no_visitor_is_sent_to_a_retired_address(
       and CachedCopy(answer, group.habits, asked_at) returns cached
       and (now == asked_at or cached.is_fresh(now) or cached.is_usable(now)) {
     cached.address < timetable.retired_at.size and not timetable.is_retired(cached.address, now)
+  }
+}
+
+// Whether we retire the address, and this timetable retires it in that second or sooner.
+spec fn is_on_time(scenario: Scenario, timetable: Timetable, address: AddressId) -> Bool {
+  scenario.timetable.retired_at.get(address) is some(some(wanted))
+    and timetable.retired_at.get(address) is some(some(at))
+    and at <= wanted
+}
+
+pub proof fn no_cut_makes_an_address_late(scenario: Scenario, short: Seconds, address: AddressId) {
+  claim if draft(scenario, :unshortened) returns uncut
+      and draft(scenario, :shortened_to(short)) returns cut
+      and is_on_time(scenario, uncut, address) {
+    is_on_time(scenario, cut, address)
+  }
+}
+
+// A cut only changes a record's lifetime while an address that it has had is waiting to be retired,
+// and wouldn't be on time without one.
+pub proof fn nothing_is_cut_for_an_address_that_is_on_time(
+  scenario: Scenario,
+  short: Seconds,
+  record: Size,
+  now: Int,
+) {
+  require record < scenario.records.size
+
+  claim if draft(scenario, :unshortened) returns uncut
+      and draft(scenario, :shortened_to(short)) returns cut
+      and cut.histories[record].answer_at(now) != uncut.histories[record].answer_at(now) {
+    any earlier: Int {
+      address = scenario.timetable.histories[record].answer_at(earlier).address
+      earlier <= now
+        and not is_on_time(scenario, uncut, address)
+        and cut.retired_at.get(address) is some(some(at))
+        and now < at
+    }
   }
 }
 

@@ -104,27 +104,63 @@ test "a draft keeps every move, and sends no visitor to a retired address" (
   expect rehearse(scenario, timetable, 90).seen.sent_to_retired == 0
 }
 
-test "shortening just in time retires addresses as early as shortening at the start" (
+// For each address, how long after "not shortened" it's retired, in place of the world's own plan.
+type Margin = Int where -2 <= it <= 2
+type Margins = [Margin?; 4]
+
+// Few of a world's own retirements are on time, and fewer are within a second of it.
+fn SmallWorld.with_margins(self, margins: Margins) -> Scenario {
+  scenario = @sample().scenario()
+  var timetable = copy scenario.timetable
+  for address, retired_at in draft(scenario, :unshortened).retired_at {
+    if retired_at is some(at) and margins[address] is some(margin) {
+      timetable.retired_at[address] = max(at + margin, 0)
+    }
+  }
+
+  Scenario { ..scenario, timetable }
+}
+
+// Returns the addresses that the scenario retires, and that this draft retires no later.
+fn on_time_in(timetable: Timetable, scenario: Scenario) -> List<Int> {
+  List.filled_by(scenario.addresses.size, address => address).filter(address => {
+    wanted = scenario.timetable.retired_at[address] else return false
+    timetable.retired_at[address] is some(at) and at <= wanted
+  })
+}
+
+test "an address stays on time, or else goes as early as if it were shortened at the start" (
   world: SmallWorld,
+  margins: Margins,
   short: Brief,
 ) {
-  scenario = world.sample().scenario()
+  scenario = world.with_margins(margins)
   short_throughout = scenario.timetable.histories.map(history => {
     moves = history.changes().filter(change => change.update is :move(_))
     lifetime = min(short, history.first().lifetime)
     History(history.first(), moves + [Change { at: 0, update: :set_lifetime(lifetime) }])
   })
 
-  expect draft(scenario, :shortened_to(short)).retired_at
-    == earliest_retirements(short_throughout, scenario.spread(), scenario.addresses.size)
+  on_time = on_time_in(draft(scenario, :unshortened), scenario)
+  shortened = draft(scenario, :shortened_to(short))
+  soonest = earliest_retirements(short_throughout, scenario.spread(), scenario.addresses.size)
+  for address, retired_at in shortened.retired_at {
+    if on_time.has(address) {
+      expect on_time_in(shortened, scenario).has(address)
+    } else {
+      expect retired_at == soonest[address]
+    }
+  }
 }
 
-// Every second of a surge has to be paid for by an earlier retirement.
-test "no shortening could be a second later without putting off a retirement" (
+// Every second of a surge has to be paid for by an earlier retirement, and one that's wanted.
+test "no shortening could be a second later without putting off an address that isn't on time" (
   world: SmallWorld,
+  margins: Margins,
   short: Brief,
 ) {
-  scenario = world.sample().scenario()
+  scenario = world.with_margins(margins)
+  on_time = on_time_in(draft(scenario, :unshortened), scenario)
   timetable = draft(scenario, :shortened_to(short))
   for record, history in timetable.histories {
     last_move = world.move_times(record).last() else continue
@@ -137,8 +173,9 @@ test "no shortening could be a second later without putting off a retirement" (
       var changes = history.changes(), histories = copy timetable.histories
       changes[index].at += 1
       histories[record] = History(history.first(), changes)
-      expect earliest_retirements(histories, scenario.spread(), scenario.addresses.size)
-        != timetable.retired_at
+      var later = earliest_retirements(histories, scenario.spread(), scenario.addresses.size)
+      for address in on_time { later[address] = timetable.retired_at[address] }
+      expect later != timetable.retired_at
     }
   }
 }
@@ -181,11 +218,13 @@ fn SmallWorld.longest_kept(self, lifetime: Int) -> Int {
 
 test "a draft's lifetimes are as NOTES.md says, second by second" (
   world: SmallWorld,
+  margins: Margins,
   short: Brief,
 ) {
-  scenario = world.sample().scenario()
+  scenario = world.with_margins(margins)
   slowest = max(world.servers[0].delay, world.servers[1].delay)
   (unshortened, shortened) = (draft(scenario, :unshortened), draft(scenario, :shortened_to(short)))
+  on_time = on_time_in(unshortened, scenario)
   expect draft(scenario, :as_timetabled).histories == scenario.timetable.histories
   for record, usual in world.lifetimes {
     moves = world.move_times(record)
@@ -195,12 +234,13 @@ test "a draft's lifetimes are as NOTES.md says, second by second" (
       continue
     }
 
-    // It's short once a long copy would outlast its address, until that address has gone.
+    // It's short once a long copy would outlast an address that isn't on time, until that has gone.
     long_use = world.longest_kept(usual)
     seconds = List.filled_by(100, second => second)
     short_seconds = seconds.filter(now => seconds[..now + 1].any(second => {
       address = scenario.timetable.histories[record].answer_at(second).address
-      shortened.retired_at[address] is some(at) and now < at <= second + slowest + long_use
+      at = shortened.retired_at[address] else return false
+      not on_time.has(address) and now < at <= second + slowest + long_use
     }))
 
     (lasting, set_at) = world.lasting(record)
