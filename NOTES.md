@@ -12,9 +12,6 @@
 - **How is a surge weighed against a late retirement?** The spec doesn't say. Failed lookups come
   first, then keeping to the timetable's retirements, and then the number of queries. By default one
   failure in one seed's sample outweighs any delay.
-- **Should a lifetime be shortened for a retirement that would be on time anyway?** Each safe timetable
-  uses one short lifetime, for every record whose old address can then go sooner, even if you timetabled
-  that retirement much later. Aiming at your own dates would make less of a surge, and retire later.
 - **May a name have several addresses of one kind?** A second A or AAAA record is refused, though DNS
   allows it. Giving each its own name keeps the retirements right, but splits up the queries.
 - **How large a zone must fit?** Memory grows with resolvers times records (see README.md), so a whole
@@ -31,6 +28,8 @@
 6. The same scenario and seed give the same report, and all timetables face the same lookups.
 7. A proposal leaves every record with the lifetime that our timetable leaves it with, or else tells us
    that it doesn't.
+8. No lifetime is cut for an address that would go on time without that, and such an address is still
+   on time in every "cut to" timetable.
 
 ## Other rules
 - A copy that's handed out in second t with lifetime L is fresh until t + L - 1, and expires at t + L,
@@ -57,6 +56,9 @@
   that has passed. The first lifetime is restored when the old address is retired. It's left alone if
   shortening it would bring no retirement forward: the declared habits undo it, the move is in the first
   second, or the old address stays in service or is held up by a later move.
+- An address is on time if your timetable retires it, and "not shortened" retires it in that second or
+  sooner. Nothing is shortened for it, and it's still retired as soon as that's safe. Any other address is
+  made to go as soon as the short lifetime allows, even if that's well before you timetabled it.
 - Delay is the total time that addresses stay past your retirements. For an old address that you never
   retire, it counts from the start, so the quickest timetable wins.
 - Safe timetables that come to the same steps are compared once, under the gentlest one's name.

@@ -140,17 +140,34 @@ fn rework(scenario: Scenario, lifetimes: Lifetimes) -> List<History> {
   histories = scenario.timetable.histories
   match lifetimes {
     :as_timetabled => histories
-    :unshortened => histories.map(history => with_lasting_lifetime(history, []))
+    :unshortened => none_shortened(scenario)
     :shortened_to(short) => {
       spread = scenario.spread()
-      short_throughout = histories.map(history => {
-        with_lifetimes(history, [(0, min(short, history.first().lifetime))])
-      })
-
-      soonest = earliest_retirements(short_throughout, spread, scenario.addresses.size)
-      histories.map(history => shortened(history, short, soonest, spread))
+      targets = target_retirements(scenario, short)
+      histories.map(history => shortened(history, short, targets, spread))
     }
   }
+}
+
+fn none_shortened(scenario: Scenario) -> List<History> {
+  scenario.timetable.histories.map(history => with_lasting_lifetime(history, []))
+}
+
+// Returns the soonest that a short lifetime lets each address go. It's none if there's no call to
+// shorten anything for it, because it stays in service or is on time anyway.
+fn target_retirements(scenario: Scenario, short: Seconds) -> List<Int?> {
+  (spread, address_count) = (scenario.spread(), scenario.addresses.size)
+  short_throughout = scenario.timetable.histories.map(history => {
+    with_lifetimes(history, [(0, min(short, history.first().lifetime))])
+  })
+
+  var targets = earliest_retirements(short_throughout, spread, address_count)
+  for address, unhurried in earliest_retirements(none_shortened(scenario), spread, address_count) {
+    wanted = scenario.timetable.retired_at[address] else continue
+    if unhurried is some(at) and at <= wanted { targets[address] = none }
+  }
+
+  targets
 }
 
 // Puts these changes of lifetime in place of the timetabled ones, if the record moves.
@@ -185,16 +202,14 @@ fn with_lasting_lifetime(history: History, lifetimes: [(ChangeTime, Seconds)]) -
   with_lifetimes(history, lifetimes.filter(((at, _)) => at < from) + [(from, lasting)])
 }
 
-// Shortens a record's lifetime just where it has to be, for each address to go at its `soonest`.
-fn shortened(history: History, short: Seconds, soonest: [Int?], spread: Spread) -> History {
+// Shortens a record's lifetime just where it has to be, for each address to go at its target.
+fn shortened(history: History, short: Seconds, targets: [Int?], spread: Spread) -> History {
   claim keeps_moves(history, result)
 
   usual = history.first().lifetime
-  windows = short_windows(with_lifetimes(history, []), soonest, spread)
-  with_lasting_lifetime(history, windows.flat_map(each => [
-    (each.from, short),
-    (each.until, usual),
-  ]))
+  windows = short_windows(with_lifetimes(history, []), targets, spread)
+  lifetimes = windows.flat_map(each => [(each.from, short), (each.until, usual)])
+  with_lasting_lifetime(history, lifetimes)
 }
 
 data Window { from: ChangeTime, until: ChangeTime }
@@ -202,10 +217,10 @@ data Window { from: ChangeTime, until: ChangeTime }
 // Returns the times when a record's lifetime is short. A window opens at the last second that
 // doesn't put off a retirement, which keeps the surge brief. It stays open until the old address
 // can go, so that until then the move can be undone quickly.
-fn short_windows(unshortened: History, soonest: [Int?], spread: Spread) -> List<Window> {
+fn short_windows(unshortened: History, targets: [Int?], spread: Spread) -> List<Window> {
   var windows = List<Window>()
   for index, period in unshortened.past {
-    retirement = soonest[period.answer.address] else continue
+    retirement = targets[period.answer.address] else continue
     arrival = if index == 0 { 0 } else { unshortened.past[index - 1].until }
 
     // Each second that's taken off the period brings its last expiry a second forward.
