@@ -42,15 +42,15 @@ spec fn ends_in_preparation(history: History) -> Bool {
   }
 }
 
-spec fn ends_with_lasting_lifetime(timetabled: History, drafted: History) -> Bool {
-  lasting = if ends_in_preparation(timetabled) { timetabled.first() } else { timetabled.latest }
-  drafted.latest.lifetime == lasting.lifetime
+spec fn lifetime_to_end_with(history: History) -> Seconds {
+  if ends_in_preparation(history) { history.first().lifetime } else { history.latest.lifetime }
 }
 
 pub fn draft(scenario: Scenario, lifetimes: Lifetimes) -> Timetable {
   claim keeps_the_rules(scenario, result)
   claim every record, history in scenario.timetable.histories {
-    lifetimes == :as_timetabled or ends_with_lasting_lifetime(history, result.histories[record])
+    lifetimes == :as_timetabled
+      or result.histories[record].latest.lifetime == lifetime_to_end_with(history)
   }
 
   claim result.retired_at
@@ -135,6 +135,8 @@ fn rework(scenario: Scenario, lifetimes: Lifetimes) -> List<History> {
   claim result.size == scenario.timetable.histories.size
   claim every record, history in scenario.timetable.histories {
     keeps_moves(history, result[record])
+      and (lifetimes == :as_timetabled
+        or result[record].latest.lifetime == lifetime_to_end_with(history))
   }
 
   histories = scenario.timetable.histories
@@ -173,22 +175,52 @@ fn target_retirements(scenario: Scenario, short: Seconds) -> List<Int?> {
 // Puts these changes of lifetime in place of the timetabled ones, if the record moves.
 fn with_lifetimes(history: History, lifetimes: [(ChangeTime, Seconds)]) -> History {
   claim keeps_moves(history, result)
+  claim if moves(history) {
+    every time: Int {
+      is_set(history, lifetimes, time, result.answer_at(time).lifetime)
+    }
+  }
 
   var changes = history.changes().filter(change => change.update is :move(_))
-  if changes.is_empty() { return history }
+  if changes.is_empty() {
+    proof no_move_keeps_the_address(history)
+    return history
+  }
 
   for (at, lifetime) in lifetimes { changes.push(Change { at, update: :set_lifetime(lifetime) }) }
   proof same_moves_give_same_addresses(history, changes)
+  proof lifetimes_are_set(history, changes, lifetimes)
   History(history.first(), changes)
 }
 
 // Returns the lifetime that a record is meant to end with, and the second from which it can have
 // it, or none if it doesn't move. That's never before its last move, so it changes no retirement.
 fn lasting_lifetime(history: History) -> (ChangeTime, Seconds)? {
+  claim (result is not none) == moves(history)
+  claim if result is some((due, _)) {
+    every time: Int {
+      time < due or history.answer_at(time).address == history.latest.address
+    }
+  }
+
+  claim if result is some((_, lasting)) { lasting == lifetime_to_end_with(history) }
+
+  proof periods_end_with_their_answers(history)
   (past, first, latest) = (history.past, history.first(), history.latest)
   moved_at = try past.last_where(period => period.answer.address != latest.address)?.until
   set_at = past.last_where(period => period.answer.lifetime != latest.lifetime)?.until else 0
   was_preparation = latest.lifetime < first.lifetime and set_at <= moved_at
+  prove history.answer_at(moved_at - 1).address != latest.address
+  prove every time: Int {
+    time < moved_at or history.answer_at(time).address == latest.address
+  }
+
+  prove set_at == 0 or history.answer_at(set_at - 1).lifetime != latest.lifetime
+  prove every time: Int {
+    time < set_at or history.answer_at(time).lifetime == latest.lifetime
+  }
+
+  prove was_preparation == ends_in_preparation(history)
   (max(set_at, moved_at), if was_preparation { first.lifetime } else { latest.lifetime })
 }
 
@@ -196,15 +228,19 @@ fn lasting_lifetime(history: History) -> (ChangeTime, Seconds)? {
 // its place if they'd be in the same second.
 fn with_lasting_lifetime(history: History, lifetimes: [(ChangeTime, Seconds)]) -> History {
   claim keeps_moves(history, result)
+  claim result.latest.lifetime == lifetime_to_end_with(history)
 
   (due, lasting) = lasting_lifetime(history) else return history
   from = max(due, lifetimes.map(((at, _)) => at).max() else 0)
-  with_lifetimes(history, lifetimes.filter(((at, _)) => at < from) + [(from, lasting)])
+  drafted = with_lifetimes(history, lifetimes.filter(((at, _)) => at < from) + [(from, lasting)])
+  prove drafted.answer_at(Int.max_value()) == drafted.latest
+  drafted
 }
 
 // Shortens a record's lifetime just where it has to be, for each address to go at its target.
 fn shortened(history: History, short: Seconds, targets: [Int?], spread: Spread) -> History {
   claim keeps_moves(history, result)
+  claim result.latest.lifetime == lifetime_to_end_with(history)
 
   usual = history.first().lifetime
   windows = short_windows(with_lifetimes(history, []), targets, spread)
