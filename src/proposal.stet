@@ -3,7 +3,7 @@
 part proofs/proposal
 
 import ./cache { AddressId, CachedCopy, Seconds }
-import ./expiry { Spread, earliest_retirements }
+import ./expiry { Spread, earliest_retirements, follows_last_copy }
 import ./history { Change, ChangeTime, History }
 import ./safety { earliest_retirement_is_exact, is_always_needed, is_earliest, is_prompt, is_safe }
 import ./scenario { Group, Scenario, Server, Timetable }
@@ -106,6 +106,11 @@ pub proof fn no_cut_makes_an_address_late(scenario: Scenario, short: Seconds, ad
       and is_on_time(scenario, uncut, address) {
     is_on_time(scenario, cut, address)
   }
+
+  if draft(scenario, :unshortened) returns uncut
+      and draft(scenario, :shortened_to(short)) returns cut {
+    stays_on_time(scenario, short, target_retirements(scenario, short), uncut, cut, address)
+  }
 }
 
 // A cut only changes a record's lifetime while an address that it has had is waiting to be retired,
@@ -129,6 +134,11 @@ pub proof fn nothing_is_cut_for_an_address_that_is_on_time(
         and now < at
     }
   }
+
+  if draft(scenario, :unshortened) returns uncut
+      and draft(scenario, :shortened_to(short)) returns cut {
+    no_target_is_beaten(scenario, short, target_retirements(scenario, short), uncut, cut)
+  }
 }
 
 fn rework(scenario: Scenario, lifetimes: Lifetimes) -> List<History> {
@@ -137,6 +147,13 @@ fn rework(scenario: Scenario, lifetimes: Lifetimes) -> List<History> {
     keeps_moves(history, result[record])
       and (lifetimes == :as_timetabled
         or result[record].latest.lifetime == lifetime_to_end_with(history))
+  }
+
+  claim if lifetimes == :unshortened { result == none_shortened(scenario) }
+  claim if lifetimes is :shortened_to(short) {
+    every record, uncut in none_shortened(scenario) {
+      is_cut(uncut, short, target_retirements(scenario, short), result[record])
+    }
   }
 
   histories = scenario.timetable.histories
@@ -152,18 +169,52 @@ fn rework(scenario: Scenario, lifetimes: Lifetimes) -> List<History> {
 }
 
 fn none_shortened(scenario: Scenario) -> List<History> {
+  claim result.size == scenario.timetable.histories.size
+  claim every record, history in scenario.timetable.histories {
+    result[record] == with_lasting_lifetime(history, []) and is_uncut(history, result[record])
+  }
+
   scenario.timetable.histories.map(history => with_lasting_lifetime(history, []))
 }
 
 // Returns the soonest that a short lifetime lets each address go. It's none if there's no call to
 // shorten anything for it, because it stays in service or is on time anyway.
 fn target_retirements(scenario: Scenario, short: Seconds) -> List<Int?> {
+  claim result.size == scenario.addresses.size
+  claim every address, target in result {
+    if target is some(at) {
+      is_soonest(scenario.timetable.histories, scenario.spread(), short, address, at)
+    }
+  }
+
+  claim every address, unhurried in earliest_retirements(
+    none_shortened(scenario),
+    scenario.spread(),
+    scenario.addresses.size,
+  ) {
+    if unhurried is some(at)
+        and scenario.timetable.retired_at[address] is some(wanted)
+        and at <= wanted {
+      result[address] is none
+    }
+  }
+
   (spread, address_count) = (scenario.spread(), scenario.addresses.size)
   short_throughout = scenario.timetable.histories.map(history => {
     with_lifetimes(history, [(0, min(short, history.first().lifetime))])
   })
 
   var targets = earliest_retirements(short_throughout, spread, address_count)
+  prove every address, target in targets {
+    if target is some(at) {
+      is_soonest(scenario.timetable.histories, spread, short, address, at)
+    }
+  } by {
+    short_throughout_is_soonest(
+      scenario.timetable.histories, short_throughout, spread, short, address, target,
+    )
+  }
+
   for address, unhurried in earliest_retirements(none_shortened(scenario), spread, address_count) {
     wanted = scenario.timetable.retired_at[address] else continue
     if unhurried is some(at) and at <= wanted { targets[address] = none }
@@ -174,7 +225,7 @@ fn target_retirements(scenario: Scenario, short: Seconds) -> List<Int?> {
 
 // Puts these changes of lifetime in place of the timetabled ones, if the record moves.
 fn with_lifetimes(history: History, lifetimes: [(ChangeTime, Seconds)]) -> History {
-  claim keeps_moves(history, result)
+  claim keeps_moves(history, result) and result.latest.address == history.latest.address
   claim if moves(history) {
     every time: Int {
       is_set(history, lifetimes, time, result.answer_at(time).lifetime)
@@ -205,7 +256,7 @@ fn lasting_lifetime(history: History) -> (ChangeTime, Seconds)? {
 
   claim if result is some((_, lasting)) { lasting == lifetime_to_end_with(history) }
 
-  proof periods_end_with_their_answers(history)
+  proof periods_have_their_answers(history)
   (past, first, latest) = (history.past, history.first(), history.latest)
   moved_at = try past.last_where(period => period.answer.address != latest.address)?.until
   set_at = past.last_where(period => period.answer.lifetime != latest.lifetime)?.until else 0
@@ -227,8 +278,9 @@ fn lasting_lifetime(history: History) -> (ChangeTime, Seconds)? {
 // Follows these changes of lifetime with the lasting one. It waits for the last of them, and takes
 // its place if they'd be in the same second.
 fn with_lasting_lifetime(history: History, lifetimes: [(ChangeTime, Seconds)]) -> History {
-  claim keeps_moves(history, result)
+  claim keeps_moves(history, result) and result.latest.address == history.latest.address
   claim result.latest.lifetime == lifetime_to_end_with(history)
+  claim is_followed_by(history, lifetimes, lasting_lifetime(history), result)
 
   (due, lasting) = lasting_lifetime(history) else return history
   from = max(due, lifetimes.map(((at, _)) => at).max() else 0)
@@ -239,13 +291,30 @@ fn with_lasting_lifetime(history: History, lifetimes: [(ChangeTime, Seconds)]) -
 
 // Shortens a record's lifetime just where it has to be, for each address to go at its target.
 fn shortened(history: History, short: Seconds, targets: [Int?], spread: Spread) -> History {
+  proved require are_within_reach(history, spread, short, targets)
+
   claim keeps_moves(history, result)
   claim result.latest.lifetime == lifetime_to_end_with(history)
+  claim if with_lasting_lifetime(history, []) returns uncut {
+    is_cut(uncut, short, targets, result)
+  }
 
   usual = history.first().lifetime
-  windows = short_windows(with_lifetimes(history, []), targets, spread)
+  unshortened = with_lifetimes(history, [])
+  windows = short_windows(unshortened, targets, spread)
   lifetimes = windows.flat_map(each => [(each.from, short), (each.until, usual)])
-  with_lasting_lifetime(history, lifetimes)
+  proof needed_windows_shorten(history, unshortened, spread, short, targets, windows)
+  cut = with_lasting_lifetime(history, lifetimes)
+  proof only_windows_are_cut(
+    history,
+    short,
+    targets,
+    windows,
+    lifetimes,
+    lasting_lifetime(history),
+    cut,
+  )
+  cut
 }
 
 data Window { from: ChangeTime, until: ChangeTime }
@@ -254,6 +323,13 @@ data Window { from: ChangeTime, until: ChangeTime }
 // doesn't put off a retirement, which keeps the surge brief. It stays open until the old address
 // can go, so that until then the move can be undone quickly.
 fn short_windows(unshortened: History, targets: [Int?], spread: Spread) -> List<Window> {
+  proved require every time: Int {
+    if targets.get(unshortened.answer_at(time).address) is some(some(at)) { time < at }
+  }
+
+  claim every window in result { window.is_needed(unshortened, targets, spread) }
+
+  proof periods_have_their_answers(unshortened)
   var windows = List<Window>()
   for index, period in unshortened.past {
     retirement = targets[period.answer.address] else continue

@@ -9,7 +9,11 @@ proof fn same_moves_give_same_addresses(history: History, changes: [Change]) {
     change.update is :set_lifetime(_) or changes.has(change)
   }
 
-  claim keeps_moves(history, History(history.first(), changes))
+  spec drafted = History(history.first(), changes)
+  claim keeps_moves(history, drafted) and drafted.latest.address == history.latest.address
+
+  prove history.answer_at(Int.max_value()) == history.latest
+  prove drafted.answer_at(Int.max_value()) == drafted.latest
 }
 
 spec fn moves(history: History) -> Bool {
@@ -60,6 +64,334 @@ proof fn no_move_keeps_the_address(history: History) {
   prove history.answer_at(Int.max_value()) == history.latest
 }
 
-proof fn periods_end_with_their_answers(history: History) {
+proof fn periods_have_their_answers(history: History) {
   claim every period in history.past { history.answer_at(period.until - 1) == period.answer }
+  claim every index, period in history.past {
+    every time: Int {
+      if time < period.until and (index == 0 or history.past[index - 1].until <= time) {
+        history.answer_at(time) == period.answer
+      }
+    }
+  }
+
+  claim history.answer_at(Int.max_value()) == history.latest
+}
+
+// The last expiry of the copies of an answer that's still being published at `time`.
+spec fn expiry_from(spread: Spread, time: Int, lifetime: Seconds) -> Int {
+  time + spread.slowest_delay() + spread.longest_use(lifetime)
+}
+
+// This restates a retirement in terms of seconds and not periods, which differ between drafts.
+proof fn follows_every_second(histories: [History], spread: Spread, address: AddressId, at: Int) {
+  require follows_last_copy(histories, spread, address, some(at))
+
+  claim at >= 0
+  claim every history in histories {
+    history.latest.address != address and every time: Int {
+      answer = history.answer_at(time)
+      answer.address != address or expiry_from(spread, time, answer.lifetime) < at
+    }
+  }
+
+  claim at == 0 or any history in histories {
+    any time: Int {
+      answer = history.answer_at(time)
+      answer.address == address and expiry_from(spread, time, answer.lifetime) + 1 == at
+    }
+  }
+
+  prove every history in histories {
+    every period in history.past { history.answer_at(period.until - 1) == period.answer }
+  } by {
+    periods_have_their_answers(history)
+  }
+}
+
+// What a record's lifetime would be if it were cut from the start.
+spec fn least_lifetime(history: History, short: Seconds, time: Int) -> Seconds {
+  if time < 0 { history.first().lifetime } else { min(short, history.first().lifetime) }
+}
+
+// Whether the record's copies of the address would have expired before `at`, if it were cut from
+// the start.
+spec fn can_reach(
+  history: History,
+  spread: Spread,
+  short: Seconds,
+  address: AddressId,
+  at: Int,
+) -> Bool {
+  history.latest.address != address and every time: Int {
+    history.answer_at(time).address != address
+      or expiry_from(spread, time, least_lifetime(history, short, time)) < at
+  }
+}
+
+spec fn are_within_reach(
+  history: History,
+  spread: Spread,
+  short: Seconds,
+  targets: [Int?],
+) -> Bool {
+  every address, target in targets {
+    if target is some(at) { can_reach(history, spread, short, address, at) }
+  }
+}
+
+// Whether that's just when the address could go, if every record were cut from the start.
+spec fn is_soonest(
+  histories: [History],
+  spread: Spread,
+  short: Seconds,
+  address: AddressId,
+  at: Int,
+) -> Bool {
+  (every history in histories { can_reach(history, spread, short, address, at) })
+    and (at == 0 or any history in histories {
+      any time: Int {
+        history.answer_at(time).address == address
+          and expiry_from(spread, time, least_lifetime(history, short, time)) + 1 == at
+      }
+    })
+}
+
+proof fn short_throughout_is_soonest(
+  histories: [History],
+  short_throughout: [History],
+  spread: Spread,
+  short: Seconds,
+  address: AddressId,
+  target: Int?,
+) {
+  require short_throughout.size == histories.size
+  require every record, history in histories {
+    is_short_throughout(history, short, short_throughout[record])
+  }
+
+  require follows_last_copy(short_throughout, spread, address, target)
+
+  claim if target is some(at) { is_soonest(histories, spread, short, address, at) }
+
+  if target is some(at) { follows_every_second(short_throughout, spread, address, at) }
+}
+
+spec fn is_short_throughout(history: History, short: Seconds, drafted: History) -> Bool {
+  drafted.latest.address == history.latest.address and every time: Int {
+    answer = drafted.answer_at(time)
+    answer.address == history.answer_at(time).address
+      and (answer.address == history.latest.address
+        or answer.lifetime == least_lifetime(history, short, time))
+  }
+}
+
+// Whether it has the same moves, and hands out each old address with the record's first lifetime.
+spec fn is_uncut(history: History, uncut: History) -> Bool {
+  uncut.latest.address == history.latest.address and every time: Int {
+    answer = uncut.answer_at(time)
+    answer.address == history.answer_at(time).address
+      and (answer.address == history.latest.address or answer.lifetime == history.first().lifetime)
+  }
+}
+
+// Whether the record has had an address whose target is still to come.
+spec fn is_waiting(history: History, targets: [Int?], now: Int) -> Bool {
+  any earlier: Int {
+    earlier <= now
+      and targets.get(history.answer_at(earlier).address) is some(some(at))
+      and now < at
+  }
+}
+
+// Whether they only differ while a target is to come, and no old address has a longer lifetime.
+spec fn is_cut(uncut: History, short: Seconds, targets: [Int?], cut: History) -> Bool {
+  cut.latest.address == uncut.latest.address and every time: Int {
+    (before, after) = (uncut.answer_at(time), cut.answer_at(time))
+    after == before
+      or (after.address == before.address
+        and time >= 0
+        and is_waiting(uncut, targets, time)
+        and (before.address == uncut.latest.address or after.lifetime == short < before.lifetime))
+  }
+}
+
+spec fn Window.is_needed(self, history: History, targets: [Int?], spread: Spread) -> Bool {
+  @from < @until
+    and (every time: Int {
+      not @from <= time < @until or is_waiting(history, targets, time)
+    })
+    and any period in history.past {
+      @from < period.until
+        and targets.get(period.answer.address) is some(some(at))
+        and at <= spread.last_expiry(period)
+    }
+}
+
+// Whether it has the same moves, these lifetimes, and then the lasting one if the record moves.
+spec fn is_followed_by(
+  history: History,
+  lifetimes: [(ChangeTime, Seconds)],
+  ending: (ChangeTime, Seconds)?,
+  drafted: History,
+) -> Bool {
+  (due, lasting) = ending else return drafted == history
+  drafted.latest.address == history.latest.address and every time: Int {
+    answer = drafted.answer_at(time)
+    answer.address == history.answer_at(time).address
+      and if due <= time and every (at, _) in lifetimes { at <= time } {
+        answer.lifetime == lasting
+      } else {
+        is_set(history, lifetimes, time, answer.lifetime)
+      }
+  }
+}
+
+// Whether it opens before the last move, really shortens the lifetime, and lasts only while a
+// target is to come.
+spec fn Window.is_a_cut(self, history: History, short: Seconds, targets: [Int?]) -> Bool {
+  @from < @until
+    and short < history.first().lifetime
+    and (any time: Int {
+      @from <= time and history.answer_at(time).address != history.latest.address
+    })
+    and every time: Int {
+      not @from <= time < @until or is_waiting(history, targets, time)
+    }
+}
+
+proof fn needed_windows_shorten(
+  history: History,
+  unshortened: History,
+  spread: Spread,
+  short: Seconds,
+  targets: [Int?],
+  windows: [Window],
+) {
+  require is_uncut(history, unshortened), are_within_reach(history, spread, short, targets)
+  require every window in windows { window.is_needed(unshortened, targets, spread) }
+
+  claim every window in windows { window.is_a_cut(history, short, targets) }
+
+  periods_have_their_answers(unshortened)
+}
+
+proof fn only_windows_are_cut(
+  history: History,
+  short: Seconds,
+  targets: [Int?],
+  windows: [Window],
+  lifetimes: [(ChangeTime, Seconds)],
+  ending: (ChangeTime, Seconds)?,
+  cut: History,
+) {
+  spec usual = history.first().lifetime
+
+  require lifetimes == windows.flat_map(each => [(each.from, short), (each.until, usual)])
+  require every window in windows { window.is_a_cut(history, short, targets) }
+  require is_followed_by(history, lifetimes, ending, cut)
+  require if ending is some((due, _)) {
+    every time: Int {
+      time < due or history.answer_at(time).address == history.latest.address
+    }
+  }
+
+  claim every uncut: History {
+    if is_followed_by(history, [], ending, uncut) { is_cut(uncut, short, targets, cut) }
+  } by {
+    prove every window in windows {
+      lifetimes.has((window.from, short)) and lifetimes.has((window.until, usual))
+    }
+
+    prove every change in lifetimes {
+      any window in windows {
+        change == (window.from, short) or change == (window.until, usual)
+      }
+    }
+
+    if ending is some((due, _)) {
+      prove every window in windows { window.from < due }
+      prove every time: Int {
+        cut.answer_at(time) == uncut.answer_at(time)
+          or any window in windows { window.from <= time < window.until }
+      }
+
+      prove every time: Int {
+        cut.answer_at(time) == uncut.answer_at(time)
+          or time >= due
+          or cut.answer_at(time).lifetime == short < uncut.answer_at(time).lifetime
+      }
+
+      prove every time: Int {
+        if is_waiting(history, targets, time) { is_waiting(uncut, targets, time) }
+      }
+    }
+  }
+}
+
+// Whether these are the two drafts, with the targets that lead from one to the other.
+spec fn are_drafts(
+  scenario: Scenario,
+  short: Seconds,
+  targets: [Int?],
+  uncut: Timetable,
+  cut: Timetable,
+) -> Bool {
+  (histories, spread) = (scenario.timetable.histories, scenario.spread())
+  uncut.histories.size == cut.histories.size == histories.size
+    and uncut.retired_at.size == cut.retired_at.size == targets.size
+    and (every record, history in histories {
+      is_uncut(history, uncut.histories[record])
+        and is_cut(uncut.histories[record], short, targets, cut.histories[record])
+    })
+    and every address, target in targets {
+      follows_last_copy(uncut.histories, spread, address, uncut.retired_at[address])
+        and follows_last_copy(cut.histories, spread, address, cut.retired_at[address])
+        and if target is some(at) {
+          is_soonest(histories, spread, short, address, at)
+            and not is_on_time(scenario, uncut, address)
+        }
+    }
+}
+
+proof fn stays_on_time(
+  scenario: Scenario,
+  short: Seconds,
+  targets: [Int?],
+  uncut: Timetable,
+  cut: Timetable,
+  address: AddressId,
+) {
+  require are_drafts(scenario, short, targets, uncut, cut)
+
+  claim if is_on_time(scenario, uncut, address) { is_on_time(scenario, cut, address) }
+
+  if uncut.retired_at.get(address) is some(some(unhurried)) {
+    follows_every_second(uncut.histories, scenario.spread(), address, unhurried)
+    prove cut.retired_at[address] is not none
+    if cut.retired_at[address] is some(at) {
+      follows_every_second(cut.histories, scenario.spread(), address, at)
+      prove at <= unhurried
+    }
+  }
+}
+
+proof fn no_target_is_beaten(
+  scenario: Scenario,
+  short: Seconds,
+  targets: [Int?],
+  uncut: Timetable,
+  cut: Timetable,
+) {
+  require are_drafts(scenario, short, targets, uncut, cut)
+
+  claim every address, target in targets {
+    if target is some(soonest) { cut.retired_at[address] is some(at) and soonest <= at }
+  } by {
+    if target is not none {
+      prove cut.retired_at[address] is not none
+      if cut.retired_at[address] is some(at) {
+        follows_every_second(cut.histories, scenario.spread(), address, at)
+      }
+    }
+  }
 }
