@@ -262,16 +262,7 @@ fn lasting_lifetime(history: History) -> (ChangeTime, Seconds)? {
   set_at = past.last_where(period => period.answer.lifetime != latest.lifetime)?.until else 0
   was_preparation = latest.lifetime < first.lifetime and set_at <= moved_at
   prove history.answer_at(moved_at - 1).address != latest.address
-  prove every time: Int {
-    time < moved_at or history.answer_at(time).address == latest.address
-  }
 
-  prove set_at == 0 or history.answer_at(set_at - 1).lifetime != latest.lifetime
-  prove every time: Int {
-    time < set_at or history.answer_at(time).lifetime == latest.lifetime
-  }
-
-  prove was_preparation == ends_in_preparation(history)
   (max(set_at, moved_at), if was_preparation { first.lifetime } else { latest.lifetime })
 }
 

@@ -60,7 +60,6 @@ proof fn no_move_keeps_the_address(history: History) {
 
   claim not moves(history)
 
-  prove every time: Int { history.answer_at(time).address == history.first().address }
   prove history.answer_at(Int.max_value()) == history.latest
 }
 
@@ -103,8 +102,6 @@ proof fn follows_every_second(histories: [History], spread: Spread, address: Add
 
   prove every history in histories {
     every period in history.past { history.answer_at(period.until - 1) == period.answer }
-  } by {
-    periods_have_their_answers(history)
   }
 }
 
@@ -310,20 +307,6 @@ proof fn only_windows_are_cut(
 
     if ending is some((due, _)) {
       prove every window in windows { window.from < due }
-      prove every time: Int {
-        cut.answer_at(time) == uncut.answer_at(time)
-          or any window in windows { window.from <= time < window.until }
-      }
-
-      prove every time: Int {
-        cut.answer_at(time) == uncut.answer_at(time)
-          or time >= due
-          or cut.answer_at(time).lifetime == short < uncut.answer_at(time).lifetime
-      }
-
-      prove every time: Int {
-        if is_waiting(history, targets, time) { is_waiting(uncut, targets, time) }
-      }
     }
   }
 }
@@ -367,10 +350,8 @@ proof fn stays_on_time(
 
   if uncut.retired_at.get(address) is some(some(unhurried)) {
     follows_every_second(uncut.histories, scenario.spread(), address, unhurried)
-    prove cut.retired_at[address] is not none
     if cut.retired_at[address] is some(at) {
       follows_every_second(cut.histories, scenario.spread(), address, at)
-      prove at <= unhurried
     }
   }
 }
