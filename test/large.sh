@@ -68,6 +68,14 @@ write_scenario "$(many '{"name": "r&", "address": "2001:db8:1::\1:\2", "lifetime
 rehearse_promptly 'keeping many records'
 expect_text 'Nothing changes.'
 
+write_scenario "$(many '{"name": "r&", "address": "2001:db8:1::\1:\2", "lifetime": "1d"}')" \
+  "$(many '{"at": "1d", "action": "set_lifetime", "name": "r&", "lifetime": "5m"}'),
+   $(many '{"at": "2d", "action": "move", "name": "r&", "address": "2001:db8:2::\1:\2"}'),
+   $(many '{"at": "4d", "action": "retire", "address": "2001:db8:1::\1:\2"}')"
+rehearse_promptly 'many records that are prepared, and on time anyway'
+expect_text '3d5s  retire 2001:db8:1::199:999'
+expect_text 'r199999 AAAA ends with a lifetime of 1d, not the 5m that you timetabled.'
+
 one_record='{"name": "r", "address": "2001:db8::1", "lifetime": 600}'
 write_scenario "$one_record" \
   "$(many '{"at": &, "action": "move", "name": "r", "address": "2001:db8:2::\1:\2"}')"
