@@ -76,7 +76,7 @@ proof fn periods_have_their_answers(history: History) {
   claim history.answer_at(Int.max_value()) == history.latest
 }
 
-// The last expiry of the copies of an answer that's still being published at `time`.
+// When the last copy expires, of an answer that's published in the second `time`.
 spec fn expiry_from(spread: Spread, time: Int, lifetime: Seconds) -> Int {
   time + spread.slowest_delay() + spread.longest_use(lifetime)
 }
@@ -212,6 +212,7 @@ spec fn is_cut(uncut: History, short: Seconds, targets: [Int?], cut: History) ->
   }
 }
 
+// Whether it lasts only while a target is to come, and a long copy would have outlasted one.
 spec fn Window.is_needed(self, history: History, targets: [Int?], spread: Spread) -> Bool {
   @from < @until
     and (every time: Int {
@@ -356,6 +357,7 @@ proof fn stays_on_time(
   }
 }
 
+// So an address that's waiting for its target hasn't been retired yet.
 proof fn no_target_is_beaten(
   scenario: Scenario,
   short: Seconds,
