@@ -125,6 +125,15 @@ pub fn History.answer_at(self, time: Int) -> Answer {
   }
 }
 
+// This searches by halves, since a long history may be asked about as many seconds as it has
+// changes.
+pub fn History.address_at(self, time: Int) -> AddressId {
+  claim result == @answer_at(time).address
+
+  @past.get(@past.partition_point(period => period.until <= time))?.answer.address
+    else @latest.address
+}
+
 // Returns what a server hands out if updates take `delay` to reach it.
 pub fn History.served_at(self, now: Int, delay: Seconds) -> Answer { @answer_at(now - delay) }
 

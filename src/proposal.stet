@@ -68,7 +68,7 @@ pub fn draft(scenario: Scenario, lifetimes: Lifetimes) -> Timetable {
     earliest_retirement_is_exact(scenario, histories, address, retired_at[address])
   }
 
-  Timetable { histories, retired_at }
+  Timetable { histories, parent: scenario.timetable.parent, retired_at }
 }
 
 // Under any draft, no resolver that the scenario declares can send a visitor to a retired address,

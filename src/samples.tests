@@ -2,10 +2,11 @@
 import ./scenario { Scenario }
 import ./scenario_file
 
-// Each field is the inside of one of the file's lists, apart from `settings`, which is any other
-// members, each with a comma after it.
+// Each field is the inside of one of the file's lists, apart from `parent` and `settings`, which
+// are whole members, each with a comma after it.
 pub data Sample {
   settings: Text = "",
+  parent: Text = "",
   records: Text = `{"name": "ns.xx", "address": "192.0.2.1", "lifetime": 600}`,
   servers: Text = `{"name": "home", "update_delay": 0}, {"name": "away", "update_delay": 30}`,
   groups: Text = `{"name": "all", "resolvers": 50, "lookups_per_hour": 120}`,
@@ -14,7 +15,7 @@ pub data Sample {
 
 pub fn Sample.json(self) -> Text {
   """
-    \{{@settings}
+    \{{@settings}{@parent}
     "records": [{@records}],
     "servers": [{@servers}],
     "resolver_groups": [{@groups}],
@@ -34,4 +35,13 @@ pub fn set_lifetime(at: Int, lifetime: Int, name: Str = "ns.xx") -> Text {
 
 pub fn retire(at: Int, address: Str) -> Text {
   "\{\"at\": {at}, \"action\": \"retire\", \"address\": \"{address}\"}"
+}
+
+pub fn update_parent(at: Int, name: Str = "ns.xx") -> Text {
+  "\{\"at\": {at}, \"action\": \"update_parent\", \"name\": \"{name}\"}"
+}
+
+// `names` is the inside of its list.
+pub fn parent_zone(lifetime: Int, update_delay: Int, names: Str = `"ns.xx"`) -> Text {
+  "\"parent\": \{\"names\": [{names}], \"lifetime\": {lifetime}, \"update_delay\": {update_delay}},"
 }

@@ -3,6 +3,7 @@ import addr { Addr }
 import ./cache { AddressId, Habits, Seconds }
 import ./expiry { Spread }
 import ./history { History }
+import ./parent { Parent }
 
 pub type Count = Int where 1 <= it <= 2_147_483_647
 
@@ -34,6 +35,7 @@ pub data Group {
 
 pub data Timetable {
   histories: List<History>,  // for each record
+  parent: Parent?,           // with the updates that this timetable sends it
   retired_at: List<Int?>,    // for each address
 }
 
@@ -46,6 +48,7 @@ pub fn Timetable.fits(self, record_count: Size, address_count: Size) -> Bool {
   @histories.size == record_count
     and @retired_at.size == address_count
     and @histories.all(history => history.has_addresses_below(address_count))
+    and if @parent is some(parent) { parent.fits(record_count, address_count) } else { true }
 }
 
 pub data Scenario {

@@ -4,7 +4,8 @@ import json { Json }
 import printf
 import time
 import ./cache { AddressId, Answer, Habits }
-import ./history { Change, Edit, History }
+import ./history { Change, ChangeTime, Edit, History }
+import ./parent { Parent, sent_to_parent }
 import ./scenario { Count, Group, Rate, Record, RecordType, Retries, Scenario, Server, Timetable }
 import ./span { Span }
 
@@ -30,6 +31,7 @@ data ScenarioEntry is Json {
   seed: Int = 1,
   records: List<RecordEntry>,
   servers: List<ServerEntry>,
+  parent: ParentEntry?,
   resolver_groups: List<GroupEntry>,
   timetable: List<Step>,
   lifetimes_to_try: List<Span> = [21_600, 3600, 900, 300, 60].map(seconds => Span { seconds }),
@@ -38,6 +40,7 @@ data ScenarioEntry is Json {
 
 data RecordEntry { name: Name, address: Address, lifetime: Span, share: Count = 1 }
 data ServerEntry { name: Name, update_delay: Span, capacity: u32? }
+data ParentEntry { names: List<Name>, lifetime: Span, update_delay: Span }
 
 data GroupEntry {
   name: Name,
@@ -51,17 +54,24 @@ data GroupEntry {
   forgets_dead_address: Bool = false,
 } where min_lifetime.seconds <= max_lifetime.seconds, "has a min_lifetime above its max_lifetime"
 
-type Step = set_lifetime(LifetimeStep) | move(MoveStep) | retire(RetireStep)
+type Step =
+  | set_lifetime(LifetimeStep)
+  | move(MoveStep)
+  | update_parent(UpdateStep)
+  | retire(RetireStep)
+
 Step is Json { tag = :member("action") }
 
 data LifetimeStep { at: Span, name: Name, type: Text?, lifetime: Span }
 data MoveStep { at: Span, name: Name, address: Address }
+data UpdateStep { at: Span, name: Name, type: Text? }
 data RetireStep { at: Span, address: Address }
 
 fn Step.at(self) -> Int {
   match self {
     :set_lifetime(step) => step.at.seconds
     :move(step) => step.at.seconds
+    :update_parent(step) => step.at.seconds
     :retire(step) => step.at.seconds
   }
 }
@@ -77,6 +87,7 @@ pub fn parse(source: [u8]) -> Scenario uses nothing {
 
   var draft = Draft {}
   for index, record in entry.records { draft.add_record(record, "records[{index}]") }
+  if entry.parent is some(parent) { draft.add_parent(parent) }
 
   // Retirements come last, since they may name an address that a later line brings in.
   for index, step in entry.timetable {
@@ -88,6 +99,7 @@ pub fn parse(source: [u8]) -> Scenario uses nothing {
     match step {
       :set_lifetime(change) => draft.set_lifetime(change, path)
       :move(change) => draft.move(change, path)
+      :update_parent(update) => draft.update_parent(update, path)
       :retire(_) => {}
     }
   }
@@ -141,6 +153,8 @@ type Draft {
   records: List<DraftRecord> = [],
   record_ids: Map<(Text, RecordType), Size> = Map(),
   address_ids: Map<Address, AddressId> = Map(),
+  parent: ParentEntry? = none,
+  updates: Map<Size, List<ChangeTime>> = Map(),  // for each record that the parent holds
   retirements: Map<AddressId, Int> = Map(),
 }
   // Each address that a record ever has is one of the scenario's.
@@ -185,16 +199,30 @@ fn Draft.add_record(edit self, entry: RecordEntry, path: Str) {
   })
 }
 
-fn Draft.set_lifetime(edit self, step: LifetimeStep, path: Str) {
+// Returns a name's records, or just the one of a type. It fails if there's none.
+fn Draft.records_of(self, name: Str, only_type: Text?, path: Str) -> List<Size> {
   ids = RecordType.all
-    .filter(type => step.type is none or step.type == type.label)
-    .filter_map(type => @record_ids.get(record_key(step.name, type)))
+    .filter(type => only_type is none or only_type == type.label)
+    .filter_map(type => @record_ids.get(record_key(name, type)))
   if ids.is_empty() {
-    kind = if step.type is some(label) { "{label} record" } else { "record" }
-    fail Invalid { path, reason: "there's no {kind} for {step.name}" }
+    kind = if only_type is some(label) { "{label} record" } else { "record" }
+    fail Invalid { path, reason: "there's no {kind} for {name}" }
   }
 
-  for id in ids {
+  ids
+}
+
+fn Draft.add_parent(edit self, entry: ParentEntry) {
+  require_some("parent.names", entry.names.size)
+  for index, name in entry.names {
+    for id in @records_of(name, none, "parent.names[{index}]") { @updates[id] = [] }
+  }
+
+  @parent = entry
+}
+
+fn Draft.set_lifetime(edit self, step: LifetimeStep, path: Str) {
+  for id in @records_of(step.name, step.type, path) {
     @records[id].add(step.at, :set_lifetime(step.lifetime.seconds), path)
   }
 }
@@ -216,6 +244,18 @@ fn DraftRecord.add(edit self, at: Span, update: Edit, path: Str) {
   @changes[key] = Change { at: at.seconds, update }
 }
 
+fn Draft.update_parent(edit self, step: UpdateStep, path: Str) {
+  if @parent is none {
+    fail Invalid { path, reason: "there's no parent to update for {step.name}" }
+  }
+
+  for id in @records_of(step.name, step.type, path) {
+    edit times = @updates.get(id)
+      else fail Invalid { path, reason: "the parent doesn't hold {step.name}" }
+    times.push(step.at.seconds)
+  }
+}
+
 fn Draft.retire(edit self, step: RetireStep, path: Str) {
   id = @address_ids.get(step.address)
     else fail Invalid { path, reason: "no record ever has the address {step.address}" }
@@ -229,8 +269,17 @@ fn Draft.retire(edit self, step: RetireStep, path: Str) {
 fn Draft.timetable(self) -> Timetable {
   claim result.fits(@records.size, @address_ids.size)
 
+  histories = @records.map(each => History(each.first, each.changes.values()))
+  parent = @parent.map(entry => Parent {
+    update_delay: entry.update_delay.seconds,
+    histories: List.filled_by(histories.size, id => {
+      sent_to_parent(histories[id], try @updates.get(id), entry.lifetime.seconds)
+    }),
+  })
+
   Timetable {
-    histories: @records.map(each => History(each.first, each.changes.values())),
+    histories,
+    parent,
     retired_at: List.filled_by(@address_ids.size, id => @retirements.get(id)),
   }
 }

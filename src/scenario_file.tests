@@ -1,4 +1,5 @@
-import ./samples { Sample, move, retire, set_lifetime }
+import ./cache { Seconds }
+import ./samples { Sample, move, parent_zone, retire, set_lifetime, update_parent }
 import ./small_worlds { SmallWorld }
 
 const dual_stack = """
@@ -64,7 +65,7 @@ test "a scenario has the file's own timetable, second by second" (world: SmallWo
 // A default that capped lifetimes would make the proposed retirement too early.
 test "what's left out has the default that README.md gives" {
   scenario = Sample {}.scenario()
-  expect scenario.start is none and scenario.duration is none
+  expect scenario.start is none and scenario.duration is none and scenario.timetable.parent is none
   expect scenario.seed == 1 and scenario.tolerated_failures == 0
   expect scenario.lifetimes_to_try == [6 * 3600, 3600, 15 * 60, 5 * 60, 60]
   expect scenario.records[0].share == 1 and scenario.servers[0].capacity is none
@@ -152,4 +153,72 @@ test "a misspelled or contradictory habit is refused" {
     .starts_with("resolver_groups[0].min_liftime: ")
   expect complaint(Sample { groups: group + `"min_lifetime": 9, "max_lifetime": 8}` })
     == "resolver_groups[0]: has a min_lifetime above its max_lifetime"
+}
+
+test "the parent has what it was last sent and its own lifetime, second by second" (
+  world: SmallWorld,
+) {
+  scenario = world.sample().scenario()
+  expect scenario.timetable.parent?.update_delay == world.parent.map(each => Seconds(each.delay))
+  parent = scenario.timetable.parent else return
+  for record, held in parent.histories {
+    expect (held is none) == (world.sent_by(record, 0) is none)
+    sent = held else continue
+    for now in -1..=30 {
+      answer = sent.answer_at(now)
+      expected = world.sent_by(record, now) else panic("it's held")
+      expect "{scenario.addresses[answer.address]}" == "192.0.2.{expected}"
+      expect world.parent is some(zone) and answer.lifetime == zone.lifetime
+    }
+  }
+}
+
+test "the parent holds both of a name's records, and is sent both unless a type is given" {
+  (step, expected) = each(
+    (update_parent(9, "NS.XX"), [2, 3]),
+    (`{"at": 9, "action": "update_parent", "name": "ns.xx", "type": "A"}`, [2, 1]),
+    (`{"at": 9, "action": "update_parent", "name": "ns.xx", "type": "AAAA"}`, [0, 3]),
+  )
+
+  sample = Sample {
+    parent: parent_zone(60, 5, `"NS.xx.", "ns.xx"`),
+    records: dual_stack,
+    timetable: [step, step, move(9, "192.0.2.2"), move(9, "2001:db8::2")],
+  }
+
+  parent = sample.scenario().timetable.parent else panic("there's a parent")
+  expect parent.histories.filter_map(held => held?.latest.address) == expected
+}
+
+test "a parent or an update that makes no sense is refused" {
+  expect complaint(Sample { parent: parent_zone(60, 5, "") }) == "parent.names: must not be empty"
+  expect complaint(Sample { parent: parent_zone(60, 5, `"ns.xx", "www.xx"`) })
+    == "parent.names[1]: there's no record for www.xx"
+  expect complaint(Sample { parent: `"parent": {"names": ["ns.xx"], "lifetime": 60},` })
+    .starts_with("parent.update_delay: ")
+  expect complaint(Sample { parent: `"parent": {"names": ["ns.xx"], "update_delay": 5},` })
+    .starts_with("parent.lifetime: ")
+  expect complaint(Sample { timetable: [update_parent(1)] })
+    == "timetable[0]: there's no parent to update for ns.xx"
+
+  held = Sample {
+    parent: parent_zone(60, 5),
+    records: Sample {}.records + `, {"name": "www.xx", "address": "192.0.2.1", "lifetime": 9}`,
+  }
+
+  expect complaint(Sample { ..held, timetable: [update_parent(1, "www.xx")] })
+    == "timetable[0]: the parent doesn't hold www.xx"
+  expect complaint(Sample { ..held, timetable: [update_parent(1, "mail.xx")] })
+    == "timetable[0]: there's no record for mail.xx"
+
+  step = `{"at": 9, "action": "update_parent", "name": "ns.xx", "type": "AAAA"}`
+  expect complaint(Sample { ..held, timetable: [step] })
+    == "timetable[0]: there's no AAAA record for ns.xx"
+}
+
+test "an update may be in the last second of the duration, and no later" {
+  sample = Sample { parent: parent_zone(60, 5), timetable: [update_parent(60)] }
+  expect complaint(Sample { ..sample, settings: `"duration": 61,` }) == "accepted"
+  expect complaint(Sample { ..sample, settings: `"duration": 60,` })
+    == "timetable[0]: must come before the end of the duration"
 }

@@ -1,5 +1,5 @@
 // Generated scenarios that are small and crowded, so that changes, expiries and retries coincide.
-import ./samples { Sample, move, retire, set_lifetime }
+import ./samples { Sample, move, parent_zone, retire, set_lifetime, update_parent }
 
 pub type Brief = Int where 0 <= it <= 12
 pub type Second = Int where 0 <= it <= 29
@@ -21,6 +21,16 @@ pub data SmallGroup {
 pub type SmallEdit = move(Few) | set_lifetime(Brief)
 pub data SmallChange { at: Second, record: Which, update: SmallEdit }
 
+// It holds record 0, and perhaps record 1.
+pub data SmallParent {
+  holds_both: Bool,
+  lifetime: Brief,
+  delay: Brief,
+  updates: List<(Second, Which)>,
+}
+
+pub fn SmallParent.holds(self, record: Int) -> Bool { record == 0 or @holds_both }
+
 // Records 0 and 1 start at the addresses with their own numbers. Address n is 192.0.2.n.
 pub data SmallWorld {
   seed: u8,
@@ -28,6 +38,7 @@ pub data SmallWorld {
   servers: [SmallServer; 2],
   groups: [SmallGroup; 2],
   edits: List<SmallChange>,
+  parent: SmallParent?,
   retirements: [Second?; 2],
 }
 
@@ -41,6 +52,27 @@ pub fn SmallWorld.changes(self) -> List<SmallChange> {
   }
 
   changes
+}
+
+// Returns the address that the edits give a record in a second.
+pub fn SmallWorld.address_at(self, record: Int, now: Int) -> Int {
+  var address = record
+  for change in @changes().sorted_by(each => each.at) {
+    if change.record == record and change.at <= now and change.update is :move(next) {
+      address = next
+    }
+  }
+
+  address
+}
+
+// Returns the address that was last sent to the parent, or none if it doesn't hold the record.
+pub fn SmallWorld.sent_by(self, record: Int, now: Int) -> Int? {
+  parent = try @parent
+  if not parent.holds(record) { return none }
+
+  times = parent.updates.filter(((at, which)) => which == record and at <= now).map(each => each.0)
+  if times.max() is some(latest) { @address_at(record, latest) } else { record }
 }
 
 fn SmallServer.json(self) -> Text {
@@ -69,8 +101,18 @@ pub fn SmallWorld.sample(self) -> Sample {
     if @retirements[index] is some(at) { timetable.push(retire(at, address)) }
   }
 
+  var parent = ""
+  if @parent is some(zone) {
+    names = if zone.holds_both { `"r0", "r1"` } else { `"r0"` }
+    parent = parent_zone(zone.lifetime, zone.delay, names)
+    for (at, record) in zone.updates {
+      if zone.holds(record) { timetable.push(update_parent(at, "r{record}")) }
+    }
+  }
+
   Sample {
     settings: "\"seed\": {@seed},",
+    parent,
     records: records.join(", "),
     servers: @servers.map(server => server.json()).join(", "),
     groups: @groups.map(group => group.json()).join(", "),
