@@ -1,6 +1,6 @@
 // These tests run the real main on a simulated machine.
 import server/scenarios { CommandResult, run_command, start_command }
-import ./samples { Sample, move, retire, set_lifetime }
+import ./samples { Sample, move, retire, set_lifetime, update_parent }
 import ./small_worlds { SmallWorld }
 import ./span { Span }
 import ./steps
@@ -114,6 +114,7 @@ fn printed_proposal(printed: Str) -> List<Text> {
     at = Span.read(words.first() else continue)?.seconds else continue
     match words[1..] {
       ["move", name, "A", "to", address] => timetable.push(move(at, address, name))
+      ["update", "the", "parent's", name, "A", "to", _] => timetable.push(update_parent(at, name))
       ["retire", address] => timetable.push(retire(at, address))
       [_, "the", "lifetime", "of", name, "A", "to", lifetime] => {
         seconds = Span.read(lifetime)?.seconds else panic("that's a lifetime")

@@ -161,7 +161,8 @@ fn Page.load_chart(self, timeline: Timeline, marks: List<Mark>) -> Text {
   if limit is some(capacity) and 0 < capacity <= top { text.add(", ╌ all servers' capacity") }
   text.add(")\n{drawing.draw()}")
   if not marks.is_empty() {
-    text.add("           S shorten, M move, L lengthen, R retire, * several\n")
+    updates = if @scenario.timetable.parent is none { "" } else { "P parent, " }
+    text.add("           S shorten, M move, {updates}L lengthen, R retire, * several\n")
   }
 
   text + uncharted(timeline.after_end.load.queries, "query", "queries")

@@ -1,4 +1,4 @@
-import ./samples { Sample, move, retire, set_lifetime }
+import ./samples { Sample, move, parent_zone, retire, set_lifetime, update_parent }
 import ./scenario_file
 import ./small_worlds { SmallWorld }
 
@@ -172,6 +172,18 @@ test "a proposed step that's after the end isn't marked on the chart" {
   })
 
   expect load_chart(sections(printed)[1]).last_items(2)[0].trim() == "M"
+}
+
+test "an update is marked on the chart, and is in the key whenever there's a parent" {
+  (updates, marks) = each(([update_parent(12)].list(), "M P"), ([], "M"))
+  printed = report_on(Sample {
+    settings: `"duration": 60,`,
+    parent: parent_zone(60, 5),
+    timetable: [move(10, "192.0.2.2")] + updates,
+  })
+
+  expect load_chart(printed).last_items(2).map(line => line.trim())
+    == [marks, "S shorten, M move, P parent, L lengthen, R retire, * several"]
 }
 
 test "a start is refused, or each step is printed at the start plus its own time" {

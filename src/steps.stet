@@ -10,6 +10,7 @@ import ./span
 pub table Kind | letter: Str {
   shorten      | "S"
   move         | "M"
+  update       | "P"
   lengthen     | "L"
   retire       | "R"
 }
@@ -32,6 +33,18 @@ pub fn list(scenario: Scenario, timetable: Timetable) -> List<Step> {
       }
 
       steps.push(Step { at: change.at, kind, text })
+    }
+  }
+
+  if timetable.parent is some(parent) {
+    for record, held in parent.histories {
+      sent = held else continue
+      name = scenario.records[record].label()
+      for change in sent.changes() {
+        :move(address) = change.update else panic("the parent's lifetime never changes")
+        text = "update the parent's {name} to {scenario.addresses[address]}"
+        steps.push(Step { at: change.at, kind: :update, text })
+      }
     }
   }
 

@@ -1,4 +1,4 @@
-import ./samples { Sample, move, retire, set_lifetime }
+import ./samples { Sample, move, parent_zone, retire, set_lifetime, update_parent }
 
 test "steps are listed in order of time, without those that change nothing" {
   timetable = [
@@ -27,6 +27,29 @@ test "a step names its own record, and compares a lifetime with the one just bef
     "lengthen the lifetime of ns.xx AAAA to 5m",
     "move ns.xx AAAA to 2001:db8::2",
   ]
+}
+
+test "an update is listed between its second's moves and lengthenings, if it sends something new" {
+  timetable = [
+    update_parent(50),
+    set_lifetime(100, 900),
+    update_parent(100),
+    move(100, "192.0.2.2"),
+    update_parent(150),
+    move(200, "192.0.2.3"),
+    move(300, "192.0.2.1"),
+    update_parent(400),
+  ]
+  scenario = Sample { parent: parent_zone(60, 500), timetable }.scenario()
+  expect list(scenario, scenario.timetable).map(step => "{step.at} {step.kind.letter} {step.text}")
+    == [
+      "100 M move ns.xx A to 192.0.2.2",
+      "100 P update the parent's ns.xx A to 192.0.2.2",
+      "100 L lengthen the lifetime of ns.xx A to 15m",
+      "200 M move ns.xx A to 192.0.2.3",
+      "300 M move ns.xx A to 192.0.2.1",
+      "400 P update the parent's ns.xx A to 192.0.2.1",
+    ]
 }
 
 fn verdicts_after_move(steps: [Text]) -> List<Text> {
