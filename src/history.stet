@@ -99,13 +99,15 @@ pub proof fn later_changes_leave_an_answer_alone(
   only_earlier_changes_count(first, revised, changes, time, revised_answer)
 }
 
-fn History.publish(edit self, at: ChangeTime, answer: Answer) {
+pub fn History.publish(edit self, at: ChangeTime, answer: Answer) {
   require @past.is_empty() or @past[@past.size - 1].until <= at
 
   // A change holds from its own second on, and leaves what was handed out before as it was.
   claim every time: Int {
     @answer_at(time) == if time < at { (old self).answer_at(time) } else { answer }
   }
+
+  claim @latest == answer
 
   // Otherwise two timetables with the same steps wouldn't be equal.
   if answer == @latest { return }
@@ -138,6 +140,11 @@ pub fn History.address_at(self, time: Int) -> AddressId {
 pub fn History.served_at(self, now: Int, delay: Seconds) -> Answer { @answer_at(now - delay) }
 
 pub fn History.first(self) -> Answer { @past.first()?.answer else @latest }
+
+// Returns the second of the last move, or none if the record never moves.
+pub fn History.last_move(self) -> ChangeTime? {
+  @past.last_where(period => period.answer.address != @latest.address)?.until
+}
 
 pub fn History.has_addresses_below(self, count: Size) -> Bool {
   claim result == every time: Int { @answer_at(time).address < count }

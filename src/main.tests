@@ -159,12 +159,16 @@ test "the printed proposal leaves each record with our lifetime, or says that it
     )
   }
 
-  // They end the last paragraph, after any lines about retirements, and appear nowhere else.
+  // They're in the last paragraph, after any lines about retirements and before any about the
+  // parent, and appear nowhere else.
   last_paragraph = printed.split_text("\n\n").last_items(1)[0].lines()
   about_retirements =
     printed.lines().count(line => line.starts_with("Keep ") or line.starts_with("Don't retire "))
+  about_parent =
+    printed.lines().count(line => line.starts_with("Your timetable leaves the parent "))
   expect printed.lines().count(line => line.contains(" ends with ")) == warnings.size
   if not warnings.is_empty() {
-    expect last_paragraph[about_retirements..].join("\n") == warnings.join("\n")
+    expect last_paragraph[about_retirements..last_paragraph.size - about_parent].join("\n")
+      == warnings.join("\n")
   }
 }

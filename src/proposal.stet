@@ -1,10 +1,11 @@
 // Drafts a safe timetable around the registry's moves: when to shorten each lifetime, when to
-// restore it, and when to retire each old address.
+// restore it, which updates the parent lacks, and when to retire each old address.
 part proofs/proposal
 
-import ./cache { AddressId, CachedCopy, Seconds }
+import ./cache { AddressId, Answer, CachedCopy, Seconds }
 import ./expiry { Spread, earliest_retirements, follows_last_copy }
 import ./history { Change, ChangeTime, History }
+import ./parent { Parent }
 import ./safety { earliest_retirement_is_exact, is_always_needed, is_earliest, is_prompt, is_safe }
 import ./scenario { Group, Scenario, Server, Timetable }
 
@@ -56,7 +57,7 @@ pub fn draft(scenario: Scenario, lifetimes: Lifetimes) -> Timetable {
   claim result.retired_at
     == earliest_retirements(result.histories, scenario.spread(), scenario.addresses.size)
 
-  histories = rework(scenario, lifetimes)
+  (histories, parent) = (rework(scenario, lifetimes), updated_parent(scenario))
   retired_at = earliest_retirements(histories, scenario.spread(), scenario.addresses.size)
 
   prove every address in 0..retired_at.size {
@@ -68,7 +69,7 @@ pub fn draft(scenario: Scenario, lifetimes: Lifetimes) -> Timetable {
     earliest_retirement_is_exact(scenario, histories, address, retired_at[address])
   }
 
-  Timetable { histories, parent: scenario.timetable.parent, retired_at }
+  Timetable { histories, parent, retired_at }
 }
 
 // Under any draft, no resolver that the scenario declares can send a visitor to a retired address,
@@ -139,6 +140,28 @@ pub proof fn nothing_is_cut_for_an_address_that_is_on_time(
       and draft(scenario, :shortened_to(short)) returns cut {
     no_target_is_beaten(scenario, short, target_retirements(scenario, short), uncut, cut)
   }
+}
+
+// Keeps our updates, and adds those that leave the parent with each record's last address.
+fn updated_parent(scenario: Scenario) -> Parent? {
+  parent = try scenario.timetable.parent
+  histories = List.filled_by(parent.histories.size, record => {
+    sent = parent.histories[record] else return none
+    with_last_address(sent, scenario.timetable.histories[record])
+  })
+
+  Parent { update_delay: parent.update_delay, histories }
+}
+
+// An update from the last move on would have sent the last address, so one that's added here comes
+// after all of ours.
+fn with_last_address(take sent: History, history: History) -> History {
+  if sent.latest.address != history.latest.address {
+    moved_at = history.last_move() else panic("the parent only has addresses that the record had")
+    sent.publish(moved_at, Answer { ..sent.latest, address: history.latest.address })
+  }
+
+  sent
 }
 
 fn rework(scenario: Scenario, lifetimes: Lifetimes) -> List<History> {
@@ -258,7 +281,7 @@ fn lasting_lifetime(history: History) -> (ChangeTime, Seconds)? {
 
   proof periods_have_their_answers(history)
   (past, first, latest) = (history.past, history.first(), history.latest)
-  moved_at = try past.last_where(period => period.answer.address != latest.address)?.until
+  moved_at = try history.last_move()
   set_at = past.last_where(period => period.answer.lifetime != latest.lifetime)?.until else 0
   was_preparation = latest.lifetime < first.lifetime and set_at <= moved_at
   prove history.answer_at(moved_at - 1).address != latest.address

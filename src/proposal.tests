@@ -1,5 +1,5 @@
 import ./rehearsal { rehearse }
-import ./samples { Sample, move, set_lifetime }
+import ./samples { Sample, move, parent_zone, set_lifetime, update_parent }
 import ./small_worlds { Brief, SmallWorld }
 
 // The sample's record has a lifetime of 600 seconds, and its slowest server is 30 behind.
@@ -87,6 +87,32 @@ test "a step that changes nothing neither makes a lifetime last nor puts it off"
 
   lowered = [move(1000, "192.0.2.2"), set_lifetime(1500, 90), move(2000, "192.0.2.2")]
   expect lifetime_changes(Sample { timetable: lowered }, :unshortened) == [(1500, 90)]
+}
+
+test "a missing update is added in the second of the last move that changes anything" {
+  moves = [move(100, "192.0.2.2"), move(300, "192.0.2.3"), move(400, "192.0.2.3")]
+  sample = Sample { parent: parent_zone(60, 5), timetable: moves[..] + [update_parent(200)] }
+  timetable = draft(sample.scenario(), each(:unshortened, :as_timetabled, :shortened_to(60)))
+  expect timetable.parent is some(parent)
+    and parent.histories[0]?.changes()
+      == [Change { at: 200, update: :move(1) }, Change { at: 300, update: :move(2) }]
+}
+
+test "a draft keeps our updates, and adds just those that the parent lacks" (
+  world: SmallWorld,
+  short: Brief,
+) {
+  scenario = world.sample().scenario()
+  timetable = draft(scenario, each(:unshortened, :as_timetabled, :shortened_to(short)))
+  var sample = world.sample()
+  for record in 0..2 {
+    if world.sent_by(record, 30) is some(sent) and sent != world.address_at(record, 30) {
+      last_move = world.move_times(record).last() else panic("it has moved")
+      sample.timetable.push(update_parent(last_move, "r{record}"))
+    }
+  }
+
+  expect timetable.parent == sample.scenario().timetable.parent
 }
 
 test "a draft keeps every move, and sends no visitor to a retired address" (

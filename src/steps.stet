@@ -155,8 +155,8 @@ pub fn verdicts(scenario: Scenario) -> List<Text> {
   lines
 }
 
-// Points out each timetabled retirement that a proposal can't keep to, and then each record that it
-// leaves with another lifetime.
+// Points out each timetabled retirement that a proposal can't keep to, each record that it leaves
+// with another lifetime, and then what it does for the parent's sake.
 pub fn cautions(scenario: Scenario, proposal: Timetable) -> List<Text> {
   claim every record, history in scenario.timetable.histories {
     (proposed, wanted) = (proposal.histories[record].latest.lifetime, history.latest.lifetime)
@@ -179,6 +179,20 @@ pub fn cautions(scenario: Scenario, proposal: Timetable) -> List<Text> {
     (proposed, wanted) = (proposal.histories[record].latest.lifetime, history.latest.lifetime)
     if proposed != wanted {
       lines.push(lifetime_caution(scenario.records[record], proposed, wanted))
+    }
+  }
+
+  lines + added_updates(scenario)
+}
+
+fn added_updates(scenario: Scenario) -> List<Text> {
+  parent = scenario.timetable.parent else return []
+  var lines = List<Text>()
+  for record, held in parent.histories {
+    left_with = held?.latest.address else continue
+    if left_with != scenario.timetable.histories[record].latest.address {
+      (address, name) = (scenario.addresses[left_with], scenario.records[record].label())
+      lines.push("Your timetable leaves the parent with {address} for {name}.")
     }
   }
 

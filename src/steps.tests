@@ -1,3 +1,4 @@
+import ./proposal
 import ./samples { Sample, move, parent_zone, retire, set_lifetime, update_parent }
 
 test "steps are listed in order of time, without those that change nothing" {
@@ -82,4 +83,32 @@ test "a proposal says which timetabled retirements it doesn't keep to" {
   expect cautions(scenario, Timetable { ..scenario.timetable, retired_at: [701, 800] })
     == ["Keep 192.0.2.1 for 1s longer than you timetabled."]
   expect cautions(scenario, Timetable { ..scenario.timetable, retired_at: [700, 10] }).is_empty()
+}
+
+test "a proposal says which updates it adds, after its other cautions" {
+  scenario = Sample {
+    parent: parent_zone(0, 0, `"www.xx", "mail.xx", "ns.xx"`),
+    records: """
+      \{"name": "ns.xx", "address": "192.0.2.1", "lifetime": 600},
+      \{"name": "mail.xx", "address": "192.0.2.1", "lifetime": 600},
+      \{"name": "www.xx", "address": "192.0.2.1", "lifetime": 600}
+      """,
+    timetable: [
+      move(10, "192.0.2.2", "www.xx"),
+      update_parent(10, "www.xx"),
+      set_lifetime(10, 60, "www.xx"),
+      move(20, "192.0.2.3", "www.xx"),
+      move(30, "192.0.2.3", "mail.xx"),
+      update_parent(40, "mail.xx"),
+      move(90, "192.0.2.3"),
+      retire(700, "192.0.2.1"),
+    ],
+  }.scenario()
+
+  expect cautions(scenario, proposal.draft(scenario, :unshortened)) == [
+    "Keep 192.0.2.1 for 20s longer than you timetabled.",
+    "www.xx A ends with a lifetime of 10m, not the 1m that you timetabled.",
+    "Your timetable leaves the parent with 192.0.2.1 for ns.xx A.",
+    "Your timetable leaves the parent with 192.0.2.2 for www.xx A.",
+  ]
 }
