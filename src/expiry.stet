@@ -27,27 +27,32 @@ pub fn Spread.last_expiry(self, period: Period) -> Int {
   period.until - 1 + @slowest_delay() + @longest_use(period.answer.lifetime)
 }
 
-// Whether `retirement` is the second after the last copy of this address has expired. It's none if
-// a record ends up at the address, so that copies never stop being handed out. An address that was
-// never handed out can go at once.
+// Whether `retirement` is the second after the last copy of this address has expired, or
+// `not_before` if that's later. It's none if `not_before` is, or if a record ends up at the
+// address, so that copies never stop being handed out.
 pub spec fn follows_last_copy(
   histories: [History],
   spread: Spread,
   address: AddressId,
+  not_before: Int?,
   retirement: Int?,
 ) -> Bool {
+  least = not_before else return retirement is none
   is_in_use = histories.any(history => history.latest.address == address)
   at = retirement else return is_in_use
-  not is_in_use and is_required(histories, spread, address, at) and every history in histories {
-    every period in history.past {
-      if period.answer.address == address { gone_by(spread, period) <= at }
+  not is_in_use
+    and least <= at
+    and (at == least or is_required(histories, spread, address, at))
+    and every history in histories {
+      every period in history.past {
+        if period.answer.address == address { gone_by(spread, period) <= at }
+      }
     }
-  }
 }
 
 // Whether it's no later than some copy requires.
 spec fn is_required(histories: [History], spread: Spread, address: AddressId, at: Int) -> Bool {
-  at == 0 or any history in histories {
+  any history in histories {
     any period in history.past {
       period.answer.address == address and gone_by(spread, period) == at
     }
@@ -59,26 +64,28 @@ spec fn gone_by(spread: Spread, period: Period) -> Int {
 }
 
 // Returns the first second in which each address can be retired, or none if it never can.
+// `not_before` says the same of whatever else holds each address up.
 pub fn earliest_retirements(
   histories: [History],
   spread: Spread,
-  address_count: Size,
+  not_before: [Int?],
 ) -> List<Int?> {
-  claim result.size == address_count
+  claim result.size == not_before.size
   claim every address, retirement in result {
-    follows_last_copy(histories, spread, address, retirement)
+    follows_last_copy(histories, spread, address, not_before[address], retirement)
   }
 
-  var gone_at = List.filled(address_count, 0)
+  var gone_at = copy not_before
   for history in histories {
     for period in history.past {
-      edit at = gone_at[period.answer.address]
-      at = max(at, spread.last_expiry(period) + 1)
+      if edit gone_at[period.answer.address] is some(at) {
+        at = max(at, spread.last_expiry(period) + 1)
+      }
     }
   }
 
   in_use = Set.of(histories.map(history => history.latest.address))
-  List.filled_by(address_count, address => {
+  List.filled_by(not_before.size, address => {
     if in_use.has(address) { none } else { gone_at[address] }
   })
 }
@@ -88,7 +95,7 @@ pub fn earliest_retirements(
 pub proof fn no_copy_outlives_its_address(
   histories: [History],
   spread: Spread,
-  address_count: Size,
+  not_before: [Int?],
   history: History,
   delay: Seconds,
   habits: Habits,
@@ -97,7 +104,7 @@ pub proof fn no_copy_outlives_its_address(
   require histories.has(history) and spread.delays.has(delay) and spread.habits.has(habits)
 
   claim if CachedCopy(history.served_at(asked_at, delay), habits, asked_at) returns cached
-      and earliest_retirements(histories, spread, address_count) returns retirements
+      and earliest_retirements(histories, spread, not_before) returns retirements
       and retirements.get(cached.address) is some(some(retirement)) {
     asked_at < retirement and cached.expires_at < retirement and every now: Int {
       if cached.is_fresh(now) or cached.is_usable(now) { now < retirement }

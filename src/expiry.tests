@@ -10,7 +10,7 @@ fn shorten_at(at: Int) -> Change { Change { at, update: :set_lifetime(60) } }
 
 // These tests have three addresses.
 fn earliest_retirement(histories: [History], spread: Spread, address: AddressId) -> Int? {
-  earliest_retirements(histories, spread, 3)[address]
+  earliest_retirements(histories, spread, [0, 0, 0])[address]
 }
 
 test "an address is kept for the slowest server's delay and one lifetime" {
@@ -32,6 +32,14 @@ test "an address that two records share waits for both" {
   expect earliest_retirement([first, History(two_days, [])], obedient, 0) is none
   expect earliest_retirement([first, History(two_days, [move_at(5000, 1)])], obedient, 0)
     == 5000 + 30 + 172_800
+}
+
+test "an address also waits for whatever else holds it up" {
+  histories = [History(two_days, [move_at(1000, 1)])]
+  ours = 1000 + 30 + 172_800
+  expect earliest_retirements(histories, obedient, [ours - 1, 5, 5]) == [ours, none, 5]
+  expect earliest_retirements(histories, obedient, [ours + 1, 0, 0]) == [ours + 1, none, 0]
+  expect earliest_retirements(histories, obedient, [none, none, none]) == [none, none, none]
 }
 
 test "a move that's undone retires the new address, and not the old one" {

@@ -14,6 +14,9 @@ pub fn Parent.fits(self, record_count: Size, address_count: Size) -> Bool {
   })
 }
 
+// Returns the histories of just the records that it holds.
+pub fn Parent.held(self) -> List<History> { @histories.filter_map(each => each) }
+
 // Returns the parent's history of a record that's sent to it in these seconds, in any order.
 pub fn sent_to_parent(history: History, updates: [ChangeTime], lifetime: Seconds) -> History {
   changes = updates.map(at => Change { at, update: :move(history.address_at(at)) })

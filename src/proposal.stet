@@ -54,19 +54,22 @@ pub fn draft(scenario: Scenario, lifetimes: Lifetimes) -> Timetable {
       or result.histories[record].latest.lifetime == lifetime_to_end_with(history)
   }
 
-  claim result.retired_at
-    == earliest_retirements(result.histories, scenario.spread(), scenario.addresses.size)
+  claim result.retired_at == earliest_retirements(
+    result.histories,
+    scenario.spread(),
+    scenario.released_by(result.parent),
+  )
 
   (histories, parent) = (rework(scenario, lifetimes), updated_parent(scenario))
-  retired_at = earliest_retirements(histories, scenario.spread(), scenario.addresses.size)
+  retired_at = earliest_retirements(histories, scenario.spread(), scenario.released_by(parent))
 
   prove every address in 0..retired_at.size {
     match retired_at[address] {
-      none => is_always_needed(scenario, histories, address)
-      some(at) => is_earliest(scenario, histories, address, at)
+      none => is_always_needed(scenario, histories, parent, address)
+      some(at) => is_earliest(scenario, histories, parent, address, at)
     }
   } by {
-    earliest_retirement_is_exact(scenario, histories, address, retired_at[address])
+    earliest_retirement_is_exact(scenario, histories, parent, address, retired_at[address])
   }
 
   Timetable { histories, parent, retired_at }
@@ -110,7 +113,15 @@ pub proof fn no_cut_makes_an_address_late(scenario: Scenario, short: Seconds, ad
 
   if draft(scenario, :unshortened) returns uncut
       and draft(scenario, :shortened_to(short)) returns cut {
-    stays_on_time(scenario, short, target_retirements(scenario, short), uncut, cut, address)
+    stays_on_time(
+      scenario,
+      short,
+      scenario.released_by(cut.parent),
+      target_retirements(scenario, short),
+      uncut,
+      cut,
+      address,
+    )
   }
 }
 
@@ -138,7 +149,14 @@ pub proof fn nothing_is_cut_for_an_address_that_is_on_time(
 
   if draft(scenario, :unshortened) returns uncut
       and draft(scenario, :shortened_to(short)) returns cut {
-    no_target_is_beaten(scenario, short, target_retirements(scenario, short), uncut, cut)
+    no_target_is_beaten(
+      scenario,
+      short,
+      scenario.released_by(cut.parent),
+      target_retirements(scenario, short),
+      uncut,
+      cut,
+    )
   }
 }
 
@@ -200,20 +218,27 @@ fn none_shortened(scenario: Scenario) -> List<History> {
   scenario.timetable.histories.map(history => with_lasting_lifetime(history, []))
 }
 
-// Returns the soonest that a short lifetime lets each address go. It's none if there's no call to
-// shorten anything for it, because it stays in service or is on time anyway.
+// Returns the soonest that a short lifetime and the parent let each address go. It's none if
+// there's no call to shorten anything for it, because it stays in service or is on time anyway.
 fn target_retirements(scenario: Scenario, short: Seconds) -> List<Int?> {
   claim result.size == scenario.addresses.size
   claim every address, target in result {
     if target is some(at) {
-      is_soonest(scenario.timetable.histories, scenario.spread(), short, address, at)
+      is_soonest(
+        scenario.timetable.histories,
+        scenario.spread(),
+        short,
+        address,
+        scenario.released_by(updated_parent(scenario))[address],
+        at,
+      )
     }
   }
 
   claim every address, unhurried in earliest_retirements(
     none_shortened(scenario),
     scenario.spread(),
-    scenario.addresses.size,
+    scenario.released_by(updated_parent(scenario)),
   ) {
     if unhurried is some(at)
         and scenario.timetable.retired_at[address] is some(wanted)
@@ -222,23 +247,29 @@ fn target_retirements(scenario: Scenario, short: Seconds) -> List<Int?> {
     }
   }
 
-  (spread, address_count) = (scenario.spread(), scenario.addresses.size)
+  (spread, released) = (scenario.spread(), scenario.released_by(updated_parent(scenario)))
   short_throughout = scenario.timetable.histories.map(history => {
     with_lifetimes(history, [(0, min(short, history.first().lifetime))])
   })
 
-  var targets = earliest_retirements(short_throughout, spread, address_count)
+  var targets = earliest_retirements(short_throughout, spread, released)
   prove every address, target in targets {
     if target is some(at) {
-      is_soonest(scenario.timetable.histories, spread, short, address, at)
+      is_soonest(scenario.timetable.histories, spread, short, address, released[address], at)
     }
   } by {
     short_throughout_is_soonest(
-      scenario.timetable.histories, short_throughout, spread, short, address, target,
+      scenario.timetable.histories,
+      short_throughout,
+      spread,
+      short,
+      address,
+      released[address],
+      target,
     )
   }
 
-  for address, unhurried in earliest_retirements(none_shortened(scenario), spread, address_count) {
+  for address, unhurried in earliest_retirements(none_shortened(scenario), spread, released) {
     wanted = scenario.timetable.retired_at[address] else continue
     if unhurried is some(at) and at <= wanted { targets[address] = none }
   }

@@ -70,6 +70,20 @@ test "a lifetime is shortened later, or not at all, if another record holds the 
   expect retirements(sample, :shortened_to(60)) == [at + 90, none]
 }
 
+test "a lifetime is shortened later, or not at all, if the parent's copies hold the address up" {
+  (delay, changes, retirement) = each(
+    (0, [(460, 60), (1090, 600)].list(), 1090),
+    (250, [(670, 60), (1300, 600)], 1300),
+    (579, [(999, 60), (1629, 600)], 1629),
+    (580, [], 1630),
+    (900, [], 1950),
+  )
+
+  sample = Sample { parent: parent_zone(50, delay), timetable: [move(1000, "192.0.2.2")] }
+  expect lifetime_changes(sample, :shortened_to(60)) == changes
+  expect retirements(sample, :shortened_to(60)) == [retirement, none]
+}
+
 test "a record that doesn't move keeps its timetabled lifetimes" {
   sample = Sample { timetable: [set_lifetime(5, 90)] }
   expect lifetime_changes(sample, each(:unshortened, :shortened_to(60))) == [(5, 90)]
@@ -169,7 +183,8 @@ test "an address stays on time, or else goes as early as if it were shortened at
 
   on_time = on_time_in(draft(scenario, :unshortened), scenario)
   shortened = draft(scenario, :shortened_to(short))
-  soonest = earliest_retirements(short_throughout, scenario.spread(), scenario.addresses.size)
+  released = scenario.released_by(shortened.parent)
+  soonest = earliest_retirements(short_throughout, scenario.spread(), released)
   for address, retired_at in shortened.retired_at {
     if on_time.has(address) {
       expect on_time_in(shortened, scenario).has(address)
@@ -199,7 +214,8 @@ test "no shortening could be a second later without putting off an address that 
       var changes = history.changes(), histories = copy timetable.histories
       changes[index].at += 1
       histories[record] = History(history.first(), changes)
-      var later = earliest_retirements(histories, scenario.spread(), scenario.addresses.size)
+      var later =
+        earliest_retirements(histories, scenario.spread(), scenario.released_by(timetable.parent))
       for address in on_time { later[address] = timetable.retired_at[address] }
       expect later != timetable.retired_at
     }
@@ -240,6 +256,34 @@ fn SmallWorld.longest_kept(self, lifetime: Int) -> Int {
   }) else panic("there are two groups")
 
   max(one, other)
+}
+
+test "a draft retires each address in the second after its last copy from anywhere" (
+  world: SmallWorld,
+  short: Brief,
+) {
+  scenario = world.sample().scenario()
+  timetable = draft(scenario, each(:unshortened, :as_timetabled, :shortened_to(short)))
+  var sources = List<(History, Int)>()
+  for server in world.servers {
+    sources += timetable.histories.map(history => (history, Int(server.delay)))
+  }
+
+  if world.parent is some(zone) and timetable.parent is some(parent) {
+    sources += parent.held().map(sent => (sent, Int(zone.delay)))
+  }
+
+  var expected: List<Int?> = List.filled(scenario.addresses.size, 0)
+  for (history, delay) in sources {
+    for asked_at in -1..60 {
+      answer = history.served_at(asked_at, delay)
+      gone_at = asked_at + world.longest_kept(answer.lifetime) + 1
+      expected[answer.address] = expected[answer.address].map(at => max(at, gone_at))
+    }
+  }
+
+  for history in scenario.timetable.histories { expected[history.latest.address] = none }
+  expect timetable.retired_at == expected
 }
 
 test "a draft's lifetimes are as NOTES.md says, second by second" (

@@ -7,6 +7,7 @@ part proofs/safety
 import ./cache { AddressId, Habits, Seconds }
 import ./expiry { follows_last_copy }
 import ./history { History, Period }
+import ./parent { Parent }
 import ./scenario { Scenario, Timetable }
 
 // The longest that a resolver with these habits can go on using a copy.
@@ -15,8 +16,20 @@ pub spec fn kept_for(lifetime: Seconds, habits: Habits) -> Int {
 }
 
 // Whether every possible copy of the address has expired before the second `at`, whichever declared
-// resolver asks whichever declared server, for whichever record and in whichever second.
+// resolver asks whichever declared server or the parent, for whichever record and in whichever
+// second.
 pub spec fn can_retire(
+  scenario: Scenario,
+  histories: [History],
+  parent: Parent?,
+  address: AddressId,
+  at: Int,
+) -> Bool {
+  our_copies_are_gone(scenario, histories, address, at)
+    and if parent is some(zone) { parents_copies_are_gone(scenario, zone, address, at) }
+}
+
+spec fn our_copies_are_gone(
   scenario: Scenario,
   histories: [History],
   address: AddressId,
@@ -35,29 +48,56 @@ pub spec fn can_retire(
   }
 }
 
+pub spec fn parents_copies_are_gone(
+  scenario: Scenario,
+  parent: Parent,
+  address: AddressId,
+  at: Int,
+) -> Bool {
+  every held in parent.histories {
+    if held is some(sent) {
+      every group in scenario.groups {
+        every sent_at: Int {
+          answer = sent.answer_at(sent_at)
+          asked_at = sent_at + parent.update_delay
+          answer.address != address or asked_at + kept_for(answer.lifetime, group.habits) < at
+        }
+      }
+    }
+  }
+}
+
 // Whether `at` is the first second, from the start on, in which the address can be retired.
 pub spec fn is_earliest(
   scenario: Scenario,
   histories: [History],
+  parent: Parent?,
   address: AddressId,
   at: Int,
 ) -> Bool {
   at >= 0 and every second: Int {
     if second >= 0 {
-      can_retire(scenario, histories, address, second) == (second >= at)
+      can_retire(scenario, histories, parent, address, second) == (second >= at)
     }
   }
 }
 
-pub spec fn is_always_needed(scenario: Scenario, histories: [History], address: AddressId) -> Bool {
+pub spec fn is_always_needed(
+  scenario: Scenario,
+  histories: [History],
+  parent: Parent?,
+  address: AddressId,
+) -> Bool {
   every second: Int {
-    if second >= 0 { not can_retire(scenario, histories, address, second) }
+    if second >= 0 { not can_retire(scenario, histories, parent, address, second) }
   }
 }
 
 pub spec fn is_safe(scenario: Scenario, timetable: Timetable) -> Bool {
   every address, retired_at in timetable.retired_at {
-    if retired_at is some(at) { can_retire(scenario, timetable.histories, address, at) }
+    if retired_at is some(at) {
+      can_retire(scenario, timetable.histories, timetable.parent, address, at)
+    }
   }
 }
 
@@ -65,7 +105,8 @@ pub spec fn is_safe(scenario: Scenario, timetable: Timetable) -> Bool {
 pub spec fn is_prompt(scenario: Scenario, timetable: Timetable) -> Bool {
   every address, retired_at in timetable.retired_at {
     every second: Int {
-      if second >= 0 and can_retire(scenario, timetable.histories, address, second) {
+      if second >= 0
+          and can_retire(scenario, timetable.histories, timetable.parent, address, second) {
         retired_at is some(at) and at <= second
       }
     }
@@ -76,21 +117,24 @@ pub spec fn is_prompt(scenario: Scenario, timetable: Timetable) -> Bool {
 pub proof fn earliest_retirement_is_exact(
   scenario: Scenario,
   histories: [History],
+  parent: Parent?,
   address: AddressId,
   earliest: Int?,
 ) {
-  require follows_last_copy(histories, scenario.spread(), address, earliest)
+  require scenario.released_by(parent).get(address) is some(released)
+    and follows_last_copy(histories, scenario.spread(), address, released, earliest)
 
   claim match earliest {
-    none => is_always_needed(scenario, histories, address)
-    some(at) => is_earliest(scenario, histories, address, at)
+    none => is_always_needed(scenario, histories, parent, address)
+    some(at) => is_earliest(scenario, histories, parent, address, at)
   }
 
   prove every at: Int {
     if at >= 0 {
-      can_retire(scenario, histories, address, at) == (earliest is some(safe) and safe <= at)
+      can_retire(scenario, histories, parent, address, at)
+        == (earliest is some(safe) and safe <= at)
     }
   } by {
-    is_exact_at(scenario, histories, address, earliest, at)
+    is_exact_at(scenario, histories, address, scenario.released_by(parent)[address], earliest, at)
   }
 }

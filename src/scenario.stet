@@ -1,7 +1,7 @@
 // The move that's being rehearsed, once it has been read and checked.
 import addr { Addr }
 import ./cache { AddressId, Habits, Seconds }
-import ./expiry { Spread }
+import ./expiry { Spread, earliest_retirements }
 import ./history { History }
 import ./parent { Parent }
 
@@ -80,4 +80,17 @@ pub fn Scenario.spread(self) -> Spread {
     delays: @servers.map(server => server.update_delay),
     habits: @groups.map(group => group.habits),
   }
+}
+
+// Any resolver might ask the parent, so every group counts.
+pub fn Scenario.parent_spread(self, parent: Parent) -> Spread {
+  Spread { ..@spread(), delays: [parent.update_delay] }
+}
+
+// Returns the first second in which the parent's copies of each address have all expired, or none
+// if it's left with that address. No address can be retired before then, nor before the start.
+pub fn Scenario.released_by(self, parent: Parent?) -> List<Int?> {
+  at_once: List<Int?> = List.filled(@addresses.size, 0)
+  zone = parent else return at_once
+  earliest_retirements(zone.held(), @parent_spread(zone), at_once)
 }

@@ -82,10 +82,16 @@ spec fn expiry_from(spread: Spread, time: Int, lifetime: Seconds) -> Int {
 }
 
 // This restates a retirement in terms of seconds and not periods, which differ between drafts.
-proof fn follows_every_second(histories: [History], spread: Spread, address: AddressId, at: Int) {
-  require follows_last_copy(histories, spread, address, some(at))
+proof fn follows_every_second(
+  histories: [History],
+  spread: Spread,
+  address: AddressId,
+  not_before: Int?,
+  at: Int,
+) {
+  require follows_last_copy(histories, spread, address, not_before, some(at))
 
-  claim at >= 0
+  claim not_before is some(least) and least <= at
   claim every history in histories {
     history.latest.address != address and every time: Int {
       answer = history.answer_at(time)
@@ -93,7 +99,7 @@ proof fn follows_every_second(histories: [History], spread: Spread, address: Add
     }
   }
 
-  claim at == 0 or any history in histories {
+  claim not_before == at or any history in histories {
     any time: Int {
       answer = history.answer_at(time)
       answer.address == address and expiry_from(spread, time, answer.lifetime) + 1 == at
@@ -142,10 +148,13 @@ spec fn is_soonest(
   spread: Spread,
   short: Seconds,
   address: AddressId,
+  not_before: Int?,
   at: Int,
 ) -> Bool {
-  (every history in histories { can_reach(history, spread, short, address, at) })
-    and (at == 0 or any history in histories {
+  least = not_before else return false
+  least <= at
+    and (every history in histories { can_reach(history, spread, short, address, at) })
+    and (at == least or any history in histories {
       any time: Int {
         history.answer_at(time).address == address
           and expiry_from(spread, time, least_lifetime(history, short, time)) + 1 == at
@@ -159,6 +168,7 @@ proof fn short_throughout_is_soonest(
   spread: Spread,
   short: Seconds,
   address: AddressId,
+  not_before: Int?,
   target: Int?,
 ) {
   require short_throughout.size == histories.size
@@ -166,11 +176,15 @@ proof fn short_throughout_is_soonest(
     is_short_throughout(history, short, short_throughout[record])
   }
 
-  require follows_last_copy(short_throughout, spread, address, target)
+  require follows_last_copy(short_throughout, spread, address, not_before, target)
 
-  claim if target is some(at) { is_soonest(histories, spread, short, address, at) }
+  claim if target is some(at) {
+    is_soonest(histories, spread, short, address, not_before, at)
+  }
 
-  if target is some(at) { follows_every_second(short_throughout, spread, address, at) }
+  if target is some(at) {
+    follows_every_second(short_throughout, spread, address, not_before, at)
+  }
 }
 
 spec fn is_short_throughout(history: History, short: Seconds, drafted: History) -> Bool {
@@ -316,22 +330,35 @@ proof fn only_windows_are_cut(
 spec fn are_drafts(
   scenario: Scenario,
   short: Seconds,
+  released: [Int?],
   targets: [Int?],
   uncut: Timetable,
   cut: Timetable,
 ) -> Bool {
   (histories, spread) = (scenario.timetable.histories, scenario.spread())
   uncut.histories.size == cut.histories.size == histories.size
-    and uncut.retired_at.size == cut.retired_at.size == targets.size
+    and uncut.retired_at.size == cut.retired_at.size == targets.size == released.size
     and (every record, history in histories {
       is_uncut(history, uncut.histories[record])
         and is_cut(uncut.histories[record], short, targets, cut.histories[record])
     })
     and every address, target in targets {
-      follows_last_copy(uncut.histories, spread, address, uncut.retired_at[address])
-        and follows_last_copy(cut.histories, spread, address, cut.retired_at[address])
+      follows_last_copy(
+        uncut.histories,
+        spread,
+        address,
+        released[address],
+        uncut.retired_at[address],
+      )
+        and follows_last_copy(
+          cut.histories,
+          spread,
+          address,
+          released[address],
+          cut.retired_at[address],
+        )
         and if target is some(at) {
-          is_soonest(histories, spread, short, address, at)
+          is_soonest(histories, spread, short, address, released[address], at)
             and not is_on_time(scenario, uncut, address)
         }
     }
@@ -340,19 +367,20 @@ spec fn are_drafts(
 proof fn stays_on_time(
   scenario: Scenario,
   short: Seconds,
+  released: [Int?],
   targets: [Int?],
   uncut: Timetable,
   cut: Timetable,
   address: AddressId,
 ) {
-  require are_drafts(scenario, short, targets, uncut, cut)
+  require are_drafts(scenario, short, released, targets, uncut, cut)
 
   claim if is_on_time(scenario, uncut, address) { is_on_time(scenario, cut, address) }
 
   if uncut.retired_at.get(address) is some(some(unhurried)) {
-    follows_every_second(uncut.histories, scenario.spread(), address, unhurried)
+    follows_every_second(uncut.histories, scenario.spread(), address, released[address], unhurried)
     if cut.retired_at[address] is some(at) {
-      follows_every_second(cut.histories, scenario.spread(), address, at)
+      follows_every_second(cut.histories, scenario.spread(), address, released[address], at)
     }
   }
 }
@@ -361,11 +389,12 @@ proof fn stays_on_time(
 proof fn no_target_is_beaten(
   scenario: Scenario,
   short: Seconds,
+  released: [Int?],
   targets: [Int?],
   uncut: Timetable,
   cut: Timetable,
 ) {
-  require are_drafts(scenario, short, targets, uncut, cut)
+  require are_drafts(scenario, short, released, targets, uncut, cut)
 
   claim every address, target in targets {
     if target is some(soonest) { cut.retired_at[address] is some(at) and soonest <= at }
@@ -373,7 +402,7 @@ proof fn no_target_is_beaten(
     if target is not none {
       prove cut.retired_at[address] is not none
       if cut.retired_at[address] is some(at) {
-        follows_every_second(cut.histories, scenario.spread(), address, at)
+        follows_every_second(cut.histories, scenario.spread(), address, released[address], at)
       }
     }
   }

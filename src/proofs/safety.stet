@@ -4,14 +4,18 @@ proof fn is_exact_at(
   scenario: Scenario,
   histories: [History],
   address: AddressId,
+  not_before: Int?,
   earliest: Int?,
   at: Int,
 ) {
-  require follows_last_copy(histories, scenario.spread(), address, earliest), at >= 0
+  require follows_last_copy(histories, scenario.spread(), address, not_before, earliest)
 
-  claim can_retire(scenario, histories, address, at) == (earliest is some(safe) and safe <= at)
+  claim (our_copies_are_gone(scenario, histories, address, at)
+      and not_before is some(least)
+      and least <= at)
+    == (earliest is some(safe) and safe <= at)
 
-  if can_retire(scenario, histories, address, at) {
+  if our_copies_are_gone(scenario, histories, address, at) {
     prove every history in histories { history.latest.address != address } by {
       no_record_ends_up_there(scenario, histories, address, at, history)
     }
@@ -36,7 +40,7 @@ proof fn no_record_ends_up_there(
   at: Int,
   history: History,
 ) {
-  require can_retire(scenario, histories, address, at), histories.has(history)
+  require our_copies_are_gone(scenario, histories, address, at), histories.has(history)
 
   claim history.latest.address != address
 
@@ -53,7 +57,7 @@ proof fn last_copy_has_expired(
   history: History,
   period: Period,
 ) {
-  require can_retire(scenario, histories, address, at), histories.has(history)
+  require our_copies_are_gone(scenario, histories, address, at), histories.has(history)
   require history.past.has(period), period.answer.address == address
 
   spec spread = scenario.spread()
