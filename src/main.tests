@@ -164,8 +164,10 @@ test "the printed proposal leaves each record with our lifetime, or says that it
   last_paragraph = printed.split_text("\n\n").last_items(1)[0].lines()
   about_retirements =
     printed.lines().count(line => line.starts_with("Keep ") or line.starts_with("Don't retire "))
-  about_parent =
-    printed.lines().count(line => line.starts_with("Your timetable leaves the parent "))
+  about_parent = printed.lines().count(line => {
+    line.starts_with("Your timetable leaves the parent ") or line.starts_with("The parent's copy ")
+  })
+
   expect printed.lines().count(line => line.contains(" ends with ")) == warnings.size
   if not warnings.is_empty() {
     expect last_paragraph[about_retirements..last_paragraph.size - about_parent].join("\n")

@@ -197,7 +197,7 @@ pub fn cautions(scenario: Scenario, proposal: Timetable) -> List<Text> {
     }
   }
 
-  lines + added_updates(scenario)
+  lines + added_updates(scenario) + parent_holds(scenario, proposal)
 }
 
 fn added_updates(scenario: Scenario) -> List<Text> {
@@ -209,6 +209,27 @@ fn added_updates(scenario: Scenario) -> List<Text> {
       (address, name) = (scenario.addresses[left_with], scenario.records[record].label())
       lines.push("Your timetable leaves the parent with {address} for {name}.")
     }
+  }
+
+  lines
+}
+
+// Points out each address that's retired in the very second after a parent's copy can last expire.
+fn parent_holds(scenario: Scenario, proposal: Timetable) -> List<Text> {
+  parent = proposal.parent else return []
+  spread = scenario.parent_spread(parent)
+  var held_until = Map<AddressId, Int>()
+  for sent in parent.held() {
+    for period in sent.past {
+      (address, gone_at) = (period.answer.address, spread.last_expiry(period) + 1)
+      if proposal.retired_at[address] == gone_at { held_until[address] = gone_at }
+    }
+  }
+
+  var lines = List<Text>()
+  for address, name in scenario.addresses {
+    at = held_until.get(address) else continue
+    lines.push("The parent's copy holds {name} until {span.format(at)}.")
   }
 
   lines

@@ -142,3 +142,33 @@ test "a proposal says which updates it adds, after its other cautions" {
     "Your timetable leaves the parent with 192.0.2.2 for www.xx A.",
   ]
 }
+
+// Our own copies of 192.0.2.1 are gone at 12m.
+test "a proposal says that the parent holds an address if its copy is the last, or ties for last" {
+  (lifetime, lines) = each(
+    (629, List<Text>()),
+    (630, ["The parent's copy holds 192.0.2.1 until 12m."]),
+    (631, ["The parent's copy holds 192.0.2.1 until 12m1s."]),
+  )
+
+  timetable = [move(90, "192.0.2.2"), update_parent(90)]
+  scenario = Sample { parent: parent_zone(lifetime, 0), timetable }.scenario()
+  expect cautions(scenario, proposal.draft(scenario, :unshortened)) == lines
+}
+
+test "the parent is only said to hold an address that it had, even one that goes at the start" {
+  scenario = Sample {
+    parent: parent_zone(0, 0),
+    records: """
+      \{"name": "www.xx", "address": "192.0.2.9", "lifetime": 0},
+      \{"name": "ns.xx", "address": "192.0.2.1", "lifetime": 0}
+      """,
+    servers: `{"name": "a", "update_delay": 0}`,
+    timetable: [move(0, "192.0.2.2", "www.xx"), move(0, "192.0.2.2")],
+  }.scenario()
+
+  expect cautions(scenario, proposal.draft(scenario, :unshortened)) == [
+    "Your timetable leaves the parent with 192.0.2.1 for ns.xx A.",
+    "The parent's copy holds 192.0.2.1 until 0s.",
+  ]
+}
