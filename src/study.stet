@@ -120,7 +120,7 @@ fn distinct_drafts(scenario: Scenario) -> List<(Lifetimes, Timetable)> {
 }
 
 // Returns the first second by which, in all of these timetables, every retirement has happened and
-// every copy of a replaced answer has expired.
+// every copy of a replaced answer has expired, the parent's included.
 fn settled_at(scenario: Scenario, timetables: [Timetable]) -> Int {
   spread = scenario.spread()
   var last_event = -1
@@ -128,6 +128,14 @@ fn settled_at(scenario: Scenario, timetables: [Timetable]) -> Int {
     for at in timetable.retired_at.filter_map(each => each) { last_event = max(last_event, at) }
     for history in timetable.histories {
       for period in history.past { last_event = max(last_event, spread.last_expiry(period)) }
+    }
+
+    parent = timetable.parent else continue
+    parent_spread = scenario.parent_spread(parent)
+    for sent in parent.held() {
+      for period in sent.past {
+        last_event = max(last_event, parent_spread.last_expiry(period))
+      }
     }
   }
 

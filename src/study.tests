@@ -1,4 +1,4 @@
-import ./samples { Sample, move, retire, set_lifetime }
+import ./samples { Sample, move, parent_zone, retire, set_lifetime, update_parent }
 
 // The record's lifetime is 600 seconds and it moves at 1000. The slowest server is 30 behind.
 fn moving(steps: [Text], settings: Str = "") -> Sample {
@@ -113,4 +113,20 @@ test "a rehearsal also runs until the registry's own last retirement" {
   study =
     Study(Sample { timetable: [move(100, "192.0.2.2"), retire(9000, "192.0.2.1")] }.scenario())
   expect study.duration == 10_200 and not study.is_cut_short
+}
+
+// The old address stays in service for www.xx, so there's no retirement to wait for.
+test "a rehearsal also runs until the parent's older copies have expired" {
+  (updates, settled) = each(([update_parent(200)].list(), 7200), ([], 7100))
+  sample = Sample {
+    parent: parent_zone(5000, 2000),
+    records: Sample {}.records + `, {"name": "www.xx", "address": "192.0.2.1", "lifetime": 9}`,
+    timetable: [move(100, "192.0.2.2")] + updates,
+  }
+
+  expect Study(sample.scenario()).duration == 7920
+  for duration in [settled - 1, settled] {
+    study = Study(Sample { ..sample, settings: "\"duration\": {duration}," }.scenario())
+    expect study.is_cut_short == (duration < settled)
+  }
 }
