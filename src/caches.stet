@@ -3,7 +3,7 @@ import random
 import ./cache { Answer, CachedCopy, Habits }
 import ./ledger { Question }
 import ./safety { kept_for }
-import ./scenario { Scenario }
+import ./scenario { Group, Scenario }
 import ./traffic { Stream, random_gap }
 
 // Each group's list has a row for each resolver, with a slot for each record.
@@ -14,18 +14,22 @@ pub type Caches { record_count: Size, groups: List<List<CachedCopy?>> }
 pub fn Caches.new(scenario: Scenario) -> Caches {
   claim every question: Question {
     if result.held(question) is some(cached) {
-      scenario.timetable.histories.get(question.record) is some(history)
+      question.record < scenario.records.size
         and scenario.groups.get(question.group) is some(group)
-        and is_from_before_the_start(cached, history.answer_at(-1), group.habits)
+        and is_from_before_the_start(
+          cached,
+          first_answer(scenario, group, question.record),
+          group.habits,
+        )
     }
   }
 
   var rng = Stream.first_copies.rng(scenario.seed), groups = List<List<CachedCopy?>>()
   all_shares = F64(scenario.records.sum(record => record.share))
-  answers = scenario.timetable.histories.map(history => history.answer_at(-1))
   for done, group in scenario.groups {
     invariant groups.size == done
 
+    answers = List.filled_by(scenario.records.size, record => first_answer(scenario, group, record))
     var slots = List<CachedCopy?>()
     slots.reserve(group.resolvers * scenario.records.size)
     for resolver in 0..group.resolvers {
@@ -42,6 +46,12 @@ pub fn Caches.new(scenario: Scenario) -> Caches {
   }
 
   Caches { record_count: scenario.records.size, groups }
+}
+
+// Returns what a group was told of a record before the start.
+fn first_answer(scenario: Scenario, group: Group, record: Size) -> Answer {
+  timetable = scenario.timetable
+  timetable.parent_answer(group, record, -1) else timetable.histories[record].answer_at(-1)
 }
 
 // Whether it's a copy of this answer that was handed out in some second before the start.

@@ -1,5 +1,5 @@
 import ./rehearsal { rehearse }
-import ./samples { Sample, move }
+import ./samples { Sample, move, parent_zone }
 
 // Returns the first copies of 10,000 resolvers, for a record whose lifetime is 600 seconds.
 fn first_copies(traffic: Str, timetable: [Text] = []) -> List<CachedCopy> {
@@ -78,4 +78,19 @@ test "each group's first copies follow its own traffic and habits" {
   copies = capped.filter_map(slot => slot)
   expect 7300 <= copies.size <= 7700
   expect Set.of(copies.map(cached => cached.stale_at)) == Set.of(List.filled_by(60, at => at))
+}
+
+test "first copies have the parent's lifetime just where they'd have come from it" {
+  groups = """
+    \{"name": "ours", "resolvers": 1000, "lookups_per_hour": 1000000},
+    \{"name": "parent's", "resolvers": 1000, "lookups_per_hour": 1000000, "asks_parent": true}
+    """
+  sample = Sample { parent: parent_zone(9000, 500, `"a.xx"`), records: two_records(1, 1), groups }
+  caches = Caches(sample.scenario())
+  (group, record, lifetime) = each((0, 0, 600), (0, 1, 1800), (1, 0, 9000), (1, 1, 1800))
+  copies = List
+    .filled_by(1000, resolver => caches.get(Question { group, resolver, record }))
+    .filter_map(slot => slot)
+  expect copies.all(cached => cached.address == record and 0 <= cached.stale_at < lifetime)
+  expect 450 <= copies.count(cached => cached.is_fresh(lifetime / 2)) <= 550
 }

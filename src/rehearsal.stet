@@ -16,6 +16,7 @@ pub data Observations {
   servers: List<ServerLoad>,
   groups: List<GroupResults>,
   sent_to_retired: Int = 0,
+  parent_queries: Int = 0,  // These aren't our load, so they're counted nowhere else.
 }
 
 pub data Results { totals: Totals, seen: Observations }
@@ -128,12 +129,17 @@ fn World.new(scenario: Scenario, timetable: Timetable, duration: Int) -> World {
   }
 }
 
-// Whether `cached` is what one of the servers gives in answer to this question at `now`.
+// Whether `cached` is what the parent, or else one of the servers, gives in answer to this question
+// at `now`.
 spec fn World.hands_out(self, question: Question, now: Int, cached: CachedCopy) -> Bool {
   @timetable.histories.get(question.record) is some(history)
     and @scenario.groups.get(question.group) is some(group)
-    and any server in @scenario.servers {
-      cached == CachedCopy(history.served_at(now, server.update_delay), group.habits, now)
+    and if @timetable.parent_answer(group, question.record, now) is some(answer) {
+      cached == CachedCopy(answer, group.habits, now)
+    } else {
+      any server in @scenario.servers {
+        cached == CachedCopy(history.served_at(now, server.update_delay), group.habits, now)
+      }
     }
 }
 
@@ -262,11 +268,17 @@ fn World.resolve(edit self, question: Question, now: Int) -> AddressId? {
   if held is some(cached) and cached.is_usable(now) { cached.address } else { none }
 }
 
-// Asks a server that's chosen at random. Returns none if it drops the query.
+// Asks the parent, or else a server that's chosen at random. Returns none if that drops the query.
 fn World.query(edit self, question: Question, now: Int) -> CachedCopy? {
   claim if result is some(cached) { @hands_out(question, now, cached) }
   claim if result is some(cached) and can_do_no_harm(@scenario, @timetable) {
     now <= cached.stale_at and expires_in_time(@timetable, cached)
+  }
+
+  group = @scenario.groups[question.group]
+  if @timetable.parent_answer(group, question.record, now) is some(answer) {
+    @seen.parent_queries += 1
+    return CachedCopy(answer, group.habits, now)
   }
 
   @seen.timeline.count_query(now)
@@ -277,5 +289,5 @@ fn World.query(edit self, question: Question, now: Int) -> CachedCopy? {
   if not @seen.servers[chosen].admit(now, server.capacity) { return none }
 
   answer = @timetable.histories[question.record].served_at(now, server.update_delay)
-  CachedCopy(answer, @scenario.groups[question.group].habits, now)
+  CachedCopy(answer, group.habits, now)
 }

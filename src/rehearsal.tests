@@ -1,4 +1,4 @@
-import ./samples { Sample, move, retire, set_lifetime }
+import ./samples { Sample, move, parent_zone, retire, set_lifetime, update_parent }
 import ./small_worlds { SmallWorld }
 
 // One resolver that's asked about 30 times a second, so it renews its copy as soon as it's stale.
@@ -73,6 +73,31 @@ test "lookups that are still being retried at the end are followed to their end"
   expect results.seen.sent_to_retired == 4 * results.totals.started
 }
 
+test "a group that asks the parent keeps the old address for its delay and lifetime, whatever ours" {
+  (retirement, is_harmed) = each((1099, true), (1100, false))
+  results = run(
+    Sample {
+      parent: parent_zone(0, 1000),
+      servers: `{"name": "a", "update_delay": 0, "capacity": 0}`,
+      groups: lone_resolver(`, "asks_parent": true`),
+      timetable: [move(50, "192.0.2.2"), update_parent(100), retire(retirement, "192.0.2.1")],
+    },
+    1200,
+  )
+
+  expect (results.seen.sent_to_retired > 0) == is_harmed
+  expect results.seen.parent_queries == results.totals.started + results.totals.retries
+  expect results.seen.timeline.queries() == 0 and results.totals.failed() == 0
+}
+
+test "a parent changes no lookup, and nothing at all if no group asks it" (world: SmallWorld) {
+  (with_parent, without) =
+    (run(world.sample(), 50), run(SmallWorld { ..world, parent: none }.sample(), 50))
+  expect with_parent.seen.groups.map(group => group.lookups)
+    == without.seen.groups.map(group => group.lookups)
+  if not world.asks_parent(0) and not world.asks_parent(1) { expect with_parent == without }
+}
+
 // A plain model, which visits every second and counts each copy's time down. It borrows only the
 // random draws: the lookups, the first copies, the choice of server and a retry's fraction.
 data ModelCopy { address: Int, seconds_left: Int }
@@ -81,6 +106,7 @@ data ModelLookup { due: Due, question: Question, attempts: Int }
 data Counts {
   totals: Totals = Totals {},
   queries: List<Int> = [0, 0],
+  parent_queries: Int = 0,
   dropped: Int = 0,
   sent_to_retired: Int = 0,
   peak: Int = 0,
@@ -135,7 +161,16 @@ fn model(world: SmallWorld, duration: Int) -> Counts {
       group = world.groups[question.group]
       var usable = copies.get(question) else ModelCopy { address: 0, seconds_left: -99 }
       var has_answer = usable.seconds_left + group.stale > 0
-      if usable.seconds_left <= 0 {
+      if usable.seconds_left <= 0
+          and world.asks_parent(question.group)
+          and world.parent is some(parent)
+          and world.sent_by(question.record, now - parent.delay) is some(address) {
+        counts.parent_queries += 1
+        seconds_left = parent.lifetime.clamp(group.floor, group.floor + group.cap_above_floor)
+        usable = ModelCopy { address, seconds_left }
+        copies[question] = usable
+        has_answer = true
+      } else if usable.seconds_left <= 0 {
         server = choices.below(2)
         received[server] += 1
         counts.queries[server] += 1
@@ -193,6 +228,7 @@ test "a rehearsal agrees with a plain model" (world: SmallWorld) {
   expect model(world, 50) == Counts {
     totals: results.totals,
     queries: results.seen.servers.map(server => server.meter.queries),
+    parent_queries: results.seen.parent_queries,
     dropped: results.dropped(),
     sent_to_retired: results.seen.sent_to_retired,
     peak: results.seen.timeline.peak(),

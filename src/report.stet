@@ -114,20 +114,24 @@ fn Page.rehearsal(self, results: Results, listed: [Step]) -> List<Text> {
     letter: step.kind.letter,
   })
 
-  var parts: List<Text> = [outcomes(results), @load_chart(timeline, marks)]
+  var parts: List<Text> = [@outcomes(results), @load_chart(timeline, marks)]
   if results.totals.failed() > 0 { parts.push(@failure_chart(timeline, marks)) }
   parts + [@group_table(results), @server_table(results)]
 }
 
-fn outcomes(results: Results) -> Text {
+fn Page.outcomes(self, results: Results) -> Text {
   totals = results.totals
-  rows = [
+  var rows: List<(Str, Int)> = [
     ("Lookups answered", totals.answered),
     ("Failed at a retired address", totals.failed_at_retired),
     ("Failed for want of a reply", totals.failed_without_reply),
     ("Retries", totals.retries),
     ("Visits to retired addresses", results.seen.sent_to_retired),
   ]
+  if @scenario.timetable.parent is not none {
+    rows.push(("Queries to the parent", results.seen.parent_queries))
+  }
+
   unicode.format_table(rows.map(((name, count)) => ["{name}", count.with_commas()]), [
     :left,
     :right,

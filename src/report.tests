@@ -21,13 +21,15 @@ fn number(cell: Str) -> Int { cell.replace(",", "").to_int() else panic("it's a 
 
 fn numbers(rows: [List<Text>], title: Str) -> List<Int> { column(rows, title).map(number) }
 
-fn check_rehearsal(section: Str, results: Results) {
+fn check_rehearsal(section: Str, results: Results, has_parent: Bool) {
   outcomes = Map.of(printed_table(section, "Lookups answered"), row => (row[0], number(row[1])))
   expect outcomes["Lookups answered"] == results.totals.answered
   expect outcomes["Failed at a retired address"] == results.totals.failed_at_retired
   expect outcomes["Failed for want of a reply"] == results.totals.failed_without_reply
   expect outcomes["Retries"] == results.totals.retries
   expect outcomes["Visits to retired addresses"] == results.seen.sent_to_retired
+  expect outcomes.get("Queries to the parent")
+    == if has_parent { results.seen.parent_queries } else { none }
 
   groups = printed_table(section, "Resolver group")
   expect numbers(groups, "Lookups") == results.seen.groups.map(group => group.lookups)
@@ -60,8 +62,8 @@ test "each rehearsal's numbers are printed under their own names" (world: SmallW
   scenario = world.scenario()
   study = Study(scenario)
   printed = write(scenario, study)
-  check_rehearsal(sections(printed)[0], study.timetabled)
-  check_rehearsal(sections(printed)[1], study.proposal().results)
+  check_rehearsal(sections(printed)[0], study.timetabled, world.parent is not none)
+  check_rehearsal(sections(printed)[1], study.proposal().results, world.parent is not none)
 }
 
 test "the printed outcomes add up to the printed lookups" (world: SmallWorld) {

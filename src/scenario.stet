@@ -1,6 +1,6 @@
 // The move that's being rehearsed, once it has been read and checked.
 import addr { Addr }
-import ./cache { AddressId, Habits, Seconds }
+import ./cache { AddressId, Answer, Habits, Seconds }
 import ./expiry { Spread, earliest_retirements }
 import ./history { History }
 import ./parent { Parent }
@@ -31,6 +31,7 @@ pub data Group {
   lookups_per_hour: Rate,  // for each resolver
   habits: Habits,
   retries: Retries,
+  asks_parent: Bool,
 }
 
 pub data Timetable {
@@ -41,6 +42,14 @@ pub data Timetable {
 
 pub fn Timetable.is_retired(self, address: AddressId, now: Int) -> Bool {
   @retired_at[address] is some(retirement) and now >= retirement
+}
+
+// Returns what the parent hands a group for a record, or none if the group asks our servers for it.
+pub fn Timetable.parent_answer(self, group: Group, record: Size, now: Int) -> Answer? {
+  if not group.asks_parent { return none }
+
+  parent = try @parent
+  parent.histories[record]?.served_at(now, parent.update_delay)
 }
 
 // Whether it covers just these records and addresses, and hands out no other address.

@@ -52,6 +52,7 @@ data GroupEntry {
   retries: u8 = 2,
   retry_after: Wait = Span { seconds: 2 },
   forgets_dead_address: Bool = false,
+  asks_parent: Bool = false,
 } where min_lifetime.seconds <= max_lifetime.seconds, "has a min_lifetime above its max_lifetime"
 
 type Step =
@@ -84,6 +85,10 @@ pub fn parse(source: [u8]) -> Scenario uses nothing {
   require_some("records", entry.records.size)
   require_some("servers", entry.servers.size)
   require_some("resolver_groups", entry.resolver_groups.size)
+  if entry.parent is none
+      and entry.resolver_groups.find_where(group => group.asks_parent) is some(index) {
+    fail Invalid { path: "resolver_groups[{index}]", reason: "there's no parent to ask" }
+  }
 
   var draft = Draft {}
   for index, record in entry.records { draft.add_record(record, "records[{index}]") }
@@ -145,6 +150,7 @@ fn GroupEntry.group(self) -> Group {
       delay: @retry_after.seconds,
       forgets_dead_address: @forgets_dead_address,
     },
+    asks_parent: @asks_parent,
   }
 }
 

@@ -82,8 +82,9 @@ test "every habit and delay is read" {
   scenario = Sample { groups }.scenario()
   habits = Habits { min_lifetime: 1, max_lifetime: 2, serve_stale: 3 }
   retries = Retries { limit: 5, delay: 6, forgets_dead_address: true }
-  expect scenario.groups
-    == [Group { name: "odd", resolvers: 4, lookups_per_hour: 0.5, habits, retries }]
+  expect scenario.groups == [
+    Group { name: "odd", resolvers: 4, lookups_per_hour: 0.5, habits, retries, asks_parent: false },
+  ]
   expect scenario.spread().delays == [0, 30] and scenario.spread().habits == [habits]
 }
 
@@ -200,6 +201,10 @@ test "a parent or an update that makes no sense is refused" {
     .starts_with("parent.lifetime: ")
   expect complaint(Sample { timetable: [update_parent(1)] })
     == "timetable[0]: there's no parent to update for ns.xx"
+
+  groups =
+    Sample {}.groups + `, {"name": "b", "resolvers": 1, "lookups_per_hour": 1, "asks_parent": true}`
+  expect complaint(Sample { groups }) == "resolver_groups[1]: there's no parent to ask"
 
   held = Sample {
     parent: parent_zone(60, 5),

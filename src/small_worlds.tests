@@ -24,6 +24,7 @@ pub data SmallChange { at: Second, record: Which, update: SmallEdit }
 // It holds record 0, and perhaps record 1.
 pub data SmallParent {
   holds_both: Bool,
+  is_asked_by: [Bool; 2],
   lifetime: Brief,
   delay: Brief,
   updates: List<(Second, Which)>,
@@ -54,6 +55,10 @@ pub fn SmallWorld.changes(self) -> List<SmallChange> {
   changes
 }
 
+pub fn SmallWorld.asks_parent(self, group: Size) -> Bool {
+  @parent is some(zone) and zone.is_asked_by[group]
+}
+
 // Returns the address that the edits give a record in a second.
 pub fn SmallWorld.address_at(self, record: Int, now: Int) -> Int {
   var address = record
@@ -80,11 +85,12 @@ fn SmallServer.json(self) -> Text {
   "\{\"name\": \"server\", \"update_delay\": {@delay}, \"capacity\": {capacity}}"
 }
 
-fn SmallGroup.json(self) -> Text {
+fn SmallGroup.json(self, asks_parent: Bool) -> Text {
   """
     \{"name": "group", "resolvers": {1 + @more_resolvers}, "lookups_per_hour": 3600,
     "min_lifetime": {@floor}, "max_lifetime": {@floor + @cap_above_floor}, "serve_stale": {@stale},
-    "retries": {@retries}, "retry_after": {1 + @longer_wait}, "forgets_dead_address": {@forgets}}
+    "retries": {@retries}, "retry_after": {1 + @longer_wait}, "forgets_dead_address": {@forgets},
+    "asks_parent": {asks_parent}}
     """
 }
 
@@ -115,7 +121,7 @@ pub fn SmallWorld.sample(self) -> Sample {
     parent,
     records: records.join(", "),
     servers: @servers.map(server => server.json()).join(", "),
-    groups: @groups.map(group => group.json()).join(", "),
+    groups: [0, 1].map(group => @groups[group].json(@asks_parent(group))).join(", "),
     timetable,
   }
 }
