@@ -1,6 +1,6 @@
 // These tests run the real main on a simulated machine.
 import server/scenarios { CommandResult, run_command, start_command }
-import ./samples { Sample, move, retire, set_lifetime, update_parent }
+import ./samples { Sample, move, parent_zone, retire, set_lifetime, update_parent }
 import ./small_worlds { SmallWorld }
 import ./span { Span }
 import ./steps
@@ -61,6 +61,7 @@ test "a file with every member is rehearsed" with scenarios {
       "start": "2027-03-01T00:00:00+02:00", "duration": "2m", "seed": -3,
       "lifetimes_to_try": [0, "5s"], "tolerated_failures": 9,
       """,
+    parent: parent_zone(4, 2),
     records: """
       \{"name": "ns.xx", "address": "192.0.2.1", "lifetime": "1m17s", "share": 3},
       \{"name": "NS.xx.", "address": "2001:db8::1", "lifetime": 20}
@@ -68,12 +69,15 @@ test "a file with every member is rehearsed" with scenarios {
     servers: `{"name": "a", "update_delay": "2s", "capacity": 1}`,
     groups: """
       \{"name": "a", "resolvers": 3, "lookups_per_hour": 90.5, "min_lifetime": 3, "max_lifetime": 80,
-      "serve_stale": 4, "retries": 1, "retry_after": 3, "forgets_dead_address": true}
+      "serve_stale": 4, "retries": 1, "retry_after": 3, "forgets_dead_address": true},
+      \{"name": "b", "resolvers": 1, "lookups_per_hour": 60, "asks_parent": true}
       """,
     timetable: [
       `{"at": 9, "action": "set_lifetime", "name": "ns.xx", "type": "AAAA", "lifetime": 7}`,
       move(40, "192.0.2.2"),
       move(40, "2001:db8::2"),
+      `{"at": 40, "action": "update_parent", "name": "ns.xx", "type": "A"}`,
+      update_parent(41),
       retire(50, "192.0.2.1"),
     ],
   }
@@ -94,6 +98,27 @@ test "each kind of mistake has its exit code" with scenarios {
       == CommandResult { exit_code: 2, stderr: "rehearse: \"x\": no such file or folder\n" }
     expect run_command("").exit_code == 2
     expect run_command("--help").stdout.contains("usage")
+  })
+}
+
+test "a mistake about the parent names the parent or the name" with scenarios {
+  sample = Sample {
+    records: Sample {}.records + `, {"name": "ns2.xx", "address": "192.0.2.2", "lifetime": "1h"}`,
+    parent: parent_zone(86_400, 21_600, `"NS.xx.", "ns.xx"`),
+    timetable: [move(60, "198.51.100.2", "ns2.xx"), update_parent(60, "ns2.xx")],
+  }
+
+  groups = `{"name": "old routers", "resolvers": 10, "lookups_per_hour": 0, "asks_parent": true}`
+  with_tool(() => {
+    expect run_command("-", input: sample.json()) == CommandResult {
+      exit_code: 1,
+      stderr: "rehearse: timetable[1]: the parent doesn't hold ns2.xx\n",
+    }
+
+    expect run_command("-", input: Sample { groups }.json()) == CommandResult {
+      exit_code: 1,
+      stderr: "rehearse: resolver_groups[0]: there's no parent to ask\n",
+    }
   })
 }
 

@@ -383,3 +383,24 @@ test "a whole report is as it was when it was last read through" {
   scenario = scenario_file.parse(two_moves)
   expect write(scenario, Study(scenario)).lines() == two_moves_report.utf8_lossy().lines()
 }
+
+const parent_cases = embed "golden/parent/"
+
+fn parent_case(file: Str) -> Text {
+  parent_cases.first_where(((name, _)) => name == file)?.1.utf8_lossy() else panic("it's embedded")
+}
+
+// The registry supplied these reports, so they aren't to be saved again from the program's own.
+test "a whole report on a scenario with a parent is as the registry expects" {
+  name = each(
+    "slow_parent",
+    "updates_added",
+    "cut_later",
+    "several_updates",
+    "quick_parent",
+    "every_lookup_asks",
+  )
+  scenario = scenario_file.parse(parent_case("{name}.json"))
+  expect write(scenario, Study(scenario)).split('\n').list()
+    == parent_case("{name}.txt").split('\n').list()
+}
