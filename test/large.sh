@@ -19,6 +19,18 @@ most=2147483647
 END
 expect_text '99420d12h56m28s  9272-03-15T12:56:27Z  retire 192.0.2.1'
 
+# And so is the parent's. The retirement is update + delay + lifetime + serve_stale.
+"$PROGRAM" - > report <<END
+{"start": "8999-12-31T23:59:59Z",
+ "records": [{"name": "ns.xx", "address": "192.0.2.1", "lifetime": 0}],
+ "servers": [{"name": "a", "update_delay": 0}],
+ "parent": {"names": ["ns.xx"], "lifetime": $most, "update_delay": $most},
+ "resolver_groups": [{"name": "a", "resolvers": 10, "lookups_per_hour": 0.0001,
+   "serve_stale": $most, "asks_parent": true}],
+ "timetable": [{"at": $most, "action": "move", "name": "ns.xx", "address": "192.0.2.2"}]}
+END
+expect_text '99420d12h56m28s  9272-03-15T12:56:27Z  retire 192.0.2.1'
+
 # A million resolvers.
 "$PROGRAM" - > report <<END
 {"records": [{"name": "ns.xx", "address": "192.0.2.1", "lifetime": "2d"}],
@@ -54,9 +66,10 @@ many() {
 
 one_server='{"name": "a", "update_delay": 5}'
 one_group='{"name": "a", "resolvers": 1, "lookups_per_hour": 1}'
+parent=''
 write_scenario() {
-  printf '{"records": [%s], "timetable": [%s], "servers": [%s], "resolver_groups": [%s]}' \
-    "$1" "$2" "${3:-$one_server}" "${4:-$one_group}" > scenario.json
+  printf '{%s"records": [%s], "timetable": [%s], "servers": [%s], "resolver_groups": [%s]}' \
+    "$parent" "$1" "$2" "${3:-$one_server}" "${4:-$one_group}" > scenario.json
 }
 
 write_scenario "$(many '{"name": "r&", "address": "2001:db8:1::\1:\2", "lifetime": "1d"}')" \
@@ -92,3 +105,23 @@ write_scenario "$one_record" '{"at": "1h", "action": "move", "name": "r", "addre
   "$(many '{"name": "g&", "resolvers": 1, "lookups_per_hour": 0.01, "serve_stale": &}')"
 rehearse_promptly 'many servers and groups'
 expect_text '4d16h7m38s  retire 2001:db8::1'
+
+set_parent() {
+  parent="\"parent\": {\"names\": [$1], \"lifetime\": \"2d\", \"update_delay\": \"1h\"},"
+}
+
+asking_group='{"name": "a", "resolvers": 1, "lookups_per_hour": 1, "asks_parent": true}'
+set_parent "$(many '"r&"')"
+write_scenario "$(many '{"name": "r&", "address": "2001:db8:1::\1:\2", "lifetime": "3d"}')" \
+  "$(many '{"at": "4d", "action": "move", "name": "r&", "address": "2001:db8:2::\1:\2"}')" \
+  "$one_server" "$asking_group"
+rehearse_promptly 'many records that the parent is left with'
+expect_text 'Your timetable leaves the parent with 2001:db8:1::199:999 for r199999 AAAA.'
+expect_text "The parent's copy holds 2001:db8:1::199:999 until 6d1h."
+
+set_parent '"r"'
+write_scenario "$one_record" \
+  "$(many '{"at": &, "action": "move", "name": "r", "address": "2001:db8:2::\1:\2"}'),
+   $(many '{"at": &, "action": "update_parent", "name": "r"}')" "$one_server" "$asking_group"
+rehearse_promptly 'updating the parent many times'
+expect_text "The parent's copy holds 2001:db8:2::199:998 until 4d8h33m19s."

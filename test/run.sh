@@ -18,6 +18,12 @@ grep -q '^3d2h40m .* retire 192.0.2.1$' report
 grep -q '^4d40m .* retire 192.0.2.2$' report
 [ "$(grep -cF 'the lifetime of ns2.nic.xx' report)" -eq 0 ]
 
+# With a parent, the same move has to wait for the parent's copies.
+"$PROGRAM" "$(dirname "$0")/../examples/parent.json" > report
+grep -qF "UNSAFE: 192.0.2.1 is retired 3d20h too early. It's safe from 7d." report
+grep -qF 'UNSAFE: 2001:db8:1::1 is retired, but the parent is left with it.' report
+grep -q '^7d .* retire 2001:db8:1::1$' report
+
 # A report that can't be written is an error, where there's a device that's always full.
 if [ -w /dev/full ]; then
   status=0
