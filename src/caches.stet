@@ -2,7 +2,7 @@
 import random
 import ./cache { Answer, CachedCopy, Habits }
 import ./ledger { Question }
-import ./safety { kept_for }
+import ./safety { from_parent, kept_for }
 import ./scenario { Group, Scenario }
 import ./traffic { Stream, random_gap }
 
@@ -14,11 +14,11 @@ pub type Caches { record_count: Size, groups: List<List<CachedCopy?>> }
 pub fn Caches.new(scenario: Scenario) -> Caches {
   claim every question: Question {
     if result.held(question) is some(cached) {
-      question.record < scenario.records.size
+      scenario.timetable.histories.get(question.record) is some(history)
         and scenario.groups.get(question.group) is some(group)
         and is_from_before_the_start(
           cached,
-          first_answer(scenario, group, question.record),
+          from_parent(scenario.timetable, group, question.record, -1) else history.answer_at(-1),
           group.habits,
         )
     }

@@ -59,6 +59,32 @@ spec fn is_required(histories: [History], spread: Spread, address: AddressId, at
   }
 }
 
+// Whether `gone` is the first second from `not_before` on that follows the copies from these
+// histories' past periods, and from these other periods.
+spec fn has_waited_for(
+  histories: [History],
+  periods: [Period],
+  spread: Spread,
+  address: AddressId,
+  not_before: Int?,
+  gone: Int?,
+) -> Bool {
+  least = not_before else return gone is none
+  at = gone else return false
+  least <= at
+    and (at == least or is_required(histories, spread, address, at) or any period in periods {
+      period.answer.address == address and gone_by(spread, period) == at
+    })
+    and (every period in periods {
+      if period.answer.address == address { gone_by(spread, period) <= at }
+    })
+    and every history in histories {
+      every period in history.past {
+        if period.answer.address == address { gone_by(spread, period) <= at }
+      }
+    }
+}
+
 spec fn gone_by(spread: Spread, period: Period) -> Int {
   period.until + spread.slowest_delay() + spread.longest_use(period.answer.lifetime)
 }
@@ -76,8 +102,25 @@ pub fn earliest_retirements(
   }
 
   var gone_at = copy not_before
-  for history in histories {
-    for period in history.past {
+  for done, history in histories {
+    invariant gone_at.size == not_before.size
+    invariant every address, gone in gone_at {
+      has_waited_for(histories[..done], [], spread, address, not_before[address], gone)
+    }
+
+    for index, period in history.past {
+      invariant gone_at.size == not_before.size
+      invariant every address, gone in gone_at {
+        has_waited_for(
+          histories[..done],
+          history.past[..index],
+          spread,
+          address,
+          not_before[address],
+          gone,
+        )
+      }
+
       if edit gone_at[period.answer.address] is some(at) {
         at = max(at, spread.last_expiry(period) + 1)
       }

@@ -141,8 +141,19 @@ pub fn History.served_at(self, now: Int, delay: Seconds) -> Answer { @answer_at(
 
 pub fn History.first(self) -> Answer { @past.first()?.answer else @latest }
 
+pub spec fn History.is_last_move(self, at: ChangeTime) -> Bool {
+  @answer_at(at - 1).address != @latest.address
+    and every time: Int { time < at or @answer_at(time).address == @latest.address }
+}
+
 // Returns the second of the last move, or none if the record never moves.
 pub fn History.last_move(self) -> ChangeTime? {
+  claim match result {
+    none => every time: Int { @answer_at(time).address == @latest.address }
+    some(at) => @is_last_move(at)
+  }
+
+  prove every period in @past { @answer_at(period.until - 1) == period.answer }
   @past.last_where(period => period.answer.address != @latest.address)?.until
 }
 

@@ -21,13 +21,46 @@ pub spec fn keeps_moves(timetabled: History, drafted: History) -> Bool {
   }
 }
 
-// Whether it keeps our moves, and retires each of our addresses as soon as that's safe.
+// Whether the parent is sent the same in both, except that the drafted one is sent the record's
+// last address in the second of its last move if it would be left with another.
+spec fn keeps_updates(history: History, timetabled: History, drafted: History) -> Bool {
+  last = Answer { ..timetabled.latest, address: history.latest.address }
+  drafted.latest == last
+    and if timetabled.latest == last {
+      drafted == timetabled
+    } else {
+      any moved_at: ChangeTime {
+        history.is_last_move(moved_at) and every time: Int {
+          drafted.answer_at(time) == if time < moved_at { timetabled.answer_at(time) } else { last }
+        }
+      }
+    }
+}
+
+// Whether it's the scenario's parent, with our updates, and ends up with each of its records' last
+// addresses.
+pub spec fn is_brought_up_to_date(scenario: Scenario, drafted: Parent?) -> Bool {
+  ours = scenario.timetable.parent else return drafted is none
+  parent = drafted else return false
+  parent.update_delay == ours.update_delay
+    and parent.histories.size == ours.histories.size
+    and every record, history in scenario.timetable.histories {
+      match (ours.histories[record], parent.histories[record]) {
+        (none, none) => true
+        (some(timetabled), some(sent)) => keeps_updates(history, timetabled, sent)
+        else => false
+      }
+    }
+}
+
+// Whether it keeps our moves and updates, and retires each of our addresses as soon as that's safe.
 pub spec fn keeps_the_rules(scenario: Scenario, timetable: Timetable) -> Bool {
   opaque
 
   timetable.fits(scenario.records.size, scenario.addresses.size)
     and is_safe(scenario, timetable)
     and is_prompt(scenario, timetable)
+    and is_brought_up_to_date(scenario, timetable.parent)
     and every record, history in scenario.timetable.histories {
       keeps_moves(history, timetable.histories[record])
     }
@@ -54,6 +87,7 @@ pub fn draft(scenario: Scenario, lifetimes: Lifetimes) -> Timetable {
       or result.histories[record].latest.lifetime == lifetime_to_end_with(history)
   }
 
+  claim result.parent == updated_parent(scenario)
   claim result.retired_at == earliest_retirements(
     result.histories,
     scenario.spread(),
@@ -94,6 +128,63 @@ pub proof fn no_visitor_is_sent_to_a_retired_address(
       and CachedCopy(answer, group.habits, asked_at) returns cached
       and (now == asked_at or cached.is_fresh(now) or cached.is_usable(now)) {
     cached.address < timetable.retired_at.size and not timetable.is_retired(cached.address, now)
+  }
+}
+
+// The same goes for a copy from the parent, whichever group asks it.
+pub proof fn the_parent_sends_no_visitor_to_a_retired_address(
+  scenario: Scenario,
+  lifetimes: Lifetimes,
+  sent: History,
+  group: Group,
+  asked_at: Int,
+  now: Int,
+) {
+  require scenario.groups.has(group)
+
+  claim if draft(scenario, lifetimes) returns timetable
+      and timetable.parent is some(parent)
+      and parent.histories.has(sent)
+      and sent.served_at(asked_at, parent.update_delay) returns answer
+      and CachedCopy(answer, group.habits, asked_at) returns cached
+      and (now == asked_at or cached.is_fresh(now) or cached.is_usable(now)) {
+    cached.address < timetable.retired_at.size and not timetable.is_retired(cached.address, now)
+  }
+
+  if draft(scenario, lifetimes) returns timetable {
+    prove is_safe(scenario, timetable) by { unfold keeps_the_rules(scenario, timetable) }
+  }
+}
+
+// A draft only keeps an address for good if a record ends up at it, and never for the parent's
+// sake.
+pub proof fn only_an_address_in_use_is_kept(
+  scenario: Scenario,
+  lifetimes: Lifetimes,
+  address: AddressId,
+) {
+  claim if draft(scenario, lifetimes) returns timetable
+      and timetable.retired_at.get(address) is some(none) {
+    any history in scenario.timetable.histories { history.latest.address == address }
+  }
+
+  if draft(scenario, lifetimes) returns timetable {
+    prove is_brought_up_to_date(scenario, timetable.parent)
+    prove every record, history in scenario.timetable.histories {
+      timetable.histories[record].latest.address == history.latest.address
+    } by {
+      prove history.answer_at(Int.max_value()) == history.latest
+      prove timetable.histories[record].answer_at(Int.max_value())
+        == timetable.histories[record].latest
+    }
+
+    if timetable.parent is some(parent) {
+      prove every sent in parent.held() {
+        any history in scenario.timetable.histories {
+          history.latest.address == sent.latest.address
+        }
+      }
+    }
   }
 }
 
@@ -162,6 +253,9 @@ pub proof fn nothing_is_cut_for_an_address_that_is_on_time(
 
 // Keeps our updates, and adds those that leave the parent with each record's last address.
 fn updated_parent(scenario: Scenario) -> Parent? {
+  claim is_brought_up_to_date(scenario, result)
+  claim if result is some(updated) { updated.fits(scenario.records.size, scenario.addresses.size) }
+
   parent = try scenario.timetable.parent
   histories = List.filled_by(parent.histories.size, record => {
     sent = parent.histories[record] else return none
@@ -174,6 +268,8 @@ fn updated_parent(scenario: Scenario) -> Parent? {
 // An update from the last move on would have sent the last address, so one that's added here comes
 // after all of ours.
 fn with_last_address(take sent: History, history: History) -> History {
+  claim keeps_updates(history, old sent, result)
+
   if sent.latest.address != history.latest.address {
     moved_at = history.last_move() else panic("the parent only has addresses that the record had")
     sent.publish(moved_at, Answer { ..sent.latest, address: history.latest.address })

@@ -4,7 +4,7 @@ import ./cache { AddressId, CachedCopy }
 import ./caches { Caches }
 import ./ledger { Due, Ledger, Lookup, Outcome, Question, Totals }
 import ./load { ServerLoad, Timeline }
-import ./safety { is_safe }
+import ./safety { from_parent, is_safe }
 import ./scenario { Scenario, Timetable }
 import ./traffic { Stream, Traffic, has_one_size }
 
@@ -98,6 +98,10 @@ pub spec fn can_do_no_harm(scenario: Scenario, timetable: Timetable) -> Bool {
   is_safe(scenario, timetable) and every record, history in scenario.timetable.histories {
     timetable.histories.get(record) is some(rehearsed)
       and rehearsed.answer_at(-1) == history.answer_at(-1)
+      and every group in scenario.groups {
+        from_parent(timetable, group, record, -1)
+          == from_parent(scenario.timetable, group, record, -1)
+      }
   }
 }
 
@@ -132,14 +136,14 @@ fn World.new(scenario: Scenario, timetable: Timetable, duration: Int) -> World {
 // Whether `cached` is what the parent, or else one of the servers, gives in answer to this question
 // at `now`.
 spec fn World.hands_out(self, question: Question, now: Int, cached: CachedCopy) -> Bool {
-  @timetable.histories.get(question.record) is some(history)
-    and @scenario.groups.get(question.group) is some(group)
-    and if @timetable.parent_answer(group, question.record, now) is some(answer) {
+  @scenario.groups.get(question.group) is some(group)
+    and if from_parent(@timetable, group, question.record, now) is some(answer) {
       cached == CachedCopy(answer, group.habits, now)
     } else {
-      any server in @scenario.servers {
-        cached == CachedCopy(history.served_at(now, server.update_delay), group.habits, now)
-      }
+      @timetable.histories.get(question.record) is some(history)
+        and any server in @scenario.servers {
+          cached == CachedCopy(history.served_at(now, server.update_delay), group.habits, now)
+        }
     }
 }
 
@@ -273,6 +277,13 @@ fn World.query(edit self, question: Question, now: Int) -> CachedCopy? {
   claim if result is some(cached) { @hands_out(question, now, cached) }
   claim if result is some(cached) and can_do_no_harm(@scenario, @timetable) {
     now <= cached.stale_at and expires_in_time(@timetable, cached)
+  }
+
+  // The parent answers every query, and none of them counts as our load.
+  claim if from_parent(@timetable, @scenario.groups[question.group], question.record, now)
+      is not none {
+    result is not none
+      and identical(@seen, Observations { ..old @seen, parent_queries: @seen.parent_queries })
   }
 
   group = @scenario.groups[question.group]

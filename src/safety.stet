@@ -4,15 +4,26 @@
 // that works out expiries, so that a slip there can't change them too.
 part proofs/safety
 
-import ./cache { AddressId, Habits, Seconds }
+import ./cache { AddressId, Answer, Habits, Seconds }
 import ./expiry { follows_last_copy }
 import ./history { History, Period }
 import ./parent { Parent }
-import ./scenario { Scenario, Timetable }
+import ./scenario { Group, Scenario, Timetable }
 
 // The longest that a resolver with these habits can go on using a copy.
 pub spec fn kept_for(lifetime: Seconds, habits: Habits) -> Int {
   max(min(lifetime, habits.max_lifetime), habits.min_lifetime) + habits.serve_stale
+}
+
+// What the parent hands out at `now`, if it holds the record and the group is one that asks it.
+pub spec fn from_parent(timetable: Timetable, group: Group, record: Size, now: Int) -> Answer? {
+  if group.asks_parent
+      and timetable.parent is some(parent)
+      and parent.histories.get(record) is some(some(sent)) {
+    sent.served_at(now, parent.update_delay)
+  } else {
+    none
+  }
 }
 
 // Whether every possible copy of the address has expired before the second `at`, whichever declared
@@ -48,7 +59,7 @@ spec fn our_copies_are_gone(
   }
 }
 
-pub spec fn parents_copies_are_gone(
+spec fn parents_copies_are_gone(
   scenario: Scenario,
   parent: Parent,
   address: AddressId,
@@ -136,5 +147,8 @@ pub proof fn earliest_retirement_is_exact(
     }
   } by {
     is_exact_at(scenario, histories, address, scenario.released_by(parent)[address], earliest, at)
+    if parent is some(zone) {
+      parent_is_exact_at(scenario, zone, address, scenario.released_by(parent)[address], at)
+    }
   }
 }

@@ -1,7 +1,7 @@
 // The move that's being rehearsed, once it has been read and checked.
 import addr { Addr }
 import ./cache { AddressId, Answer, Habits, Seconds }
-import ./expiry { Spread, earliest_retirements }
+import ./expiry { Spread, earliest_retirements, follows_last_copy }
 import ./history { History }
 import ./parent { Parent }
 
@@ -93,12 +93,22 @@ pub fn Scenario.spread(self) -> Spread {
 
 // Any resolver might ask the parent, so every group counts.
 pub fn Scenario.parent_spread(self, parent: Parent) -> Spread {
+  claim result.delays == [parent.update_delay] and result.habits == @spread().habits
+
   Spread { ..@spread(), delays: [parent.update_delay] }
 }
 
 // Returns the first second in which the parent's copies of each address have all expired, or none
 // if it's left with that address. No address can be retired before then, nor before the start.
 pub fn Scenario.released_by(self, parent: Parent?) -> List<Int?> {
+  claim result.size == @addresses.size
+  claim every address, released in result {
+    match parent {
+      none => released == 0
+      some(zone) => follows_last_copy(zone.held(), @parent_spread(zone), address, 0, released)
+    }
+  }
+
   at_once: List<Int?> = List.filled(@addresses.size, 0)
   zone = parent else return at_once
   earliest_retirements(zone.held(), @parent_spread(zone), at_once)

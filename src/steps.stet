@@ -191,6 +191,11 @@ pub fn cautions(scenario: Scenario, proposal: Timetable) -> List<Text> {
   }
 
   for record, history in scenario.timetable.histories {
+    invariant every done, ours in scenario.timetable.histories[..record] {
+      (theirs, last) = (proposal.histories[done].latest.lifetime, ours.latest.lifetime)
+      theirs == last or lines.has(lifetime_caution(scenario.records[done], theirs, last))
+    }
+
     (proposed, wanted) = (proposal.histories[record].latest.lifetime, history.latest.lifetime)
     if proposed != wanted {
       lines.push(lifetime_caution(scenario.records[record], proposed, wanted))

@@ -73,3 +73,54 @@ proof fn last_copy_has_expired(
     kept_for(period.answer.lifetime, group.habits) == spread.longest_use(period.answer.lifetime)
   }
 }
+
+proof fn parent_is_exact_at(
+  scenario: Scenario,
+  parent: Parent,
+  address: AddressId,
+  released: Int?,
+  at: Int,
+) {
+  spec spread = scenario.parent_spread(parent)
+
+  require follows_last_copy(parent.held(), spread, address, 0, released), at >= 0
+
+  claim parents_copies_are_gone(scenario, parent, address, at)
+    == (released is some(gone) and gone <= at)
+
+  if parents_copies_are_gone(scenario, parent, address, at) {
+    prove every sent in parent.held() { sent.latest.address != address } by {
+      prove sent.answer_at(Int.max_value()) == sent.latest
+    }
+
+    prove every sent in parent.held() {
+      every period in sent.past {
+        if period.answer.address == address {
+          period.until + parent.update_delay + spread.longest_use(period.answer.lifetime) <= at
+        }
+      }
+    } by {
+      parents_last_copy_has_expired(scenario, parent, address, at, sent, period)
+    }
+  }
+}
+
+proof fn parents_last_copy_has_expired(
+  scenario: Scenario,
+  parent: Parent,
+  address: AddressId,
+  at: Int,
+  sent: History,
+  period: Period,
+) {
+  require parents_copies_are_gone(scenario, parent, address, at), parent.histories.has(sent)
+  require sent.past.has(period), period.answer.address == address
+
+  spec spread = scenario.parent_spread(parent)
+  claim period.until + parent.update_delay + spread.longest_use(period.answer.lifetime) <= at
+
+  prove sent.answer_at(period.until - 1) == period.answer
+  prove any group in scenario.groups {
+    kept_for(period.answer.lifetime, group.habits) == spread.longest_use(period.answer.lifetime)
+  }
+}
