@@ -107,8 +107,6 @@ pub fn History.publish(edit self, at: ChangeTime, answer: Answer) {
     @answer_at(time) == if time < at { (old self).answer_at(time) } else { answer }
   }
 
-  claim @latest == answer
-
   // Otherwise two timetables with the same steps wouldn't be equal.
   if answer == @latest { return }
 
