@@ -103,13 +103,7 @@ pub fn earliest_retirements(
 
   var gone_at = copy not_before
   for done, history in histories {
-    invariant gone_at.size == not_before.size
-    invariant every address, gone in gone_at {
-      has_waited_for(histories[..done], [], spread, address, not_before[address], gone)
-    }
-
     for index, period in history.past {
-      invariant gone_at.size == not_before.size
       invariant every address, gone in gone_at {
         has_waited_for(
           histories[..done],

@@ -151,7 +151,6 @@ pub fn History.last_move(self) -> ChangeTime? {
     some(at) => @is_last_move(at)
   }
 
-  prove every period in @past { @answer_at(period.until - 1) == period.answer }
   @past.last_where(period => period.answer.address != @latest.address)?.until
 }
 

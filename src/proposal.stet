@@ -151,9 +151,7 @@ pub proof fn the_parent_sends_no_visitor_to_a_retired_address(
     cached.address < timetable.retired_at.size and not timetable.is_retired(cached.address, now)
   }
 
-  if draft(scenario, lifetimes) returns timetable {
-    prove is_safe(scenario, timetable) by { unfold keeps_the_rules(scenario, timetable) }
-  }
+  if draft(scenario, lifetimes) returns timetable { prove is_safe(scenario, timetable) }
 }
 
 // A draft only keeps an address for good if a record ends up at it, and never for the parent's
@@ -169,13 +167,10 @@ pub proof fn only_an_address_in_use_is_kept(
   }
 
   if draft(scenario, lifetimes) returns timetable {
-    prove is_brought_up_to_date(scenario, timetable.parent)
     prove every record, history in scenario.timetable.histories {
       timetable.histories[record].latest.address == history.latest.address
     } by {
       prove history.answer_at(Int.max_value()) == history.latest
-      prove timetable.histories[record].answer_at(Int.max_value())
-        == timetable.histories[record].latest
     }
 
     if timetable.parent is some(parent) {

@@ -319,10 +319,6 @@ proof fn only_windows_are_cut(
         change == (window.from, short) or change == (window.until, usual)
       }
     }
-
-    if ending is some((due, _)) {
-      prove every window in windows { window.from < due }
-    }
   }
 }
 
@@ -400,7 +396,6 @@ proof fn no_target_is_beaten(
     if target is some(soonest) { cut.retired_at[address] is some(at) and soonest <= at }
   } by {
     if target is not none {
-      prove cut.retired_at[address] is not none
       if cut.retired_at[address] is some(at) {
         follows_every_second(cut.histories, scenario.spread(), address, released[address], at)
       }

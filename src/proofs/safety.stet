@@ -120,6 +120,8 @@ proof fn parents_last_copy_has_expired(
   claim period.until + parent.update_delay + spread.longest_use(period.answer.lifetime) <= at
 
   prove sent.answer_at(period.until - 1) == period.answer
+
+  // The scenario really has a group that keeps it so long.
   prove any group in scenario.groups {
     kept_for(period.answer.lifetime, group.habits) == spread.longest_use(period.answer.lifetime)
   }
