@@ -250,14 +250,6 @@ fn SmallWorld.lasting(self, record: Size) -> (Int, Int) {
   if was_preparation { (first, 0) } else { (lifetime, set_at) }
 }
 
-fn SmallWorld.longest_kept(self, lifetime: Int) -> Int {
-  [one, other] = @groups.map(group => {
-    lifetime.clamp(group.floor, group.floor + group.cap_above_floor) + group.stale
-  }) else panic("there are two groups")
-
-  max(one, other)
-}
-
 test "a draft retires each address in the second after its last copy from anywhere" (
   world: SmallWorld,
   short: Brief,

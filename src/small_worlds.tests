@@ -80,6 +80,14 @@ pub fn SmallWorld.sent_by(self, record: Int, now: Int) -> Int? {
   if times.max() is some(latest) { @address_at(record, latest) } else { record }
 }
 
+pub fn SmallWorld.longest_kept(self, lifetime: Int) -> Int {
+  [one, other] = @groups.map(group => {
+    lifetime.clamp(group.floor, group.floor + group.cap_above_floor) + group.stale
+  }) else panic("there are two groups")
+
+  max(one, other)
+}
+
 fn SmallServer.json(self) -> Text {
   capacity = if @capacity is some(limit) { "{limit}" } else { "null" }
   "\{\"name\": \"server\", \"update_delay\": {@delay}, \"capacity\": {capacity}}"

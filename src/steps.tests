@@ -1,5 +1,6 @@
 import ./proposal
 import ./samples { Sample, move, parent_zone, retire, set_lifetime, update_parent }
+import ./small_worlds { Brief, SmallWorld }
 
 test "steps are listed in order of time, without those that change nothing" {
   timetable = [
@@ -171,4 +172,32 @@ test "the parent is only said to hold an address that it had, even one that goes
     "Your timetable leaves the parent with 192.0.2.1 for ns.xx A.",
     "The parent's copy holds 192.0.2.1 until 0s.",
   ]
+}
+
+test "the cautions end with just the lines that the parent calls for, worked out second by second" (
+  world: SmallWorld,
+  short: Brief,
+) {
+  scenario = world.sample().scenario()
+  timetable = proposal.draft(scenario, each(:unshortened, :as_timetabled, :shortened_to(short)))
+  var expected = List<Text>()
+  for record in 0..2 {
+    if world.sent_by(record, 30) is some(sent) and sent != world.address_at(record, 30) {
+      expected.push("Your timetable leaves the parent with 192.0.2.{sent} for r{record} A.")
+    }
+  }
+
+  if world.parent is some(zone) and timetable.parent is some(parent) {
+    for address, name in scenario.addresses {
+      at = timetable.retired_at[address] else continue
+      asked_at = at - 1 - world.longest_kept(zone.lifetime)
+      if parent.held().any(sent => sent.served_at(asked_at, zone.delay).address == address) {
+        expected.push("The parent's copy holds {name} until {span.format(at)}.")
+      }
+    }
+  }
+
+  lines = cautions(scenario, timetable)
+  expect lines.last_items(expected.size) == expected
+  expect lines.count(line => line.contains("parent")) == expected.size
 }
