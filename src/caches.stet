@@ -3,7 +3,7 @@ import random
 import ./cache { Answer, CachedCopy, Habits }
 import ./ledger { Question }
 import ./safety { from_parent, kept_for }
-import ./scenario { Group, Scenario }
+import ./scenario { Group, Scenario, Timetable }
 import ./traffic { Stream, random_gap }
 
 // Each group's list has a row for each resolver, with a slot for each record.
@@ -26,10 +26,16 @@ pub fn Caches.new(scenario: Scenario) -> Caches {
 
   var rng = Stream.first_copies.rng(scenario.seed), groups = List<List<CachedCopy?>>()
   all_shares = F64(scenario.records.sum(record => record.share))
+  ours = scenario.timetable.histories.map(history => history.answer_at(-1))
   for done, group in scenario.groups {
     invariant groups.size == done
 
-    answers = List.filled_by(scenario.records.size, record => first_answer(scenario, group, record))
+    answers: [Answer] = if group.asks_parent {
+      with_parent_answers(ours, scenario.timetable, group)
+    } else {
+      ours
+    }
+
     var slots = List<CachedCopy?>()
     slots.reserve(group.resolvers * scenario.records.size)
     for resolver in 0..group.resolvers {
@@ -48,10 +54,9 @@ pub fn Caches.new(scenario: Scenario) -> Caches {
   Caches { record_count: scenario.records.size, groups }
 }
 
-// Returns what a group was told of a record before the start.
-fn first_answer(scenario: Scenario, group: Group, record: Size) -> Answer {
-  timetable = scenario.timetable
-  timetable.parent_answer(group, record, -1) else timetable.histories[record].answer_at(-1)
+// Returns what a group was told of each record before the start, given what our servers said.
+fn with_parent_answers(ours: [Answer], timetable: Timetable, group: Group) -> List<Answer> {
+  List.filled_by(ours.size, record => timetable.parent_answer(group, record, -1) else ours[record])
 }
 
 // Whether it's a copy of this answer that was handed out in some second before the start.
