@@ -1,7 +1,10 @@
 # Notes
 
 ## Open questions
-None.
+- **Is it all right that retirements are always rounded up?** You asked for the nearest multiple of
+  `round_to`. Where that's the earlier one, as 3d2h is for 3d2h10m, copies of the address are still in use
+  then, which breaks rule 3 and SPEC.md. So there the retirement goes to the next multiple, 3d3h. The parent's
+  last expiry is rounded up too, in deciding whether to print "The parent's copy holds".
 
 ## Rules that must always hold
 1. Shortening a record's lifetime never affects copies already handed out.
@@ -9,15 +12,16 @@ None.
 3. A proposed retirement comes after the last possible expiry under the declared resolver habits,
    in whole seconds, the parent's copies included. So if we follow the proposal, no visitor is sent to a
    retired address.
-4. We aren't told to keep an old address longer than those habits require, or to retire one that a
-   record still ends up at.
+4. We aren't told to keep an old address longer than it takes to reach the first multiple of `round_to`
+   that those habits allow, or to retire one that a record still ends up at.
 5. A proposal leaves our moves as we timetabled them.
 6. The same scenario and seed give the same report, and all timetables face the same lookups.
 7. A proposal leaves every record with the lifetime that our timetable leaves it with, or else tells us
    that it doesn't.
 8. No lifetime is cut for an address that would go on time without that, and such an address is still
-   on time in every "cut to" timetable.
+   on time in every "cut to" timetable. Both go by the rounded retirements.
 9. A proposal leaves the parent with the address that each of its records ends up at.
+10. Every proposed step falls on a multiple of `round_to`, or in the second of one of our own steps.
 
 ## Other rules
 - A record is where visitors go. The registry's servers hand out the records, and can be reached throughout.
@@ -25,7 +29,8 @@ None.
   reschedules a move or an update, even where that would help.
 - Failed lookups beyond those tolerated outrank any delay, even if it's one failure in one seed's sample.
 - A copy that's handed out in second t with lifetime L is fresh until t + L - 1, and expires at t + L,
-  or `serve_stale` later. The proposed retirement is the second after the last such expiry.
+  or `serve_stale` later. The proposed retirement is the first multiple of `round_to` after the last such
+  expiry.
 - A group counts toward retirements even if it has no traffic, and a server even if its capacity is 0.
   Its `serve_stale` counts for the parent's copies too, though the rehearsed parent drops no query.
 - Traffic is steady, with no daily rhythm. Caches start as if it had been running for a long time.
@@ -51,14 +56,16 @@ None.
   move, and the end of its last shortening. In that last second, it takes the place of restoring.
 - The lines about records that end with another lifetime than yours come after the "Keep" and "Don't
   retire" lines, in the file's order. Then comes a line for each update that the proposal adds, in that
-  order too. Last, in the verdicts' order, is one for each address that it retires in the very second after
-  the last possible expiry of a parent's copy, even if our own copies last just as long.
-- An address that's on time (see README.md) is still retired as soon as that's safe. Any other is made to
-  go as soon as the short lifetime allows, even if that's well before you timetabled it.
-- A lifetime is shortened at the last second that doesn't put off such a retirement, or at the start if
-  that has passed. The first lifetime is restored when the old address is retired. It's left alone if
-  shortening it would bring no retirement forward: the declared habits undo it, the move is in the first
-  second, or the old address stays in service or is held up by a later move or by the parent's copies.
+  order too. Last, in the verdicts' order, is one for each address that it retires at the first multiple of
+  `round_to` after the last possible expiry of a parent's copy, even if our own copies rule out an earlier
+  one too. That line gives the very second after that expiry.
+- An address that's on time (see README.md) is still retired at the first safe multiple. Any other is made to
+  go at the first that the short lifetime allows, even if that's well before you timetabled it.
+- A lifetime is shortened at the last multiple of `round_to` that doesn't put off such a retirement. If
+  that's before the record takes the old address, it's shortened in the second of that move, or at the start.
+  The first lifetime is restored when the old address is retired. It's left alone if shortening it would bring
+  no retirement forward: the declared habits or the rounding undo it, the move is in the first second, or the
+  old address stays in service or is held up by a later move or by the parent's copies.
 - Delay is the total time that addresses stay past your retirements. For an old address that you never
   retire, it counts from the start, so the quickest timetable wins.
 - Safe timetables that come to the same steps are compared once, under the gentlest one's name.
