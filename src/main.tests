@@ -122,6 +122,13 @@ test "a mistake about the parent names the parent or the name" with scenarios {
   })
 }
 
+test "a round_to of 0 is a mistake in the scenario" with scenarios {
+  with_tool(() => {
+    expect run_command("-", input: Sample { settings: `"round_to": 0,` }.json())
+      == CommandResult { exit_code: 1, stderr: "rehearse: round_to: must be at least a second\n" }
+  })
+}
+
 test "a reader that goes away ends the tool with 141" with scenarios {
   with_tool(() => {
     process = start_command("move.json")

@@ -71,6 +71,7 @@ pub data Scenario {
   timetable: Timetable,
   lifetimes_to_try: List<Seconds>,
   tolerated_failures: Size,
+  round_to: Count,  // Proposed steps fall on multiples of this many seconds from the start.
 }
   where timetable.fits(records.size, addresses.size)
     and not records.is_empty()

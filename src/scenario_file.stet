@@ -36,6 +36,7 @@ data ScenarioEntry is Json {
   timetable: List<Step>,
   lifetimes_to_try: List<Span> = [21_600, 3600, 900, 300, 60].map(seconds => Span { seconds }),
   tolerated_failures: Size = 0,
+  round_to: Wait = Span { seconds: 1 },
 }
 
 data RecordEntry { name: Name, address: Address, lifetime: Span, share: Count = 1 }
@@ -124,6 +125,7 @@ pub fn parse(source: [u8]) -> Scenario uses nothing {
     timetable: draft.timetable(),
     lifetimes_to_try: entry.lifetimes_to_try.map(lifetime => lifetime.seconds),
     tolerated_failures: entry.tolerated_failures,
+    round_to: entry.round_to.seconds,
   }
 }
 

@@ -66,7 +66,7 @@ test "a scenario has the file's own timetable, second by second" (world: SmallWo
 test "what's left out has the default that README.md gives" {
   scenario = Sample {}.scenario()
   expect scenario.start is none and scenario.duration is none and scenario.timetable.parent is none
-  expect scenario.seed == 1 and scenario.tolerated_failures == 0
+  expect scenario.seed == 1 and scenario.tolerated_failures == 0 and scenario.round_to == 1
   expect scenario.lifetimes_to_try == [6 * 3600, 3600, 15 * 60, 5 * 60, 60]
   expect scenario.records[0].share == 1 and scenario.servers[0].capacity is none
   expect scenario.groups[0].retries == Retries { limit: 2, delay: 2, forgets_dead_address: false }
@@ -123,6 +123,14 @@ test "a time that couldn't be rehearsed or printed is refused" {
 
   groups = `{"name": "a", "resolvers": 1, "lookups_per_hour": 1, "retry_after": 0}`
   expect complaint(Sample { groups }) == "resolver_groups[0].retry_after: must be at least a second"
+}
+
+test "round_to is written like any other time, and can't be 0" {
+  expect Sample { settings: "\"round_to\": {each("5400", `"1h30m"`)}," }.scenario().round_to == 5400
+  expect complaint(Sample { settings: "\"round_to\": {each("0", `"0s"`)}," })
+    == "round_to: must be at least a second"
+  expect complaint(Sample { settings: "\"round_to\": {each("-1", "1.5", `"500ms"`)}," })
+    .starts_with("round_to: must be a whole number of seconds")
 }
 
 test "records, servers and groups are checked" {
