@@ -59,7 +59,7 @@ test "a file with every member is rehearsed" with scenarios {
   sample = Sample {
     settings: """
       "start": "2027-03-01T00:00:00+02:00", "duration": "2m", "seed": -3,
-      "lifetimes_to_try": [0, "5s"], "tolerated_failures": 9,
+      "lifetimes_to_try": [0, "5s"], "tolerated_failures": 9, "round_to": "10s",
       """,
     parent: parent_zone(4, 2),
     records: """
@@ -168,8 +168,11 @@ test "the printed proposal is safe to the second when it's given back" (world: S
   expect study.timetabled == Study(scenario).proposal().results
   expect study.timetabled.seen.sent_to_retired == 0
 
-  verdicts = steps.verdicts(followed)
-  expect verdicts.all(line => line.ends_with("is retired safely, with 0s to spare."))
+  // There's nothing to spare but the wait for a round second.
+  spares = List.filled_by(world.round_to else 1, seconds => seconds)
+  expect steps.verdicts(followed).all(line => {
+    spares.any(spare => line.ends_with("is retired safely, with {spare}s to spare."))
+  })
 }
 
 test "the printed proposal leaves each record with our lifetime, or says that it doesn't" (

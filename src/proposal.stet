@@ -7,7 +7,7 @@ import ./expiry { Spread, earliest_retirements, follows_last_copy }
 import ./history { Change, ChangeTime, History }
 import ./parent { Parent }
 import ./safety { earliest_retirement_is_exact, is_always_needed, is_earliest, is_prompt, is_safe }
-import ./scenario { Group, Scenario, Server, Timetable }
+import ./scenario { Count, Group, Scenario, Server, Timetable }
 
 // What to do with the lifetimes of the records that move.
 pub type Lifetimes = unshortened | as_timetabled | shortened_to(Seconds)
@@ -95,18 +95,24 @@ pub fn draft(scenario: Scenario, lifetimes: Lifetimes) -> Timetable {
   )
 
   (histories, parent) = (rework(scenario, lifetimes), updated_parent(scenario))
-  retired_at = earliest_retirements(histories, scenario.spread(), scenario.released_by(parent))
+  earliest = earliest_retirements(histories, scenario.spread(), scenario.released_by(parent))
 
-  prove every address in 0..retired_at.size {
-    match retired_at[address] {
+  prove every address in 0..earliest.size {
+    match earliest[address] {
       none => is_always_needed(scenario, histories, parent, address)
       some(at) => is_earliest(scenario, histories, parent, address, at)
     }
   } by {
-    earliest_retirement_is_exact(scenario, histories, parent, address, retired_at[address])
+    earliest_retirement_is_exact(scenario, histories, parent, address, earliest[address])
   }
 
-  Timetable { histories, parent, retired_at }
+  Timetable { histories, parent, retired_at: rounded(earliest, scenario.round_to) }
+}
+
+// Puts each retirement off to a multiple of `round_to`. An earlier multiple may be nearer, but
+// copies of the address are still in use then.
+fn rounded(earliest: [Int?], round_to: Count) -> List<Int?> {
+  earliest.map(retirement => retirement.map(at => at.round_up(round_to)))
 }
 
 // Under any draft, no resolver that the scenario declares can send a visitor to a retired address,
@@ -309,8 +315,9 @@ fn none_shortened(scenario: Scenario) -> List<History> {
   scenario.timetable.histories.map(history => with_lasting_lifetime(history, []))
 }
 
-// Returns the soonest that a short lifetime and the parent let each address go. It's none if
-// there's no call to shorten anything for it, because it stays in service or is on time anyway.
+// Returns the first multiple at which a short lifetime and the parent let each address go. It's
+// none if there's no call to shorten anything for it, because it stays in service or is on time
+// anyway.
 fn target_retirements(scenario: Scenario, short: Seconds) -> List<Int?> {
   claim result.size == scenario.addresses.size
   claim every address, target in result {
@@ -343,8 +350,8 @@ fn target_retirements(scenario: Scenario, short: Seconds) -> List<Int?> {
     with_lifetimes(history, [(0, min(short, history.first().lifetime))])
   })
 
-  var targets = earliest_retirements(short_throughout, spread, released)
-  prove every address, target in targets {
+  soonest = earliest_retirements(short_throughout, spread, released)
+  prove every address, target in soonest {
     if target is some(at) {
       is_soonest(scenario.timetable.histories, spread, short, address, released[address], at)
     }
@@ -360,7 +367,9 @@ fn target_retirements(scenario: Scenario, short: Seconds) -> List<Int?> {
     )
   }
 
-  for address, unhurried in earliest_retirements(none_shortened(scenario), spread, released) {
+  uncut = earliest_retirements(none_shortened(scenario), spread, released)
+  var targets = rounded(soonest, scenario.round_to)
+  for address, unhurried in rounded(uncut, scenario.round_to) {
     wanted = scenario.timetable.retired_at[address] else continue
     if unhurried is some(at) and at <= wanted { targets[address] = none }
   }

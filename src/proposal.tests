@@ -1,5 +1,5 @@
 import ./rehearsal { rehearse }
-import ./samples { Sample, move, parent_zone, set_lifetime, update_parent }
+import ./samples { Sample, move, parent_zone, retire, set_lifetime, update_parent }
 import ./small_worlds { Brief, SmallWorld }
 
 // The sample's record has a lifetime of 600 seconds, and its slowest server is 30 behind.
@@ -81,6 +81,35 @@ test "a lifetime is shortened later, or not at all, if the parent's copies hold 
 
   sample = Sample { parent: parent_zone(50, delay), timetable: [move(1000, "192.0.2.2")] }
   expect lifetime_changes(sample, :shortened_to(60)) == changes
+  expect retirements(sample, :shortened_to(60)) == [retirement, none]
+}
+
+// The old address could go 630 seconds after the move, or 90 if it's cut to 60.
+test "a retirement goes to the next multiple, even if the one before is nearer" {
+  (moved_at, retirement) = each((970, 1600), (971, 1700), (1019, 1700), (1020, 1700), (1070, 1700))
+  sample = Sample { round_to: 100, timetable: [move(moved_at, "192.0.2.2")] }
+  expect retirements(sample, each(:unshortened, :as_timetabled)) == [retirement, none]
+}
+
+test "a lifetime is restored at the rounded retirement" {
+  sample = Sample { round_to: 100, timetable: [move(1020, "192.0.2.2")] }
+  expect lifetime_changes(sample, :shortened_to(60))[1..] == [(1200, 600)]
+  expect retirements(sample, :shortened_to(60)) == [1200, none]
+}
+
+test "a lifetime is left alone if the rounded retirement would be the same" {
+  (moved_at, is_cut) = each((1370, false), (1371, true), (1910, true), (1911, false))
+  sample = Sample { round_to: 1000, timetable: [move(moved_at, "192.0.2.2")] }
+  expect lifetime_changes(sample, :shortened_to(60)).is_empty() != is_cut
+}
+
+test "being on time goes by the rounded retirement" {
+  (wanted, retirement) = each((1630, 1100), (1699, 1100), (1700, 1700))
+  sample = Sample {
+    round_to: 100,
+    timetable: [move(1000, "192.0.2.2"), retire(wanted, "192.0.2.1")],
+  }
+
   expect retirements(sample, :shortened_to(60)) == [retirement, none]
 }
 
@@ -189,7 +218,7 @@ test "an address stays on time, or else goes as early as if it were shortened at
     if on_time.has(address) {
       expect on_time_in(shortened, scenario).has(address)
     } else {
-      expect retired_at == soonest[address]
+      expect retired_at == soonest[address].map(at => world.next_round(at))
     }
   }
 }
@@ -214,8 +243,11 @@ test "no shortening could be a second later without putting off an address that 
       var changes = history.changes(), histories = copy timetable.histories
       changes[index].at += 1
       histories[record] = History(history.first(), changes)
-      var later =
-        earliest_retirements(histories, scenario.spread(), scenario.released_by(timetable.parent))
+      var later = earliest_retirements(
+        histories,
+        scenario.spread(),
+        scenario.released_by(timetable.parent),
+      ).map(each => each.map(at => world.next_round(at)))
       for address in on_time { later[address] = timetable.retired_at[address] }
       expect later != timetable.retired_at
     }
@@ -250,7 +282,7 @@ fn SmallWorld.lasting(self, record: Size) -> (Int, Int) {
   if was_preparation { (first, 0) } else { (lifetime, set_at) }
 }
 
-test "a draft retires each address in the second after its last copy from anywhere" (
+test "a draft retires each address in the first round second after its last copy from anywhere" (
   world: SmallWorld,
   short: Brief,
 ) {
@@ -269,7 +301,7 @@ test "a draft retires each address in the second after its last copy from anywhe
   for (history, delay) in sources {
     for asked_at in -1..60 {
       answer = history.served_at(asked_at, delay)
-      gone_at = asked_at + world.longest_kept(answer.lifetime) + 1
+      gone_at = world.next_round(asked_at + world.longest_kept(answer.lifetime) + 1)
       expected[answer.address] = expected[answer.address].map(at => max(at, gone_at))
     }
   }

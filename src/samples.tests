@@ -2,10 +2,11 @@
 import ./scenario { Scenario }
 import ./scenario_file
 
-// Each field is the inside of one of the file's lists, apart from `parent` and `settings`, which
-// are whole members, each with a comma after it.
+// Each field is the inside of one of the file's lists, apart from `round_to`, and `parent` and
+// `settings`, which are whole members, each with a comma after it.
 pub data Sample {
   settings: Text = "",
+  round_to: Int? = none,
   parent: Text = "",
   records: Text = `{"name": "ns.xx", "address": "192.0.2.1", "lifetime": 600}`,
   servers: Text = `{"name": "home", "update_delay": 0}, {"name": "away", "update_delay": 30}`,
@@ -14,8 +15,9 @@ pub data Sample {
 }
 
 pub fn Sample.json(self) -> Text {
+  rounding = @round_to.map(seconds => "\"round_to\": {seconds},") else ""
   """
-    \{{@settings}{@parent}
+    \{{@settings}{rounding}{@parent}
     "records": [{@records}],
     "servers": [{@servers}],
     "resolver_groups": [{@groups}],

@@ -4,6 +4,7 @@ import ./samples { Sample, move, parent_zone, retire, set_lifetime, update_paren
 pub type Brief = Int where 0 <= it <= 12
 pub type Second = Int where 0 <= it <= 29
 pub type Few = Int where 0 <= it <= 3
+pub type Coarse = Int where 2 <= it <= 9
 pub type Which = Int where 0 <= it <= 1
 
 pub data SmallServer { delay: Brief, capacity: Few? }
@@ -41,6 +42,16 @@ pub data SmallWorld {
   edits: List<SmallChange>,
   parent: SmallParent?,
   retirements: [Second?; 2],
+  round_to: Coarse?,
+}
+
+pub fn SmallWorld.is_round(self, second: Int) -> Bool { second % (@round_to else 1) == 0 }
+
+// Returns the first round second from this one on.
+pub fn SmallWorld.next_round(self, second: Int) -> Int {
+  var at = second
+  while not @is_round(at) { at += 1 }
+  at
 }
 
 // Of the edits that clash, which a file may not have, only the first counts.
@@ -126,6 +137,7 @@ pub fn SmallWorld.sample(self) -> Sample {
 
   Sample {
     settings: "\"seed\": {@seed},",
+    round_to: @round_to,
     parent,
     records: records.join(", "),
     servers: @servers.map(server => server.json()).join(", "),
