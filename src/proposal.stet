@@ -301,7 +301,7 @@ fn rework(scenario: Scenario, lifetimes: Lifetimes) -> List<History> {
     :shortened_to(short) => {
       spread = scenario.spread()
       targets = target_retirements(scenario, short)
-      histories.map(history => shortened(history, short, targets, spread))
+      histories.map(history => shortened(history, short, targets, spread, scenario.round_to))
     }
   }
 }
@@ -435,7 +435,13 @@ fn with_lasting_lifetime(history: History, lifetimes: [(ChangeTime, Seconds)]) -
 }
 
 // Shortens a record's lifetime just where it has to be, for each address to go at its target.
-fn shortened(history: History, short: Seconds, targets: [Int?], spread: Spread) -> History {
+fn shortened(
+  history: History,
+  short: Seconds,
+  targets: [Int?],
+  spread: Spread,
+  round_to: Count,
+) -> History {
   proved require are_within_reach(history, spread, short, targets)
 
   claim keeps_moves(history, result)
@@ -446,7 +452,7 @@ fn shortened(history: History, short: Seconds, targets: [Int?], spread: Spread) 
 
   usual = history.first().lifetime
   unshortened = with_lifetimes(history, [])
-  windows = short_windows(unshortened, targets, spread)
+  windows = short_windows(unshortened, targets, spread, round_to)
   lifetimes = windows.flat_map(each => [(each.from, short), (each.until, usual)])
   proof needed_windows_shorten(history, unshortened, spread, short, targets, windows)
   cut = with_lasting_lifetime(history, lifetimes)
@@ -464,10 +470,16 @@ fn shortened(history: History, short: Seconds, targets: [Int?], spread: Spread) 
 
 data Window { from: ChangeTime, until: ChangeTime }
 
-// Returns the times when a record's lifetime is short. A window opens at the last second that
-// doesn't put off a retirement, which keeps the surge brief. It stays open until the old address
-// can go, so that until then the move can be undone quickly.
-fn short_windows(unshortened: History, targets: [Int?], spread: Spread) -> List<Window> {
+// Returns the times when a record's lifetime is short. A window opens at the last multiple of
+// `round_to` that doesn't put off a retirement, which keeps the surge brief, but not before the
+// record takes that address. It stays open until the old address can go, so that until then the
+// move can be undone quickly.
+fn short_windows(
+  unshortened: History,
+  targets: [Int?],
+  spread: Spread,
+  round_to: Count,
+) -> List<Window> {
   proved require every time: Int {
     if targets.get(unshortened.answer_at(time).address) is some(some(at)) { time < at }
   }
@@ -482,9 +494,10 @@ fn short_windows(unshortened: History, targets: [Int?], spread: Spread) -> List<
 
     // Each second that's taken off the period brings its last expiry a second forward.
     overrun = spread.last_expiry(period) + 1 - retirement
-    from = max(period.until - overrun, arrival)
-    if from >= period.until { continue }
+    last_chance = period.until - overrun
+    if max(last_chance, arrival) >= period.until { continue }
 
+    from = max(last_chance.round_down(round_to), arrival)
     if edit windows.last() is some(previous) and from <= previous.until {
       previous.until = max(previous.until, retirement)
     } else {

@@ -91,10 +91,35 @@ test "a retirement goes to the next multiple, even if the one before is nearer" 
   expect retirements(sample, each(:unshortened, :as_timetabled)) == [retirement, none]
 }
 
-test "a lifetime is restored at the rounded retirement" {
+// With the retirement at 1200, the last second for the shortening is 570.
+test "a lifetime is shortened at the last multiple in time, and restored at the rounded retirement" {
   sample = Sample { round_to: 100, timetable: [move(1020, "192.0.2.2")] }
-  expect lifetime_changes(sample, :shortened_to(60))[1..] == [(1200, 600)]
+  expect lifetime_changes(sample, :shortened_to(60)) == [(500, 60), (1200, 600)]
   expect retirements(sample, :shortened_to(60)) == [1200, none]
+}
+
+test "a lifetime isn't shortened before the start, or before the record takes the address" {
+  at_once = Sample { round_to: 100, timetable: [move(110, "192.0.2.2")] }
+  expect lifetime_changes(at_once, :shortened_to(60)) == [(0, 60), (700, 600)]
+
+  // The first address is on time, and the last second for the other's shortening is 570.
+  (arrival, shortened_at) = each((499, 500), (501, 501), (570, 570))
+  timetable = [move(arrival, "192.0.2.2"), move(1020, "192.0.2.3"), retire(2000, "192.0.2.1")]
+  expect lifetime_changes(Sample { round_to: 100, timetable }, :shortened_to(60))
+    == [(shortened_at, 60), (1200, 600)]
+}
+
+test "our own steps, an added update and a lasting lifetime aren't rounded" {
+  sample = Sample {
+    round_to: 100,
+    parent: parent_zone(0, 0),
+    timetable: [set_lifetime(333, 90), move(1020, "192.0.2.2"), set_lifetime(1777, 900)],
+  }
+
+  expect lifetime_changes(sample, :as_timetabled) == [(333, 90), (1777, 900)]
+  expect lifetime_changes(sample, :shortened_to(60)) == [(500, 60), (1200, 600), (1777, 900)]
+  expect draft(sample.scenario(), :shortened_to(60)).parent is some(parent)
+    and parent.histories[0]?.changes() == [Change { at: 1020, update: :move(1) }]
 }
 
 test "a lifetime is left alone if the rounded retirement would be the same" {
@@ -224,7 +249,7 @@ test "an address stays on time, or else goes as early as if it were shortened at
 }
 
 // Every second of a surge has to be paid for by an earlier retirement, and one that's wanted.
-test "no shortening could be a second later without putting off an address that isn't on time" (
+test "no shortening could wait for the next round second without putting off an address that isn't on time" (
   world: SmallWorld,
   margins: Margins,
   short: Brief,
@@ -241,7 +266,7 @@ test "no shortening could be a second later without putting off an address that 
       if change.at >= last_move and world.lasting(record).0 == short { continue }
 
       var changes = history.changes(), histories = copy timetable.histories
-      changes[index].at += 1
+      changes[index].at = world.next_round(change.at + 1)
       histories[record] = History(history.first(), changes)
       var later = earliest_retirements(
         histories,
@@ -328,13 +353,16 @@ test "a draft's lifetimes are as NOTES.md says, second by second" (
       continue
     }
 
-    // It's short once a long copy would outlast an address that isn't on time, until that has gone.
+    // It's short once a long copy from before the next round second would outlast an address that
+    // isn't on time, until that has gone.
     long_use = world.longest_kept(usual)
     seconds = List.filled_by(100, second => second)
     short_seconds = seconds.filter(now => seconds[..now + 1].any(second => {
       address = scenario.timetable.histories[record].answer_at(second).address
       at = shortened.retired_at[address] else return false
-      not on_time.has(address) and now < at <= second + slowest + long_use
+      next_move = moves.first_where(moved_at => moved_at > second) else return false
+      last_copy = min(world.next_round(second + 1), next_move) - 1
+      not on_time.has(address) and now < at <= last_copy + slowest + long_use
     }))
 
     (lasting, set_at) = world.lasting(record)
