@@ -219,7 +219,8 @@ fn added_updates(scenario: Scenario) -> List<Text> {
   lines
 }
 
-// Points out each address that's retired in the very second after a parent's copy can last expire.
+// Points out each address that's retired at the first multiple of `round_to` after a parent's copy
+// can last expire.
 fn parent_holds(scenario: Scenario, proposal: Timetable) -> List<Text> {
   parent = proposal.parent else return []
   spread = scenario.parent_spread(parent)
@@ -227,14 +228,17 @@ fn parent_holds(scenario: Scenario, proposal: Timetable) -> List<Text> {
   for sent in parent.held() {
     for period in sent.past {
       (address, gone_at) = (period.answer.address, spread.last_expiry(period) + 1)
-      if proposal.retired_at[address] == gone_at { held_until[address] = gone_at }
+      edit latest = held_until.get_or_insert(address, gone_at)
+      latest = max(latest, gone_at)
     }
   }
 
   var lines = List<Text>()
   for address, name in scenario.addresses {
     at = held_until.get(address) else continue
-    lines.push("The parent's copy holds {name} until {span.format(at)}.")
+    if proposal.retired_at[address] == at.round_up(scenario.round_to) {
+      lines.push("The parent's copy holds {name} until {span.format(at)}.")
+    }
   }
 
   lines

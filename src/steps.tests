@@ -157,6 +157,33 @@ test "a proposal says that the parent holds an address if its copy is the last, 
   expect cautions(scenario, proposal.draft(scenario, :unshortened)) == lines
 }
 
+// Our own copies are gone at 12m, which is rounded to 15m.
+test "the parent holds an address if it rules out the multiple before, and the line is exact" {
+  (lifetime, lines) = each(
+    (510, List<Text>()),
+    (511, ["The parent's copy holds 192.0.2.1 until 10m1s."]),
+    (810, ["The parent's copy holds 192.0.2.1 until 15m."]),
+    (811, ["The parent's copy holds 192.0.2.1 until 15m1s."]),
+  )
+
+  timetable = [move(90, "192.0.2.2"), update_parent(90)]
+  scenario = Sample { round_to: 300, parent: parent_zone(lifetime, 0), timetable }.scenario()
+  expect cautions(scenario, proposal.draft(scenario, :unshortened)) == lines
+}
+
+test "the parent holds a shared address until the last of its records' copies has expired" {
+  (first, second) = each(("ns.xx", "www.xx"), ("www.xx", "ns.xx"))
+  scenario = Sample {
+    round_to: 3600,
+    parent: parent_zone(600, 0, `"ns.xx", "www.xx"`),
+    records: Sample {}.records + `, {"name": "www.xx", "address": "192.0.2.1", "lifetime": 600}`,
+    timetable: [move(60, "192.0.2.2", first), move(120, "192.0.2.2", second)],
+  }.scenario()
+
+  expect cautions(scenario, proposal.draft(scenario, :unshortened)).last()
+    == "The parent's copy holds 192.0.2.1 until 12m."
+}
+
 test "the parent is only said to hold an address that it had, even one that goes at the start" {
   scenario = Sample {
     parent: parent_zone(0, 0),
@@ -190,9 +217,13 @@ test "the cautions end with just the lines that the parent calls for, worked out
   if world.parent is some(zone) and timetable.parent is some(parent) {
     for address, name in scenario.addresses {
       at = timetable.retired_at[address] else continue
-      asked_at = at - 1 - world.longest_kept(zone.lifetime)
-      if parent.held().any(sent => sent.served_at(asked_at, zone.delay).address == address) {
-        expected.push("The parent's copy holds {name} until {span.format(at)}.")
+      last_asked = List.filled_by(60, second => second - 1).last_where(asked_at => {
+        parent.held().any(sent => sent.served_at(asked_at, zone.delay).address == address)
+      }) else continue
+
+      gone_at = last_asked + world.longest_kept(zone.lifetime) + 1
+      if world.next_round(gone_at) == at {
+        expected.push("The parent's copy holds {name} until {span.format(gone_at)}.")
       }
     }
   }
