@@ -175,6 +175,21 @@ test "the printed proposal is safe to the second when it's given back" (world: S
   })
 }
 
+test "each proposed step is at a round time, or in the second of one of ours" (world: SmallWorld) {
+  scenario = world.sample().scenario()
+  ours = steps.list(scenario, scenario.timetable).filter(step => step.kind != :retire)
+  for candidate in Study(Scenario {
+    ..scenario,
+    duration: 100,
+    lifetimes_to_try: [0, 3],
+  }).candidates {
+    for step in steps.list(scenario, candidate.timetable) {
+      expect world.is_round(step.at)
+        or (step.kind != :retire and ours.any(own => own.at == step.at))
+    }
+  }
+}
+
 test "the printed proposal leaves each record with our lifetime, or says that it doesn't" (
   world: SmallWorld,
 ) {

@@ -374,6 +374,22 @@ test "a record that leaves two addresses is shortened just for the late one" {
     """
 }
 
+// The old address could go at 1d3h10m, or at 1d25m with the cut. Both are nearer the hour before.
+test "a proposal doesn't round a retirement down to when copies are still in use" {
+  timetable = [move(day, "198.51.100.1", "ns1.nic.xx"), retire(day, "192.0.2.1")]
+  expect advice(Sample { ..registry(["3h"], `"15m"`, timetable), round_to: hour }) == """
+    not shortened: 1d4h
+    * cut to 15m: 1d1h
+
+    21h   shorten the lifetime of ns1.nic.xx A to 15m
+    1d    move ns1.nic.xx A to 198.51.100.1
+    1d1h  lengthen the lifetime of ns1.nic.xx A to 3h
+    1d1h  retire 192.0.2.1
+
+    Keep 192.0.2.1 for 1h longer than you timetabled.
+    """
+}
+
 const two_moves: [u8] = embed "golden/two_moves.json"
 const two_moves_report: [u8] = embed "golden/two_moves.txt"
 
@@ -385,9 +401,14 @@ test "a whole report is as it was when it was last read through" {
 }
 
 const parent_cases = embed "golden/parent/"
+const round_cases = embed "golden/round/"
 
 fn parent_case(file: Str) -> Text {
   parent_cases.first_where(((name, _)) => name == file)?.1.utf8_lossy() else panic("it's embedded")
+}
+
+fn round_case(file: Str) -> Text {
+  round_cases.first_where(((name, _)) => name == file)?.1.utf8_lossy() else panic("it's embedded")
 }
 
 // The registry supplied these reports, so they aren't to be saved again from the program's own.
@@ -403,4 +424,19 @@ test "a whole report on a scenario with a parent is as the registry expects" {
   scenario = scenario_file.parse(parent_case("{name}.json"))
   expect write(scenario, Study(scenario)).split('\n').list()
     == parent_case("{name}.txt").split('\n').list()
+}
+
+// The registry supplied these too.
+test "a whole report on a scenario with round times is as the registry expects" {
+  name = each(
+    "on_the_hour",
+    "own_steps_kept",
+    "same_without_cut",
+    "parent_holds",
+    "late_once_rounded",
+    "shortened_at_move",
+  )
+  scenario = scenario_file.parse(round_case("{name}.json"))
+  expect write(scenario, Study(scenario)).split('\n').list()
+    == round_case("{name}.txt").split('\n').list()
 }

@@ -109,6 +109,11 @@ test "a rehearsal runs until the slowest draft has settled, unless it's given a 
   expect Study(Sample {}.scenario()).duration == 3600
 }
 
+test "a rehearsal also runs until a rounded retirement" {
+  study = Study(Sample { round_to: 9000, timetable: [move(100, "192.0.2.2")] }.scenario())
+  expect study.duration == 10_200 and not study.is_cut_short
+}
+
 test "a rehearsal also runs until the registry's own last retirement" {
   study =
     Study(Sample { timetable: [move(100, "192.0.2.2"), retire(9000, "192.0.2.1")] }.scenario())

@@ -31,6 +31,17 @@ expect_text '99420d12h56m28s  9272-03-15T12:56:27Z  retire 192.0.2.1'
 END
 expect_text '99420d12h56m28s  9272-03-15T12:56:27Z  retire 192.0.2.1'
 
+# And so is round_to. The address could go a second after its third multiple, and waits for the fourth.
+"$PROGRAM" - > report <<END
+{"start": "8999-12-31T23:59:59Z", "round_to": $most,
+ "records": [{"name": "ns.xx", "address": "192.0.2.1", "lifetime": $most}],
+ "servers": [{"name": "a", "update_delay": $most}],
+ "resolver_groups": [{"name": "a", "resolvers": 10, "lookups_per_hour": 0.0001,
+   "min_lifetime": $most, "serve_stale": 1}],
+ "timetable": [{"at": $most, "action": "move", "name": "ns.xx", "address": "192.0.2.2"}]}
+END
+expect_text '99420d12h56m28s  9272-03-15T12:56:27Z  retire 192.0.2.1'
+
 # A million resolvers.
 "$PROGRAM" - > report <<END
 {"records": [{"name": "ns.xx", "address": "192.0.2.1", "lifetime": "2d"}],
@@ -124,4 +135,11 @@ write_scenario "$one_record" \
   "$(many '{"at": &, "action": "move", "name": "r", "address": "2001:db8:2::\1:\2"}'),
    $(many '{"at": &, "action": "update_parent", "name": "r"}')" "$one_server" "$asking_group"
 rehearse_promptly 'updating the parent many times'
+expect_text "The parent's copy holds 2001:db8:2::199:998 until 4d8h33m19s."
+
+# The same again, on the hour.
+sed 's/^{/{"round_to": "1h", /' scenario.json > rounded.json
+mv rounded.json scenario.json
+rehearse_promptly 'rounding many retirements'
+grep -q '^4d9h  *retire 2001:db8:2::199:998$' report
 expect_text "The parent's copy holds 2001:db8:2::199:998 until 4d8h33m19s."

@@ -18,6 +18,11 @@ grep -q '^3d2h40m .* retire 192.0.2.1$' report
 grep -q '^4d40m .* retire 192.0.2.2$' report
 [ "$(grep -cF 'the lifetime of ns2.nic.xx' report)" -eq 0 ]
 
+# On the hour, the rehearsed proposal keeps the old addresses a little longer.
+sed 's/"start":/"round_to": "1h", &/' "$example" | "$PROGRAM" - > report
+grep -qF 'UNSAFE: 192.0.2.1 is retired 20h40m too early.' report
+grep -q '^3d3h .* retire 192.0.2.1$' report
+
 # With a parent, the same move has to wait for the parent's copies.
 "$PROGRAM" "$(dirname "$0")/../examples/parent.json" > report
 grep -qF "UNSAFE: 192.0.2.1 is retired 3d20h too early. It's safe from 7d." report
