@@ -6,7 +6,9 @@ import ./cache { AddressId, Answer, CachedCopy, Seconds }
 import ./expiry { Spread, earliest_retirements, follows_last_copy }
 import ./history { Change, ChangeTime, History }
 import ./parent { Parent }
-import ./safety { earliest_retirement_is_exact, is_always_needed, is_earliest, is_prompt, is_safe }
+import ./safety {
+  earliest_retirement_is_exact, is_always_needed, is_earliest, is_prompt, is_round, is_safe,
+}
 import ./scenario { Count, Group, Scenario, Server, Timetable }
 
 // What to do with the lifetimes of the records that move.
@@ -53,7 +55,8 @@ pub spec fn is_brought_up_to_date(scenario: Scenario, drafted: Parent?) -> Bool 
     }
 }
 
-// Whether it keeps our moves and updates, and retires each of our addresses as soon as that's safe.
+// Whether it keeps our moves and updates, and retires each of our addresses in the first round
+// second that's safe.
 pub spec fn keeps_the_rules(scenario: Scenario, timetable: Timetable) -> Bool {
   opaque
 
@@ -88,10 +91,9 @@ pub fn draft(scenario: Scenario, lifetimes: Lifetimes) -> Timetable {
   }
 
   claim result.parent == updated_parent(scenario)
-  claim result.retired_at == earliest_retirements(
-    result.histories,
-    scenario.spread(),
-    scenario.released_by(result.parent),
+  claim result.retired_at == rounded(
+    earliest_retirements(result.histories, scenario.spread(), scenario.released_by(result.parent)),
+    scenario.round_to,
   )
 
   (histories, parent) = (rework(scenario, lifetimes), updated_parent(scenario))
@@ -109,9 +111,21 @@ pub fn draft(scenario: Scenario, lifetimes: Lifetimes) -> Timetable {
   Timetable { histories, parent, retired_at: rounded(earliest, scenario.round_to) }
 }
 
+// Whether `retirement` is the first round second from `earliest` on, or both are none.
+spec fn is_rounded(earliest: Int?, round_to: Count, retirement: Int?) -> Bool {
+  exact = earliest else return retirement is none
+  at = retirement else return false
+  exact <= at and is_round(at, round_to) and every second: Int {
+    if exact <= second and is_round(second, round_to) { at <= second }
+  }
+}
+
 // Puts each retirement off to a multiple of `round_to`. An earlier multiple may be nearer, but
 // copies of the address are still in use then.
 fn rounded(earliest: [Int?], round_to: Count) -> List<Int?> {
+  claim result.size == earliest.size
+  claim every address, retirement in result { is_rounded(earliest[address], round_to, retirement) }
+
   earliest.map(retirement => retirement.map(at => at.round_up(round_to)))
 }
 
@@ -322,9 +336,8 @@ fn target_retirements(scenario: Scenario, short: Seconds) -> List<Int?> {
   claim result.size == scenario.addresses.size
   claim every address, target in result {
     if target is some(at) {
-      is_soonest(
-        scenario.timetable.histories,
-        scenario.spread(),
+      is_target(
+        scenario,
         short,
         address,
         scenario.released_by(updated_parent(scenario))[address],
@@ -333,10 +346,13 @@ fn target_retirements(scenario: Scenario, short: Seconds) -> List<Int?> {
     }
   }
 
-  claim every address, unhurried in earliest_retirements(
-    none_shortened(scenario),
-    scenario.spread(),
-    scenario.released_by(updated_parent(scenario)),
+  claim every address, unhurried in rounded(
+    earliest_retirements(
+      none_shortened(scenario),
+      scenario.spread(),
+      scenario.released_by(updated_parent(scenario)),
+    ),
+    scenario.round_to,
   ) {
     if unhurried is some(at)
         and scenario.timetable.retired_at[address] is some(wanted)

@@ -8,7 +8,7 @@ import ./cache { AddressId, Answer, Habits, Seconds }
 import ./expiry { follows_last_copy }
 import ./history { History, Period }
 import ./parent { Parent }
-import ./scenario { Group, Scenario, Timetable }
+import ./scenario { Count, Group, Scenario, Timetable }
 
 // The longest that a resolver with these habits can go on using a copy.
 pub spec fn kept_for(lifetime: Seconds, habits: Habits) -> Int {
@@ -112,15 +112,21 @@ pub spec fn is_safe(scenario: Scenario, timetable: Timetable) -> Bool {
   }
 }
 
-// Whether each address is retired as soon as it can be.
+// Whether a second is a multiple of `round_to`, counting from the start.
+pub spec fn is_round(second: Int, round_to: Count) -> Bool { second % round_to == 0 }
+
+// Whether each address is retired in a round second, and no later than the first in which it can
+// be.
 pub spec fn is_prompt(scenario: Scenario, timetable: Timetable) -> Bool {
   every address, retired_at in timetable.retired_at {
-    every second: Int {
-      if second >= 0
-          and can_retire(scenario, timetable.histories, timetable.parent, address, second) {
-        retired_at is some(at) and at <= second
+    (if retired_at is some(at) { at >= 0 and is_round(at, scenario.round_to) })
+      and every second: Int {
+        if second >= 0
+            and is_round(second, scenario.round_to)
+            and can_retire(scenario, timetable.histories, timetable.parent, address, second) {
+          retired_at is some(at) and at <= second
+        }
       }
-    }
   }
 }
 
