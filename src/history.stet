@@ -59,11 +59,18 @@ pub spec fn agree_up_to(changes: [Change], revised: [Change], time: Int) -> Bool
 pub fn History.new(first: Answer, changes: [Change]) -> History {
   // Each change holds from its own second until the next of its kind, and at no other time.
   claim every time: Int { is_called_for(first, changes, time, result.answer_at(time)) }
+  claim every period in result.past {
+    any change in changes { change.at == period.until }
+  }
 
   var history = History { past: [], latest: first }
   in_order = changes.sorted_by(each => each.at)
   for done, change in in_order {
     invariant every period in history.past { done > 0 and period.until <= in_order[done - 1].at }
+    invariant every period in history.past {
+      any each in changes { each.at == period.until }
+    }
+
     invariant every time: Int {
       is_called_for(first, in_order[..done], time, history.answer_at(time))
     }
@@ -139,6 +146,10 @@ pub fn History.served_at(self, now: Int, delay: Seconds) -> Answer { @answer_at(
 
 pub fn History.first(self) -> Answer { @past.first()?.answer else @latest }
 
+pub spec fn History.has_step_at(self, at: ChangeTime) -> Bool {
+  @answer_at(at - 1) != @answer_at(at)
+}
+
 pub spec fn History.is_last_move(self, at: ChangeTime) -> Bool {
   @answer_at(at - 1).address != @latest.address
     and every time: Int { time < at or @answer_at(time).address == @latest.address }
@@ -167,10 +178,12 @@ pub fn History.changes(self) -> List<Change> {
   // They tell the whole history.
   claim has_no_clash(result)
   claim every time: Int { is_called_for(@first(), result, time, @answer_at(time)) }
+  claim every change in result { @has_step_at(change.at) }
 
   var changes = List<Change>()
   for index, period in @past {
     invariant every change in changes { index > 0 and change.at <= @past[index - 1].until }
+    invariant every change in changes { @has_step_at(change.at) }
     invariant every time: Int {
       reached = if index == 0 { -1 } else { @past[index - 1].until }
       is_called_for(@first(), changes, time, @answer_at(min(time, reached)))

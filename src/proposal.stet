@@ -83,8 +83,19 @@ spec fn lifetime_to_end_with(history: History) -> Seconds {
   if ends_in_preparation(history) { history.first().lifetime } else { history.latest.lifetime }
 }
 
+// Whether the drafted record only changes in round seconds, and in those when ours does.
+spec fn has_round_steps(timetabled: History, round_to: Count, drafted: History) -> Bool {
+  every time: ChangeTime {
+    if drafted.has_step_at(time) { is_round(time, round_to) or timetabled.has_step_at(time) }
+  }
+}
+
 pub fn draft(scenario: Scenario, lifetimes: Lifetimes) -> Timetable {
   claim keeps_the_rules(scenario, result)
+  claim every record, history in scenario.timetable.histories {
+    has_round_steps(history, scenario.round_to, result.histories[record])
+  }
+
   claim every record, history in scenario.timetable.histories {
     lifetimes == :as_timetabled
       or result.histories[record].latest.lifetime == lifetime_to_end_with(history)
@@ -203,6 +214,24 @@ pub proof fn only_an_address_in_use_is_kept(
   }
 }
 
+// A draft only updates the parent in the seconds of our own updates and moves.
+pub proof fn the_parent_is_only_updated_at_our_steps(
+  scenario: Scenario,
+  lifetimes: Lifetimes,
+  record: Size,
+  time: ChangeTime,
+) {
+  claim if draft(scenario, lifetimes) returns timetable
+      and timetable.parent is some(parent)
+      and parent.histories.get(record) is some(some(sent))
+      and sent.has_step_at(time) {
+    scenario.timetable.histories[record].has_step_at(time)
+      or (scenario.timetable.parent is some(ours)
+        and ours.histories[record] is some(timetabled)
+        and timetabled.has_step_at(time))
+  }
+}
+
 // Whether we retire the address, and this timetable retires it in that second or sooner.
 spec fn is_on_time(scenario: Scenario, timetable: Timetable, address: AddressId) -> Bool {
   scenario.timetable.retired_at.get(address) is some(some(wanted))
@@ -297,6 +326,7 @@ fn rework(scenario: Scenario, lifetimes: Lifetimes) -> List<History> {
   claim result.size == scenario.timetable.histories.size
   claim every record, history in scenario.timetable.histories {
     keeps_moves(history, result[record])
+      and has_round_steps(history, scenario.round_to, result[record])
       and (lifetimes == :as_timetabled
         or result[record].latest.lifetime == lifetime_to_end_with(history))
   }
@@ -323,7 +353,9 @@ fn rework(scenario: Scenario, lifetimes: Lifetimes) -> List<History> {
 fn none_shortened(scenario: Scenario) -> List<History> {
   claim result.size == scenario.timetable.histories.size
   claim every record, history in scenario.timetable.histories {
-    result[record] == with_lasting_lifetime(history, []) and is_uncut(history, result[record])
+    result[record] == with_lasting_lifetime(history, [])
+      and is_uncut(history, result[record])
+      and has_round_steps(history, scenario.round_to, result[record])
   }
 
   scenario.timetable.histories.map(history => with_lasting_lifetime(history, []))
@@ -402,6 +434,10 @@ fn with_lifetimes(history: History, lifetimes: [(ChangeTime, Seconds)]) -> Histo
     }
   }
 
+  claim if moves(history) and lifetimes.is_empty() {
+    every period in result.past { history.has_step_at(period.until) }
+  }
+
   var changes = history.changes().filter(change => change.update is :move(_))
   if changes.is_empty() {
     proof no_move_keeps_the_address(history)
@@ -424,7 +460,9 @@ fn lasting_lifetime(history: History) -> (ChangeTime, Seconds)? {
     }
   }
 
-  claim if result is some((_, lasting)) { lasting == lifetime_to_end_with(history) }
+  claim if result is some((due, lasting)) {
+    history.has_step_at(due) and lasting == lifetime_to_end_with(history)
+  }
 
   proof periods_have_their_answers(history)
   (past, first, latest) = (history.past, history.first(), history.latest)
@@ -459,8 +497,9 @@ fn shortened(
   round_to: Count,
 ) -> History {
   proved require are_within_reach(history, spread, short, targets)
+  proved require are_round(targets, round_to)
 
-  claim keeps_moves(history, result)
+  claim keeps_moves(history, result) and has_round_steps(history, round_to, result)
   claim result.latest.lifetime == lifetime_to_end_with(history)
   claim if with_lasting_lifetime(history, []) returns uncut {
     is_cut(uncut, short, targets, result)
@@ -476,6 +515,16 @@ fn shortened(
     history,
     short,
     targets,
+    windows,
+    lifetimes,
+    lasting_lifetime(history),
+    cut,
+  )
+  proof round_windows_give_round_steps(
+    history,
+    unshortened,
+    short,
+    round_to,
     windows,
     lifetimes,
     lasting_lifetime(history),
@@ -500,11 +549,16 @@ fn short_windows(
     if targets.get(unshortened.answer_at(time).address) is some(some(at)) { time < at }
   }
 
+  proved require are_round(targets, round_to)
+
   claim every window in result { window.is_needed(unshortened, targets, spread) }
+  claim are_round_and_apart(result, unshortened, round_to)
 
   proof periods_have_their_answers(unshortened)
   var windows = List<Window>()
   for index, period in unshortened.past {
+    invariant are_round_and_apart(windows, unshortened, round_to)
+
     retirement = targets[period.answer.address] else continue
     arrival = if index == 0 { 0 } else { unshortened.past[index - 1].until }
 

@@ -337,6 +337,59 @@ proof fn only_windows_are_cut(
   }
 }
 
+spec fn are_round(targets: [Int?], round_to: Count) -> Bool {
+  every target in targets {
+    if target is some(at) { is_round(at, round_to) }
+  }
+}
+
+// Whether each opens in a round second or as a period ends, and closes in a round second before the
+// next opens.
+spec fn are_round_and_apart(windows: [Window], history: History, round_to: Count) -> Bool {
+  every index, window in windows {
+    window.from < window.until
+      and (is_round(window.from, round_to)
+        or any period in history.past { period.until == window.from })
+      and is_round(window.until, round_to)
+      and every earlier in 0..index { windows[earlier].until < window.from }
+  }
+}
+
+proof fn round_windows_give_round_steps(
+  history: History,
+  unshortened: History,
+  short: Seconds,
+  round_to: Count,
+  windows: [Window],
+  lifetimes: [(ChangeTime, Seconds)],
+  ending: (ChangeTime, Seconds)?,
+  cut: History,
+) {
+  spec usual = history.first().lifetime
+
+  require lifetimes == windows.flat_map(each => [(each.from, short), (each.until, usual)])
+  require are_round_and_apart(windows, unshortened, round_to)
+  require windows.is_empty()
+    or every period in unshortened.past { history.has_step_at(period.until) }
+  require is_followed_by(history, lifetimes, ending, cut)
+  require if ending is some((due, _)) { history.has_step_at(due) }
+
+  claim has_round_steps(history, round_to, cut)
+
+  prove every change in lifetimes {
+    any window in windows {
+      change == (window.from, short) or change == (window.until, usual)
+    }
+  }
+
+  // No two of them are in one second, so they leave no choice of lifetime.
+  prove every one in lifetimes {
+    every other in lifetimes { one.0 != other.0 or one == other }
+  }
+
+  prove every (at, _) in lifetimes { is_round(at, round_to) or history.has_step_at(at) }
+}
+
 // Whether the address goes in the first round second after its last copy.
 spec fn is_retired_after_last_copy(
   scenario: Scenario,
