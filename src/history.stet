@@ -183,7 +183,6 @@ pub fn History.changes(self) -> List<Change> {
   var changes = List<Change>()
   for index, period in @past {
     invariant every change in changes { index > 0 and change.at <= @past[index - 1].until }
-    invariant every change in changes { @has_step_at(change.at) }
     invariant every time: Int {
       reached = if index == 0 { -1 } else { @past[index - 1].until }
       is_called_for(@first(), changes, time, @answer_at(min(time, reached)))

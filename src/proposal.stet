@@ -464,7 +464,6 @@ fn lasting_lifetime(history: History) -> (ChangeTime, Seconds)? {
     history.has_step_at(due) and lasting == lifetime_to_end_with(history)
   }
 
-  proof periods_have_their_answers(history)
   (past, first, latest) = (history.past, history.first(), history.latest)
   moved_at = try history.last_move()
   set_at = past.last_where(period => period.answer.lifetime != latest.lifetime)?.until else 0
@@ -557,6 +556,7 @@ fn short_windows(
   proof periods_have_their_answers(unshortened)
   var windows = List<Window>()
   for index, period in unshortened.past {
+    // A window that would touch the one before is joined to it, so no second has two lifetimes.
     invariant are_round_and_apart(windows, unshortened, round_to)
 
     retirement = targets[period.answer.address] else continue

@@ -376,12 +376,6 @@ proof fn round_windows_give_round_steps(
 
   claim has_round_steps(history, round_to, cut)
 
-  prove every change in lifetimes {
-    any window in windows {
-      change == (window.from, short) or change == (window.until, usual)
-    }
-  }
-
   // No two of them are in one second, so they leave no choice of lifetime.
   prove every one in lifetimes {
     every other in lifetimes { one.0 != other.0 or one == other }
