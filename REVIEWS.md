@@ -1,0 +1,42 @@
+# Reviews
+
+## 2027-01-09, after "Propose round times"
+**No bug found.**
+
+### What was tried
+- 30,000 small random scenarios against a second-by-second model of README.md and NOTES.md, written for this
+  review. They mixed `round_to`, parents, shared addresses, moves back and lifetimes of 0. The verdicts, the
+  timetables compared, the choice, the proposed steps and the closing lines all agreed.
+- A separate simulation with dropped queries, stale copies, retries and an early retirement. Over 100 seeds,
+  the mean answers, failures and retries agreed within 1%.
+- All 21 cases in examples.jsonl and ticket.jsonl, which match exactly.
+- Odd times, dates, addresses and names; a file that's empty, cut short, doubled or linked; repeated members;
+  a report given as input; and output that's full or closed. Each was read sensibly or refused.
+- 15,200 resolvers with 1,000 records (13 s, 1.5 GB), and 100,000 moving records with 1,000 servers (4 s).
+  Moving one record 100,000 times under 5.6 million lookups takes 35 s, against 0.3 s for 10 moves. No real
+  timetable is that long, so it isn't counted as a bug.
+
+### For the owner to decide
+These all follow NOTES.md. The first three start from this scenario:
+
+    {"records": [{"name": "ns.xx", "address": "192.0.2.1", "lifetime": "2d"}],
+     "servers": [{"name": "s", "update_delay": "10m"}],
+     "resolver_groups": [{"name": "g", "resolvers": 100, "lookups_per_hour": 60}],
+     "timetable": [{"at": "3d", "action": "move", "name": "ns.xx", "address": "192.0.2.2"}]}
+
+1. **Should a proposal warn that it leaves a short lifetime in place for good?** Set the lifetime to 30s at
+   1d, and retire 192.0.2.1 at 3d10m30s. "As timetabled" is proposed, with 337,243 queries against 283 for
+   "not shortened". It never restores the lifetime, and no line points that out. Retire at 3d11m instead, and
+   the same 30s is taken for preparation, and 2d is restored.
+2. **Should a safe retirement that's off the hour cause a cut?** Retire 192.0.2.1 at 5d30m, which is "retired
+   safely, with 20m to spare". Without `round_to`, nothing is cut. With `"round_to": "1h"`, the proposal cuts
+   the lifetime to 6h and retires at 3d7h, nearly two days before you asked, rather than wait 30m until 5d1h.
+3. **Is it all right that retirements are always rounded up?** This is the open question in NOTES.md. With
+   `"round_to": "1h"` and `"lifetimes_to_try": ["2h"]`, 3d2h10m becomes 3d3h, where the ticket says the nearest
+   multiple. A retirement at 3d2h is 10m too early for SPEC.md, so I'd keep it as it is.
+4. **Should one failed lookup decide the proposal?** For examples/move.json, seven of the seeds 1 to 8 propose
+   "cut to 1h". With `--seed 6`, one of its 22 million lookups fails, so the proposal is "cut to 6h", which
+   misses both of your retirements by 3h40m. `tolerated_failures` is the way round that, but it defaults to 0.
+5. **Should README.md still advise dividing `resolvers` and `capacity`?** It warns that the proposal may
+   change, but not that failures are overstated. Dividing the example's by 4 takes "cut to 1h" from 0 failed
+   lookups to 36, and "cut to 15m" from 18 to 371, so the proposal becomes "cut to 6h".
