@@ -143,6 +143,18 @@ test "a record that doesn't move keeps its timetabled lifetimes" {
   expect lifetime_changes(sample, each(:unshortened, :shortened_to(60))) == [(5, 90)]
 }
 
+const dual_stack = """
+  \{"name": "ns.xx", "address": "2001:db8::1", "lifetime": 600},
+  \{"name": "ns.xx", "address": "192.0.2.1", "lifetime": 600}
+  """
+
+test "a record that stays isn't cut for the move of its name's other record" {
+  restoring: List<Text> = each([set_lifetime(2000, 600)], [])
+  timetable = [set_lifetime(500, 90), move(1000, "192.0.2.2")] + restoring
+  sample = Sample { records: dual_stack, timetable }
+  expect lifetime_changes(sample, each(:unshortened, :shortened_to(60))).is_empty()
+}
+
 test "a lasting lifetime that's the short one just carries on" {
   sample = Sample { timetable: [move(1000, "192.0.2.2"), set_lifetime(1001, 60)] }
   expect lifetime_changes(sample, :unshortened) == [(1001, 60)]

@@ -18,6 +18,11 @@ grep -q '^3d2h40m .* retire 192.0.2.1$' report
 grep -q '^4d40m .* retire 192.0.2.2$' report
 [ "$(grep -cF 'the lifetime of ns2.nic.xx' report)" -eq 0 ]
 
+# Moving only IPv4 leaves the AAAA record uncut, so no lookup fails and nothing is held up.
+sed -e '/"move".*2001:db8/d' -e '/"retire".*2001:db8/d' "$example" | "$PROGRAM" - > report
+grep -q '^\* cut to 1h  *3d2h40m .* 0$' report
+[ "$(sed -n '/^Proposal$/,$p' report | grep -cF 'AAAA')" -eq 0 ]
+
 # On the hour, the rehearsed proposal keeps the old addresses a little longer.
 sed 's/"start":/"round_to": "1h", &/' "$example" | "$PROGRAM" - > report
 grep -qF 'UNSAFE: 192.0.2.1 is retired 20h40m too early.' report
