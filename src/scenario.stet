@@ -12,8 +12,12 @@ pub table RecordType | label: Str {
   aaaa               | "AAAA"
 }
 
-// `share` is how often it's looked up, relative to the other records.
-pub data Record { name: Text, type: RecordType, share: Count }
+pub data Record {
+  name: Text,
+  type: RecordType,
+  share: Count,    // how often it's looked up, relative to the other records
+  sibling: Size?,  // the position of its name's other record
+}
 
 pub fn Record.label(self) -> Text { "{@name} {@type.label}" }
 
@@ -75,6 +79,11 @@ pub data Scenario {
 }
   where timetable.fits(records.size, addresses.size)
     and not records.is_empty()
+    and records.all(record => if record.sibling is some(other) {
+      other < records.size
+    } else {
+      true
+    })
     and not servers.is_empty()
     and not groups.is_empty()
 

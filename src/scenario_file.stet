@@ -199,10 +199,14 @@ fn Draft.add_record(edit self, entry: RecordEntry, path: Str) {
     fail Invalid { path, reason: "is a second {type.label} record for {entry.name}" }
   }
 
-  @record_ids[key] = @records.size
+  id = @records.size
+  sibling = @record_ids.get(record_key(entry.name, if type == :a { :aaaa } else { :a }))
+  if sibling is some(other) { @records[other].record.sibling = id }
+
+  @record_ids[key] = id
   first = Answer { address: @address_id(entry.address), lifetime: entry.lifetime.seconds }
   @records.push(DraftRecord {
-    record: Record { name: entry.name, type, share: entry.share },
+    record: Record { name: entry.name, type, share: entry.share, sibling },
     first,
   })
 }

@@ -27,6 +27,16 @@ test "a timetable may be in any order, and spell names and addresses in any way"
     == [1, 3, 2]
 }
 
+test "a name's two records know each other, wherever they are and however it's spelled" {
+  (first, second) = each(("192.0.2.1", "2001:db8::1"), ("2001:db8::1", "192.0.2.1"))
+  records = """
+    \{"name": "ns.xx", "address": "{first}", "lifetime": 600},
+    \{"name": "www.xx", "address": "{second}", "lifetime": 600},
+    \{"name": "{each("ns.xx", "NS.xx.")}", "address": "{second}", "lifetime": 600}
+    """
+  expect Sample { records }.scenario().records.map(record => record.sibling) == [2, none, 0]
+}
+
 test "a lifetime is set for both of a name's records, unless a type is given" {
   only_a = `{"at": 9, "action": "set_lifetime", "name": "ns.xx", "type": "A", "lifetime": 7}`
   scenario = Sample { records: dual_stack, timetable: [set_lifetime(5, 60), only_a] }.scenario()
