@@ -69,18 +69,57 @@ pub spec fn keeps_the_rules(scenario: Scenario, timetable: Timetable) -> Bool {
     }
 }
 
+// Returns the history whose moves a record's lifetime changes prepare for. That's its own, or its
+// sibling's if it never moves.
+spec fn mover_for(scenario: Scenario, record: Size) -> History {
+  require record < scenario.records.size
+
+  histories = scenario.timetable.histories
+  other = scenario.records[record].sibling else return histories[record]
+  if moves(histories[record]) { histories[record] } else { histories[other] }
+}
+
 // Whether a record is left with a lifetime that's shorter than its first, and that it has had ever
-// since a move.
-spec fn ends_in_preparation(history: History) -> Bool {
+// since one of the mover's moves.
+spec fn ends_in_preparation(history: History, mover: History) -> Bool {
   history.latest.lifetime < history.first().lifetime and any before_move: Int {
-    history.answer_at(before_move).address != history.latest.address and every time: Int {
+    mover.answer_at(before_move).address != mover.latest.address and every time: Int {
       time <= before_move or history.answer_at(time).lifetime == history.latest.lifetime
     }
   }
 }
 
 spec fn lifetime_to_end_with(history: History) -> Seconds {
-  if ends_in_preparation(history) { history.first().lifetime } else { history.latest.lifetime }
+  if ends_in_preparation(history, history) {
+    history.first().lifetime
+  } else {
+    history.latest.lifetime
+  }
+}
+
+// Whether the record has its last lifetime from this second on.
+spec fn has_settled(history: History, time: Int) -> Bool {
+  every later: Int {
+    later < time or history.answer_at(later).lifetime == history.latest.lifetime
+  }
+}
+
+// Whether the drafted record only ever has its first lifetime, the draft's own short one if it
+// moves, or one that we've set for good by then and that wasn't preparation.
+spec fn keeps_no_preparation(
+  history: History,
+  mover: History,
+  lifetimes: Lifetimes,
+  drafted: History,
+) -> Bool {
+  every time: Int {
+    lifetime = drafted.answer_at(time).lifetime
+    lifetime == history.first().lifetime
+      or (moves(history) and lifetimes == :shortened_to(lifetime))
+      or (lifetime == history.latest.lifetime
+        and has_settled(history, time)
+        and not ends_in_preparation(history, mover))
+  }
 }
 
 // Whether the drafted record only changes in round seconds, and in those when ours does.
@@ -99,6 +138,13 @@ pub fn draft(scenario: Scenario, lifetimes: Lifetimes) -> Timetable {
   claim every record, history in scenario.timetable.histories {
     lifetimes == :as_timetabled
       or result.histories[record].latest.lifetime == lifetime_to_end_with(history)
+  }
+
+  claim every record, history in scenario.timetable.histories {
+    mover = mover_for(scenario, record)
+    if lifetimes != :as_timetabled and moves(mover) {
+      keeps_no_preparation(history, mover, lifetimes, result.histories[record])
+    }
   }
 
   claim result.parent == updated_parent(scenario)

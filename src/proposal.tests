@@ -1,6 +1,6 @@
 import ./rehearsal { rehearse }
 import ./samples { Sample, move, parent_zone, retire, set_lifetime, update_parent }
-import ./small_worlds { Brief, SmallWorld }
+import ./small_worlds { Brief, SmallWorld, as_siblings }
 
 // The sample's record has a lifetime of 600 seconds, and its slowest server is 30 behind.
 fn lifetime_changes(sample: Sample, lifetimes: Lifetimes) -> List<(Int, Int)> {
@@ -275,7 +275,7 @@ test "no shortening could wait for the next round second without putting off an 
       if change.update != :set_lifetime(short) { continue }
 
       // The lasting lifetime may happen to be the short one.
-      if change.at >= last_move and world.lasting(record).0 == short { continue }
+      if change.at >= last_move and world.lasting(record, record).0 == short { continue }
 
       var changes = history.changes(), histories = copy timetable.histories
       changes[index].at = world.next_round(change.at + 1)
@@ -304,8 +304,9 @@ fn SmallWorld.move_times(self, record: Size) -> List<Int> {
   times
 }
 
-// Returns the lasting lifetime of a record that moves, and the second that was timetabled for it.
-fn SmallWorld.lasting(self, record: Size) -> (Int, Int) {
+// Returns a record's lasting lifetime, going by the moves of `mover`, and the second that was
+// timetabled for it.
+fn SmallWorld.lasting(self, record: Size, mover: Size) -> (Int, Int) {
   first = @lifetimes[record]
   var lifetime = first, set_at = 0
   for change in @changes().filter(each => each.record == record).sorted_by(each => each.at) {
@@ -315,7 +316,7 @@ fn SmallWorld.lasting(self, record: Size) -> (Int, Int) {
     }
   }
 
-  was_preparation = lifetime < first and @move_times(record).any(at => set_at <= at)
+  was_preparation = lifetime < first and @move_times(mover).any(at => set_at <= at)
   if was_preparation { (first, 0) } else { (lifetime, set_at) }
 }
 
@@ -352,14 +353,17 @@ test "a draft's lifetimes are as NOTES.md says, second by second" (
   margins: Margins,
   short: Brief,
 ) {
-  scenario = world.with_margins(margins)
+  are_siblings = each(false, true)
+  apart = world.with_margins(margins)
+  scenario = if are_siblings { as_siblings(apart) } else { apart }
   slowest = max(world.servers[0].delay, world.servers[1].delay)
   (unshortened, shortened) = (draft(scenario, :unshortened), draft(scenario, :shortened_to(short)))
   on_time = on_time_in(unshortened, scenario)
   expect draft(scenario, :as_timetabled).histories == scenario.timetable.histories
   for record, usual in world.lifetimes {
     moves = world.move_times(record)
-    if moves.is_empty() {
+    mover = if moves.is_empty() and are_siblings { 1 - record } else { record }
+    if world.move_times(mover).is_empty() {
       expect unshortened.histories[record] == scenario.timetable.histories[record]
       expect shortened.histories[record] == scenario.timetable.histories[record]
       continue
@@ -377,7 +381,7 @@ test "a draft's lifetimes are as NOTES.md says, second by second" (
       not on_time.has(address) and now < at <= last_copy + slowest + long_use
     }))
 
-    (lasting, set_at) = world.lasting(record)
+    (lasting, set_at) = world.lasting(record, mover)
     for now in -1..100 {
       is_due = now >= set_at and moves.all(at => at <= now)
       expect unshortened.histories[record].answer_at(now).lifetime

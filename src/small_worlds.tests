@@ -1,5 +1,6 @@
 // Generated scenarios that are small and crowded, so that changes, expiries and retries coincide.
 import ./samples { Sample, move, parent_zone, retire, set_lifetime, update_parent }
+import ./scenario { Record, Scenario }
 
 pub type Brief = Int where 0 <= it <= 12
 pub type Second = Int where 0 <= it <= 29
@@ -144,4 +145,10 @@ pub fn SmallWorld.sample(self) -> Sample {
     groups: [0, 1].map(group => @groups[group].json(@asks_parent(group))).join(", "),
     timetable,
   }
+}
+
+// Has a small world's two records count as one name's. They keep their labels and addresses.
+pub fn as_siblings(scenario: Scenario) -> Scenario {
+  records = List.filled_by(2, record => Record { ..scenario.records[record], sibling: 1 - record })
+  Scenario { ..scenario, records }
 }
