@@ -1,6 +1,12 @@
 # Notes
 
 ## Open questions
+- **Where both of a name's records move, should both go by the later move to say what's preparation?** Move
+  the A record at 1d and the AAAA at 10d, cut to 1m at 9d with no `type`, and never restore. The AAAA record
+  is restored. But the cut came after the A record's last move, so there it's a lasting lifetime, and every
+  safe timetable keeps it with no closing line. You only changed the rule for a record that never moves, so
+  this is as it was, though rule 11 can be read to cover it. Going by the later move would restore the A
+  record too, and would also undo, with a line, a lifetime that you lower on purpose between the two moves.
 - **Is it all right that retirements are always rounded up?** You asked for the nearest multiple of
   `round_to`. Where that's the earlier one, as 3d2h is for 3d2h10m, copies of the address are still in use
   then, which breaks rule 3 and SPEC.md. So there the retirement goes to the next multiple, 3d3h. The parent's
@@ -22,6 +28,8 @@
    on time in every "cut to" timetable. Both go by the rounded retirements.
 9. A proposal leaves the parent with the address that each of its records ends up at.
 10. Every proposed step falls on a multiple of `round_to`, or in the second of one of our own steps.
+11. Apart from "as timetabled", no safe timetable keeps our preparation for a move on either of that name's
+    records. README.md says what's taken for preparation.
 
 ## Other rules
 - A record is where visitors go. The registry's servers hand out the records, and can be reached throughout.
@@ -50,10 +58,8 @@
 - If the parent ends up with an address that no record ends up at, the verdict says that it's left with it,
   and is "UNSAFE" if that address is retired.
 - Names ignore ASCII case and a final dot. An IPv4 address in IPv6 form, as in `::ffff:192.0.2.1`, is refused.
-- Apart from "as timetabled", a safe timetable drops your lifetime changes for a record that moves, and
-  ends with its lasting lifetime (see README.md). Records that don't move keep your changes.
-- A record takes its lasting lifetime at the latest of the second that you timetabled for it, its last
-  move, and the end of its last shortening. In that last second, it takes the place of restoring.
+- A record that moves takes its lasting lifetime at the latest of the second that you timetabled for it, its
+  last move, and the end of its last shortening. In that last second, it takes the place of restoring.
 - The lines about records that end with another lifetime than yours come after the "Keep" and "Don't
   retire" lines, in the file's order. Then comes a line for each update that the proposal adds, in that
   order too. Last, in the verdicts' order, is one for each address that it retires at the first multiple of

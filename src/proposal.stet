@@ -11,7 +11,7 @@ import ./safety {
 }
 import ./scenario { Count, Group, Scenario, Server, Timetable }
 
-// What to do with the lifetimes of the records that move.
+// What to do with the lifetimes of the names that move.
 pub type Lifetimes = unshortened | as_timetabled | shortened_to(Seconds)
 
 // Whether a record has the same address in both at every second, and the same lifetime too before
@@ -89,8 +89,8 @@ spec fn ends_in_preparation(history: History, mover: History) -> Bool {
   }
 }
 
-spec fn lifetime_to_end_with(history: History) -> Seconds {
-  if ends_in_preparation(history, history) {
+spec fn lifetime_to_end_with(history: History, mover: History) -> Seconds {
+  if ends_in_preparation(history, mover) {
     history.first().lifetime
   } else {
     history.latest.lifetime
@@ -137,7 +137,8 @@ pub fn draft(scenario: Scenario, lifetimes: Lifetimes) -> Timetable {
 
   claim every record, history in scenario.timetable.histories {
     lifetimes == :as_timetabled
-      or result.histories[record].latest.lifetime == lifetime_to_end_with(history)
+      or result.histories[record].latest.lifetime
+        == lifetime_to_end_with(history, mover_for(scenario, record))
   }
 
   claim every record, history in scenario.timetable.histories {
@@ -374,7 +375,7 @@ fn rework(scenario: Scenario, lifetimes: Lifetimes) -> List<History> {
     keeps_moves(history, result[record])
       and has_round_steps(history, scenario.round_to, result[record])
       and (lifetimes == :as_timetabled
-        or result[record].latest.lifetime == lifetime_to_end_with(history))
+        or drops_preparation(history, mover_for(scenario, record), lifetimes, result[record]))
   }
 
   claim if lifetimes == :unshortened { result == none_shortened(scenario) }
@@ -391,7 +392,16 @@ fn rework(scenario: Scenario, lifetimes: Lifetimes) -> List<History> {
     :shortened_to(short) => {
       spread = scenario.spread()
       targets = target_retirements(scenario, short)
-      histories.map(history => shortened(history, short, targets, spread, scenario.round_to))
+      List.filled_by(histories.size, record => {
+        shortened(
+          histories[record],
+          find_mover(scenario, record),
+          short,
+          targets,
+          spread,
+          scenario.round_to,
+        )
+      })
     }
   }
 }
@@ -399,12 +409,30 @@ fn rework(scenario: Scenario, lifetimes: Lifetimes) -> List<History> {
 fn none_shortened(scenario: Scenario) -> List<History> {
   claim result.size == scenario.timetable.histories.size
   claim every record, history in scenario.timetable.histories {
-    result[record] == with_lasting_lifetime(history, [])
+    result[record] == with_lasting_lifetime(history, mover_for(scenario, record), [])
+      and drops_preparation(history, mover_for(scenario, record), :unshortened, result[record])
       and is_uncut(history, result[record])
       and has_round_steps(history, scenario.round_to, result[record])
   }
 
-  scenario.timetable.histories.map(history => with_lasting_lifetime(history, []))
+  histories = scenario.timetable.histories
+  List.filled_by(histories.size, record => {
+    with_lasting_lifetime(histories[record], find_mover(scenario, record), [])
+  })
+}
+
+// A record that never moves goes by its sibling's moves, since a cut for those often reaches both.
+fn find_mover(scenario: Scenario, record: Size) -> read History {
+  require record < scenario.records.size
+
+  claim result == mover_for(scenario, record)
+
+  histories = scenario.timetable.histories
+  if histories[record].last_move() is none and scenario.records[record].sibling is some(other) {
+    histories[other]
+  } else {
+    histories[record]
+  }
 }
 
 // Returns the first multiple at which a short lifetime and the parent let each address go. It's
@@ -441,6 +469,8 @@ fn target_retirements(scenario: Scenario, short: Seconds) -> List<Int?> {
 
   (spread, released) = (scenario.spread(), scenario.released_by(updated_parent(scenario)))
   short_throughout = scenario.timetable.histories.map(history => {
+    if history.last_move() is none { return history }  // Its address stays in service anyway.
+
     with_lifetimes(history, [(0, min(short, history.first().lifetime))])
   })
 
@@ -471,25 +501,18 @@ fn target_retirements(scenario: Scenario, short: Seconds) -> List<Int?> {
   targets
 }
 
-// Puts these changes of lifetime in place of the timetabled ones, if the record moves.
+// Puts these changes of lifetime in place of the timetabled ones.
 fn with_lifetimes(history: History, lifetimes: [(ChangeTime, Seconds)]) -> History {
   claim keeps_moves(history, result) and result.latest.address == history.latest.address
-  claim if moves(history) {
-    every time: Int {
-      is_set(history, lifetimes, time, result.answer_at(time).lifetime)
-    }
+  claim every time: Int {
+    is_set(history, lifetimes, time, result.answer_at(time).lifetime)
   }
 
-  claim if moves(history) and lifetimes.is_empty() {
+  claim if lifetimes.is_empty() {
     every period in result.past { history.has_step_at(period.until) }
   }
 
   var changes = history.changes().filter(change => change.update is :move(_))
-  if changes.is_empty() {
-    proof no_move_keeps_the_address(history)
-    return history
-  }
-
   for (at, lifetime) in lifetimes { changes.push(Change { at, update: :set_lifetime(lifetime) }) }
   proof same_moves_give_same_addresses(history, changes)
   proof lifetimes_are_set(history, changes, lifetimes)
@@ -497,36 +520,43 @@ fn with_lifetimes(history: History, lifetimes: [(ChangeTime, Seconds)]) -> Histo
 }
 
 // Returns the lifetime that a record is meant to end with, and the second from which it can have
-// it, or none if it doesn't move. That's never before its last move, so it changes no retirement.
-fn lasting_lifetime(history: History) -> (ChangeTime, Seconds)? {
-  claim (result is not none) == moves(history)
+// it, or none if its name has no move. That's never before its own last move, so it changes no
+// retirement.
+fn lasting_lifetime(history: History, mover: History) -> (ChangeTime, Seconds)? {
+  claim (result is not none) == moves(mover)
   claim if result is some((due, _)) {
-    every time: Int {
+    has_settled(history, due) and every time: Int {
       time < due or history.answer_at(time).address == history.latest.address
     }
   }
 
   claim if result is some((due, lasting)) {
-    history.has_step_at(due) and lasting == lifetime_to_end_with(history)
+    (due == 0 or history.has_step_at(due)) and lasting == lifetime_to_end_with(history, mover)
   }
 
   (past, first, latest) = (history.past, history.first(), history.latest)
-  moved_at = try history.last_move()
+  moved_at = try mover.last_move()
   set_at = past.last_where(period => period.answer.lifetime != latest.lifetime)?.until else 0
   was_preparation = latest.lifetime < first.lifetime and set_at <= moved_at
-  prove history.answer_at(moved_at - 1).address != latest.address
+  prove mover.answer_at(moved_at - 1).address != mover.latest.address
+  prove set_at == 0 or history.answer_at(set_at - 1).lifetime != latest.lifetime
 
-  (max(set_at, moved_at), if was_preparation { first.lifetime } else { latest.lifetime })
+  due = max(set_at, history.last_move() else 0)
+  (due, if was_preparation { first.lifetime } else { latest.lifetime })
 }
 
 // Follows these changes of lifetime with the lasting one. It waits for the last of them, and takes
 // its place if they'd be in the same second.
-fn with_lasting_lifetime(history: History, lifetimes: [(ChangeTime, Seconds)]) -> History {
+fn with_lasting_lifetime(
+  history: History,
+  mover: History,
+  lifetimes: [(ChangeTime, Seconds)],
+) -> History {
   claim keeps_moves(history, result) and result.latest.address == history.latest.address
-  claim result.latest.lifetime == lifetime_to_end_with(history)
-  claim is_followed_by(history, lifetimes, lasting_lifetime(history), result)
+  claim result.latest.lifetime == lifetime_to_end_with(history, mover)
+  claim is_followed_by(history, lifetimes, lasting_lifetime(history, mover), result)
 
-  (due, lasting) = lasting_lifetime(history) else return history
+  (due, lasting) = lasting_lifetime(history, mover) else return history
   from = max(due, lifetimes.map(((at, _)) => at).max() else 0)
   drafted = with_lifetimes(history, lifetimes.filter(((at, _)) => at < from) + [(from, lasting)])
   prove drafted.answer_at(Int.max_value()) == drafted.latest
@@ -536,6 +566,7 @@ fn with_lasting_lifetime(history: History, lifetimes: [(ChangeTime, Seconds)]) -
 // Shortens a record's lifetime just where it has to be, for each address to go at its target.
 fn shortened(
   history: History,
+  mover: History,
   short: Seconds,
   targets: [Int?],
   spread: Spread,
@@ -545,8 +576,8 @@ fn shortened(
   proved require are_round(targets, round_to)
 
   claim keeps_moves(history, result) and has_round_steps(history, round_to, result)
-  claim result.latest.lifetime == lifetime_to_end_with(history)
-  claim if with_lasting_lifetime(history, []) returns uncut {
+  claim drops_preparation(history, mover, :shortened_to(short), result)
+  claim if with_lasting_lifetime(history, mover, []) returns uncut {
     is_cut(uncut, short, targets, result)
   }
 
@@ -555,14 +586,14 @@ fn shortened(
   windows = short_windows(unshortened, targets, spread, round_to)
   lifetimes = windows.flat_map(each => [(each.from, short), (each.until, usual)])
   proof needed_windows_shorten(history, unshortened, spread, short, targets, windows)
-  cut = with_lasting_lifetime(history, lifetimes)
+  cut = with_lasting_lifetime(history, mover, lifetimes)
   proof only_windows_are_cut(
     history,
     short,
     targets,
     windows,
     lifetimes,
-    lasting_lifetime(history),
+    lasting_lifetime(history, mover),
     cut,
   )
   proof round_windows_give_round_steps(
@@ -572,7 +603,7 @@ fn shortened(
     round_to,
     windows,
     lifetimes,
-    lasting_lifetime(history),
+    lasting_lifetime(history, mover),
     cut,
   )
   cut

@@ -155,6 +155,21 @@ test "a record that stays isn't cut for the move of its name's other record" {
   expect lifetime_changes(sample, each(:unshortened, :shortened_to(60))).is_empty()
 }
 
+test "a record that stays takes a lasting lifetime in its own second, before the move or after" {
+  (at, lifetime, changes) =
+    each((700, 900, [(700, 900)].list()), (1000, 60, []), (1001, 60, [(1001, 60)]))
+
+  timetable = [set_lifetime(500, 90), set_lifetime(at, lifetime), move(1000, "192.0.2.2")]
+  sample = Sample { records: dual_stack, timetable }
+  expect lifetime_changes(sample, each(:unshortened, :shortened_to(60))) == changes
+}
+
+// NOTES.md has an open question about this.
+test "where both of a name's records move, each goes by its own last move" {
+  timetable = [move(100, "2001:db8::2"), set_lifetime(500, 90), move(1000, "192.0.2.2")]
+  expect lifetime_changes(Sample { records: dual_stack, timetable }, :unshortened) == [(500, 90)]
+}
+
 test "a lasting lifetime that's the short one just carries on" {
   sample = Sample { timetable: [move(1000, "192.0.2.2"), set_lifetime(1001, 60)] }
   expect lifetime_changes(sample, :unshortened) == [(1001, 60)]

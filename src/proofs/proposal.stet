@@ -55,12 +55,15 @@ proof fn lifetimes_are_set(
   }
 }
 
-proof fn no_move_keeps_the_address(history: History) {
-  require every change in history.changes() { change.update is :set_lifetime(_) }
-
-  claim not moves(history)
-
-  prove history.answer_at(Int.max_value()) == history.latest
+// Whether it ends with the lasting lifetime, and keeps none of our preparation for a move.
+spec fn drops_preparation(
+  history: History,
+  mover: History,
+  lifetimes: Lifetimes,
+  drafted: History,
+) -> Bool {
+  drafted.latest.lifetime == lifetime_to_end_with(history, mover)
+    and if moves(mover) { keeps_no_preparation(history, mover, lifetimes, drafted) }
 }
 
 proof fn periods_have_their_answers(history: History) {
@@ -254,7 +257,7 @@ spec fn Window.is_needed(self, history: History, targets: [Int?], spread: Spread
     }
 }
 
-// Whether it has the same moves, these lifetimes, and then the lasting one if the record moves.
+// Whether it has the same moves, these lifetimes, and then the lasting one if its name moves.
 spec fn is_followed_by(
   history: History,
   lifetimes: [(ChangeTime, Seconds)],
@@ -372,7 +375,7 @@ proof fn round_windows_give_round_steps(
   require windows.is_empty()
     or every period in unshortened.past { history.has_step_at(period.until) }
   require is_followed_by(history, lifetimes, ending, cut)
-  require if ending is some((due, _)) { history.has_step_at(due) }
+  require if ending is some((due, _)) { due == 0 or history.has_step_at(due) }
 
   claim has_round_steps(history, round_to, cut)
 
