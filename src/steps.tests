@@ -116,6 +116,12 @@ test "a proposal says which timetabled retirements it doesn't keep to" {
   expect cautions(scenario, Timetable { ..scenario.timetable, retired_at: [700, 10] }).is_empty()
 }
 
+test "a proposal says that it takes our margin away" {
+  scenario = Sample { timetable: [move(90, "192.0.2.2"), retire(3600, "192.0.2.1")] }.scenario()
+  expect cautions(scenario, proposal.draft(scenario, :unshortened))
+    == ["192.0.2.1 goes 48m sooner than you timetabled. It's safe to keep it longer."]
+}
+
 test "a proposal says which updates it adds, after its other cautions" {
   scenario = Sample {
     parent: parent_zone(0, 0, `"www.xx", "mail.xx", "ns.xx"`),
