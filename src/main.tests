@@ -190,6 +190,39 @@ test "each proposed step is at a round time, or in the second of one of ours" (w
   }
 }
 
+fn is_about_a_retirement(line: Str) -> Bool {
+  line.starts_with("Keep ") or line.starts_with("Don't retire ") or line.contains(" sooner ")
+}
+
+test "the printed proposal retires each address when we do, or says that it doesn't" (
+  world: SmallWorld,
+) {
+  sample = Sample { ..world.sample(), settings: `"duration": 100, "lifetimes_to_try": [0, 3],` }
+  scenario = sample.scenario()
+  printed = report.write(scenario, Study(scenario))
+  followed = Sample { ..sample, timetable: printed_proposal(printed) }.scenario()
+
+  var warnings = List<Text>()
+  for address, retirement in world.retirements {
+    ours = retirement else continue
+    name = "192.0.2.{address}"
+    match followed.timetable.retired_at[address] {
+      none => warnings.push("Don't retire {name}, since a record ends up at it.")
+      some(at) if at > ours =>
+        warnings.push("Keep {name} for {span.format(at - ours)} longer than you timetabled.")
+      some(at) if at < ours => warnings.push(
+        "{name} goes {span.format(ours - at)} sooner than you timetabled. It's safe to keep it longer."
+      )
+      else => {}
+    }
+  }
+
+  // They begin the last paragraph, and appear nowhere else.
+  last_paragraph = printed.split_text("\n\n").last_items(1)[0].lines()
+  expect printed.lines().count(is_about_a_retirement) == warnings.size
+  expect last_paragraph.first_items(warnings.size).join("\n") == warnings.join("\n")
+}
+
 test "the printed proposal leaves each record with our lifetime, or says that it doesn't" (
   world: SmallWorld,
 ) {
@@ -212,8 +245,7 @@ test "the printed proposal leaves each record with our lifetime, or says that it
   // They're in the last paragraph, after any lines about retirements and before any about the
   // parent, and appear nowhere else.
   last_paragraph = printed.split_text("\n\n").last_items(1)[0].lines()
-  about_retirements =
-    printed.lines().count(line => line.starts_with("Keep ") or line.starts_with("Don't retire "))
+  about_retirements = printed.lines().count(is_about_a_retirement)
   about_parent = printed.lines().count(line => {
     line.starts_with("Your timetable leaves the parent ") or line.starts_with("The parent's copy ")
   })

@@ -173,6 +173,14 @@ pub fn verdicts(scenario: Scenario) -> List<Text> {
 // Points out each timetabled retirement that a proposal can't keep to, each record that it leaves
 // with another lifetime, and then what it does for the parent's sake.
 pub fn cautions(scenario: Scenario, proposal: Timetable) -> List<Text> {
+  claim every address, name in scenario.addresses {
+    if scenario.timetable.retired_at[address] is some(wanted)
+        and proposal.retired_at[address] != wanted {
+      retirement_caution(name, proposal.retired_at[address], wanted) is some(line)
+        and result.has(line)
+    }
+  }
+
   claim every record, history in scenario.timetable.histories {
     (proposed, wanted) = (proposal.histories[record].latest.lifetime, history.latest.lifetime)
     proposed == wanted or result.has(lifetime_caution(scenario.records[record], proposed, wanted))
@@ -181,13 +189,8 @@ pub fn cautions(scenario: Scenario, proposal: Timetable) -> List<Text> {
   var lines = List<Text>()
   for address, retired_at in scenario.timetable.retired_at {
     wanted = retired_at else continue
-    name = scenario.addresses[address]
-    match proposal.retired_at[address] {
-      none => lines.push("Don't retire {name}, since a record ends up at it.")
-      some(at) => if at > wanted {
-        lines.push("Keep {name} for {span.format(at - wanted)} longer than you timetabled.")
-      }
-    }
+    (name, proposed) = (scenario.addresses[address], proposal.retired_at[address])
+    if retirement_caution(name, proposed, wanted) is some(line) { lines.push(line) }
   }
 
   for record, history in scenario.timetable.histories {
@@ -242,6 +245,17 @@ fn parent_holds(scenario: Scenario, proposal: Timetable) -> List<Text> {
   }
 
   lines
+}
+
+fn retirement_caution(name: Addr, proposed: Int?, wanted: Int) -> Text? {
+  claim (result is none) == (proposed == wanted)
+
+  at = proposed else return "Don't retire {name}, since a record ends up at it."
+  if at > wanted {
+    "Keep {name} for {span.format(at - wanted)} longer than you timetabled."
+  } else {
+    none
+  }
 }
 
 fn lifetime_caution(record: Record, proposed: Seconds, wanted: Seconds) -> Text {
