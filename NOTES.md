@@ -30,6 +30,7 @@
 10. Every proposed step falls on a multiple of `round_to`, or in the second of one of our own steps.
 11. Apart from "as timetabled", no safe timetable keeps our preparation for a move on either of that name's
     records. README.md says what's taken for preparation.
+12. Whenever the proposal retires an address in another second than we do, a line says so.
 
 ## Other rules
 - A record is where visitors go. The registry's servers hand out the records, and can be reached throughout.
@@ -60,9 +61,10 @@
 - Names ignore ASCII case and a final dot. An IPv4 address in IPv6 form, as in `::ffff:192.0.2.1`, is refused.
 - A record that moves takes its lasting lifetime at the latest of the second that you timetabled for it, its
   last move, and the end of its last shortening. In that last second, it takes the place of restoring.
-- The lines about records that end with another lifetime than yours come after the "Keep" and "Don't
-  retire" lines, in the file's order. Then comes a line for each update that the proposal adds, in that
-  order too. Last, in the verdicts' order, is one for each address that it retires at the first multiple of
+- The closing lines begin with the "Keep", "Don't retire" and "sooner" lines, in the verdicts' order. An
+  address that you never retire gets none of those. Those about the lifetimes that records end with follow, in
+  the file's order. Then comes a line for each update that the proposal adds, in that order too.
+  Last, in the verdicts' order, is one for each address that it retires at the first multiple of
   `round_to` after the last possible expiry of a parent's copy, even if our own copies rule out an earlier
   one too. That line gives the very second after that expiry.
 - An address that's on time (see README.md) is still retired at the first safe multiple. Any other is made to

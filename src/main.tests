@@ -32,12 +32,13 @@ test "the report ends with the proposal's steps and its cautions" with scenarios
   with_tool(() => {
     printed = run_command("move.json").stdout
     expect printed.lines().filter(line => line.starts_with("* cut to")).size == 1
-    expect printed.lines().last_items(6) == [
+    expect printed.lines().last_items(7) == [
       "1m      2027-03-01T00:01:00Z  shorten the lifetime of ns.xx A to 1m",
       "10m     2027-03-01T00:10:00Z  move ns.xx A to 192.0.2.2",
       "11m30s  2027-03-01T00:11:30Z  lengthen the lifetime of ns.xx A to 10m",
       "11m30s  2027-03-01T00:11:30Z  retire 192.0.2.1",
       "",
+      "192.0.2.1 goes 30s sooner than you timetabled. It's safe to keep it longer.",
       "ns.xx A ends with a lifetime of 10m, not the 1m that you timetabled.",
     ]
   })

@@ -252,6 +252,8 @@ test "a lifetime that's raised after the move is restored first, and then raised
     1d25m   lengthen the lifetime of ns1.nic.xx A to 3h
     1d25m   retire 192.0.2.1
     1d12h   lengthen the lifetime of ns1.nic.xx A to 2d
+
+    192.0.2.1 goes 35m sooner than you timetabled. It's safe to keep it longer.
     """
 }
 
@@ -330,6 +332,8 @@ test "a lifetime is shortened for an address that's a second late or never retir
     1d25m    retire 192.0.2.2
     1d25m    retire 192.0.2.3
     1d6h10m  retire 192.0.2.1
+
+    192.0.2.2 goes 5h44m59s sooner than you timetabled. It's safe to keep it longer.
     """
 }
 
@@ -347,6 +351,8 @@ test "an address is on time if putting off a raise until the move is enough" {
     1d       move ns1.nic.xx A to 198.51.100.1
     1d       lengthen the lifetime of ns1.nic.xx A to 2d
     1d3h10m  retire 192.0.2.1
+
+    192.0.2.1 goes 20h50m sooner than you timetabled. It's safe to keep it longer.
     """
 }
 
@@ -371,6 +377,9 @@ test "a record that leaves two addresses is shortened just for the late one" {
     2d       move ns1.nic.xx A to 198.51.100.2
     2d       lengthen the lifetime of ns1.nic.xx A to 1d
     2d6h10m  retire 198.51.100.1
+
+    192.0.2.1 goes 35m sooner than you timetabled. It's safe to keep it longer.
+    198.51.100.1 goes 5h50m sooner than you timetabled. It's safe to keep it longer.
     """
 }
 

@@ -170,9 +170,11 @@ pub fn verdicts(scenario: Scenario) -> List<Text> {
   lines
 }
 
-// Points out each timetabled retirement that a proposal can't keep to, each record that it leaves
+// Points out each timetabled retirement that a proposal doesn't keep to, each record that it leaves
 // with another lifetime, and then what it does for the parent's sake.
 pub fn cautions(scenario: Scenario, proposal: Timetable) -> List<Text> {
+  require proposal.retired_at.size == scenario.addresses.size
+
   claim every address, name in scenario.addresses {
     if scenario.timetable.retired_at[address] is some(wanted)
         and proposal.retired_at[address] != wanted {
@@ -187,12 +189,6 @@ pub fn cautions(scenario: Scenario, proposal: Timetable) -> List<Text> {
   }
 
   var lines = List<Text>()
-  for address, retired_at in scenario.timetable.retired_at {
-    wanted = retired_at else continue
-    (name, proposed) = (scenario.addresses[address], proposal.retired_at[address])
-    if retirement_caution(name, proposed, wanted) is some(line) { lines.push(line) }
-  }
-
   for record, history in scenario.timetable.histories {
     invariant every done, ours in scenario.timetable.histories[..record] {
       (theirs, last) = (proposal.histories[done].latest.lifetime, ours.latest.lifetime)
@@ -205,7 +201,19 @@ pub fn cautions(scenario: Scenario, proposal: Timetable) -> List<Text> {
     }
   }
 
-  lines + added_updates(scenario) + parent_holds(scenario, proposal)
+  changed_retirements(scenario, proposal)
+    + lines
+    + added_updates(scenario)
+    + parent_holds(scenario, proposal)
+}
+
+fn changed_retirements(scenario: Scenario, proposal: Timetable) -> List<Text> {
+  lines = List.filled_by(scenario.addresses.size, address => {
+    wanted = try scenario.timetable.retired_at[address]
+    retirement_caution(scenario.addresses[address], proposal.retired_at[address], wanted)
+  })
+
+  lines.filter_map(line => line)
 }
 
 fn added_updates(scenario: Scenario) -> List<Text> {
@@ -253,6 +261,8 @@ fn retirement_caution(name: Addr, proposed: Int?, wanted: Int) -> Text? {
   at = proposed else return "Don't retire {name}, since a record ends up at it."
   if at > wanted {
     "Keep {name} for {span.format(at - wanted)} longer than you timetabled."
+  } else if at < wanted {
+    "{name} goes {span.format(wanted - at)} sooner than you timetabled. It's safe to keep it longer."
   } else {
     none
   }

@@ -113,7 +113,9 @@ test "a proposal says which timetabled retirements it doesn't keep to" {
   ]
   expect cautions(scenario, Timetable { ..scenario.timetable, retired_at: [701, 800] })
     == ["Keep 192.0.2.1 for 1s longer than you timetabled."]
-  expect cautions(scenario, Timetable { ..scenario.timetable, retired_at: [700, 10] }).is_empty()
+  expect cautions(scenario, Timetable { ..scenario.timetable, retired_at: [700, 799] })
+    == ["192.0.2.2 goes 1s sooner than you timetabled. It's safe to keep it longer."]
+  expect cautions(scenario, scenario.timetable).is_empty()
 }
 
 test "a proposal says that it takes our margin away" {

@@ -83,3 +83,5 @@ island            40m         any       0        0
 2d       update the parent's ns1.nic.xx A to 198.51.100.1
 2d1h40m  lengthen the lifetime of ns1.nic.xx A to 1d
 2d1h40m  retire 192.0.2.1
+
+192.0.2.1 goes 20m sooner than you timetabled. It's safe to keep it longer.

@@ -107,7 +107,10 @@ island            40m         any       0        0
 3d6h     retire 2001:db8:1::1
 3d6h     retire 198.51.100.1
 
+2001:db8:1::1 goes 18h sooner than you timetabled. It's safe to keep it longer.
+192.0.2.2 goes 22h20m sooner than you timetabled. It's safe to keep it longer.
 Keep 198.51.100.1 for 1s longer than you timetabled.
+2001:db8:2::1 goes 22h20m sooner than you timetabled. It's safe to keep it longer.
 The parent's copy holds 192.0.2.1 until 2d18h.
 The parent's copy holds 2001:db8:1::1 until 3d6h.
 The parent's copy holds 198.51.100.1 until 3d6h.

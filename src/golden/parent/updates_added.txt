@@ -85,6 +85,7 @@ island            40m         any       0        0
 4d12h  retire 192.0.2.1
 5d12h  retire 2001:db8:1::1
 
+192.0.2.1 goes 4d12h sooner than you timetabled. It's safe to keep it longer.
 Your timetable leaves the parent with 192.0.2.1 for ns1.nic.xx A.
 Your timetable leaves the parent with 2001:db8:1::1 for ns1.nic.xx AAAA.
 The parent's copy holds 192.0.2.1 until 4d12h.

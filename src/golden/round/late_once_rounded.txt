@@ -79,3 +79,5 @@ island            40m         any       0        0
 1d    move ns1.nic.xx A to 198.51.100.1
 1d2h  lengthen the lifetime of ns1.nic.xx A to 4h
 1d2h  retire 192.0.2.1
+
+192.0.2.1 goes 2h50m sooner than you timetabled. It's safe to keep it longer.
