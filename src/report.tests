@@ -308,6 +308,26 @@ test "a short lifetime that was only preparation isn't kept, and the report says
     """
 }
 
+test "a proposal that keeps a cut which we never restore says so" {
+  sample = registry(["2d"], `"1h"`, [
+    set_lifetime(day, 30, "ns1.nic.xx"),
+    move(3 * day, "198.51.100.1", "ns1.nic.xx"),
+    retire(3 * day + 10 * minute + 30, "192.0.2.1"),
+  ])
+
+  expect advice(sample) == """
+    not shortened: 5d10m
+    * as timetabled: 3d10m30s
+    cut to 1h: 3d1h10m
+
+    1d        shorten the lifetime of ns1.nic.xx A to 30s
+    3d        move ns1.nic.xx A to 198.51.100.1
+    3d10m30s  retire 192.0.2.1
+
+    Your timetable leaves ns1.nic.xx A with a lifetime of 30s, and doesn't restore 2d.
+    """
+}
+
 test "a lifetime is shortened for an address that's a second late or never retired, and no other" {
   sample = registry(["6h", "6h", "6h"], `"1h", "15m"`, [
     move(day, "198.51.100.1", "ns1.nic.xx"),
