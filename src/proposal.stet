@@ -71,7 +71,7 @@ pub spec fn keeps_the_rules(scenario: Scenario, timetable: Timetable) -> Bool {
 
 // Returns the history whose moves a record's lifetime changes prepare for. That's its own, or its
 // sibling's if it never moves.
-spec fn mover_for(scenario: Scenario, record: Size) -> History {
+pub spec fn mover_for(scenario: Scenario, record: Size) -> History {
   require record < scenario.records.size
 
   histories = scenario.timetable.histories
@@ -81,7 +81,7 @@ spec fn mover_for(scenario: Scenario, record: Size) -> History {
 
 // Whether a record is left with a lifetime that's shorter than its first, and that it has had ever
 // since one of the mover's moves.
-spec fn ends_in_preparation(history: History, mover: History) -> Bool {
+pub spec fn ends_in_preparation(history: History, mover: History) -> Bool {
   history.latest.lifetime < history.first().lifetime and any before_move: Int {
     mover.answer_at(before_move).address != mover.latest.address and every time: Int {
       time <= before_move or history.answer_at(time).lifetime == history.latest.lifetime

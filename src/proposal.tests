@@ -306,35 +306,6 @@ test "no shortening could wait for the next round second without putting off an 
   }
 }
 
-// Returns the seconds in which a record's address really changes.
-fn SmallWorld.move_times(self, record: Size) -> List<Int> {
-  var address = Int(record), times = List<Int>()
-  for change in @changes().filter(each => each.record == record).sorted_by(each => each.at) {
-    if change.update is :move(next) and next != address {
-      times.push(change.at)
-      address = next
-    }
-  }
-
-  times
-}
-
-// Returns a record's lasting lifetime, going by the moves of `mover`, and the second that was
-// timetabled for it.
-fn SmallWorld.lasting(self, record: Size, mover: Size) -> (Int, Int) {
-  first = @lifetimes[record]
-  var lifetime = first, set_at = 0
-  for change in @changes().filter(each => each.record == record).sorted_by(each => each.at) {
-    if change.update is :set_lifetime(next) and next != lifetime {
-      lifetime = next
-      set_at = change.at
-    }
-  }
-
-  was_preparation = lifetime < first and @move_times(mover).any(at => set_at <= at)
-  if was_preparation { (first, 0) } else { (lifetime, set_at) }
-}
-
 test "a draft retires each address in the first round second after its last copy from anywhere" (
   world: SmallWorld,
   short: Brief,

@@ -83,6 +83,35 @@ pub fn SmallWorld.address_at(self, record: Int, now: Int) -> Int {
   address
 }
 
+// Returns the seconds in which a record's address really changes.
+pub fn SmallWorld.move_times(self, record: Size) -> List<Int> {
+  var address = Int(record), times = List<Int>()
+  for change in @changes().filter(each => each.record == record).sorted_by(each => each.at) {
+    if change.update is :move(next) and next != address {
+      times.push(change.at)
+      address = next
+    }
+  }
+
+  times
+}
+
+// Returns a record's lasting lifetime, going by the moves of `mover`, and the second that was
+// timetabled for it.
+pub fn SmallWorld.lasting(self, record: Size, mover: Size) -> (Int, Int) {
+  first = @lifetimes[record]
+  var lifetime = first, set_at = 0
+  for change in @changes().filter(each => each.record == record).sorted_by(each => each.at) {
+    if change.update is :set_lifetime(next) and next != lifetime {
+      lifetime = next
+      set_at = change.at
+    }
+  }
+
+  was_preparation = lifetime < first and @move_times(mover).any(at => set_at <= at)
+  if was_preparation { (first, 0) } else { (lifetime, set_at) }
+}
+
 // Returns the address that was last sent to the parent, or none if it doesn't hold the record.
 pub fn SmallWorld.sent_by(self, record: Int, now: Int) -> Int? {
   parent = try @parent

@@ -2,6 +2,7 @@
 import addr { Addr }
 import ./cache { AddressId, Seconds }
 import ./expiry { earliest_retirements }
+import ./proposal { ends_in_preparation, mover_for }
 import ./safety { can_retire, earliest_retirement_is_exact, is_always_needed, is_earliest }
 import ./scenario { Record, Scenario, Timetable }
 import ./span
@@ -188,6 +189,14 @@ pub fn cautions(scenario: Scenario, proposal: Timetable) -> List<Text> {
     proposed == wanted or result.has(lifetime_caution(scenario.records[record], proposed, wanted))
   }
 
+  claim every record, history in scenario.timetable.histories {
+    (first, last) = (history.first().lifetime, proposal.histories[record].latest.lifetime)
+    if last == history.latest.lifetime
+        and ends_in_preparation(history, mover_for(scenario, record)) {
+      result.has(unrestored_caution(scenario.records[record], last, first))
+    }
+  }
+
   var lines = List<Text>()
   for record, history in scenario.timetable.histories {
     invariant every done, ours in scenario.timetable.histories[..record] {
@@ -271,4 +280,9 @@ fn retirement_caution(name: Addr, proposed: Int?, wanted: Int) -> Text? {
 fn lifetime_caution(record: Record, proposed: Seconds, wanted: Seconds) -> Text {
   "{record.label()} ends with a lifetime of {span.format(proposed)}, "
     + "not the {span.format(wanted)} that you timetabled."
+}
+
+fn unrestored_caution(record: Record, last: Seconds, first: Seconds) -> Text {
+  "Your timetable leaves {record.label()} with a lifetime of {span.format(last)}, "
+    + "and doesn't restore {span.format(first)}."
 }

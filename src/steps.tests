@@ -1,6 +1,5 @@
-import ./proposal
 import ./samples { Sample, move, parent_zone, retire, set_lifetime, update_parent }
-import ./small_worlds { Brief, SmallWorld }
+import ./small_worlds { Brief, SmallWorld, as_siblings }
 
 test "steps are listed in order of time, without those that change nothing" {
   timetable = [
@@ -207,6 +206,33 @@ test "the parent is only said to hold an address that it had, even one that goes
     "Your timetable leaves the parent with 192.0.2.1 for ns.xx A.",
     "The parent's copy holds 192.0.2.1 until 0s.",
   ]
+}
+
+test "the cautions name each record that ends with another lifetime, or with our preparation" (
+  world: SmallWorld,
+  short: Brief,
+) {
+  are_siblings = each(false, true)
+  apart = world.sample().scenario()
+  scenario = if are_siblings { as_siblings(apart) } else { apart }
+  lifetimes: proposal.Lifetimes = each(:unshortened, :as_timetabled, :shortened_to(short))
+  var expected = List<Text>()
+  for record, history in scenario.timetable.histories {
+    mover = if are_siblings and world.move_times(record).is_empty() { 1 - record } else { record }
+    (ours, lasting) = (history.latest.lifetime, world.lasting(record, mover).0)
+    if ours == lasting { continue }
+
+    expected.push(
+      if lifetimes == :as_timetabled {
+        "Your timetable leaves r{record} A with a lifetime of {ours}s, and doesn't restore {lasting}s."
+      } else {
+        "r{record} A ends with a lifetime of {lasting}s, not the {ours}s that you timetabled."
+      }
+    )
+  }
+
+  lines = cautions(scenario, proposal.draft(scenario, lifetimes))
+  expect lines.filter(line => line.contains("lifetime")) == expected
 }
 
 test "the cautions end with just the lines that the parent calls for, worked out second by second" (
