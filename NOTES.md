@@ -31,6 +31,7 @@
 11. Apart from "as timetabled", no safe timetable keeps our preparation for a move on either of that name's
     records. README.md says what's taken for preparation.
 12. Whenever the proposal retires an address in another second than we do, a line says so.
+13. A proposal never leaves a lifetime that's taken for preparation without telling us.
 
 ## Other rules
 - A record is where visitors go. The registry's servers hand out the records, and can be reached throughout.

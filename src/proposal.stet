@@ -545,6 +545,18 @@ fn lasting_lifetime(history: History, mover: History) -> (ChangeTime, Seconds)? 
   (due, if was_preparation { first.lifetime } else { latest.lifetime })
 }
 
+// Whether our own timetable leaves the record with a lifetime that's taken for preparation.
+pub fn is_left_unrestored(scenario: Scenario, record: Size) -> Bool {
+  require record < scenario.records.size
+
+  claim result
+    == ends_in_preparation(scenario.timetable.histories[record], mover_for(scenario, record))
+
+  history = scenario.timetable.histories[record]
+  (_, lasting) = lasting_lifetime(history, find_mover(scenario, record)) else return false
+  lasting != history.latest.lifetime
+}
+
 // Follows these changes of lifetime with the lasting one. It waits for the last of them, and takes
 // its place if they'd be in the same second.
 fn with_lasting_lifetime(

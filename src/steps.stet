@@ -2,7 +2,7 @@
 import addr { Addr }
 import ./cache { AddressId, Seconds }
 import ./expiry { earliest_retirements }
-import ./proposal { ends_in_preparation, mover_for }
+import ./proposal { ends_in_preparation, is_left_unrestored, mover_for }
 import ./safety { can_retire, earliest_retirement_is_exact, is_always_needed, is_earliest }
 import ./scenario { Record, Scenario, Timetable }
 import ./span
@@ -172,7 +172,7 @@ pub fn verdicts(scenario: Scenario) -> List<Text> {
 }
 
 // Points out each timetabled retirement that a proposal doesn't keep to, each record that it leaves
-// with another lifetime, and then what it does for the parent's sake.
+// with another lifetime or with our preparation, and then what it does for the parent's sake.
 pub fn cautions(scenario: Scenario, proposal: Timetable) -> List<Text> {
   require proposal.retired_at.size == scenario.addresses.size
 
@@ -197,21 +197,8 @@ pub fn cautions(scenario: Scenario, proposal: Timetable) -> List<Text> {
     }
   }
 
-  var lines = List<Text>()
-  for record, history in scenario.timetable.histories {
-    invariant every done, ours in scenario.timetable.histories[..record] {
-      (theirs, last) = (proposal.histories[done].latest.lifetime, ours.latest.lifetime)
-      theirs == last or lines.has(lifetime_caution(scenario.records[done], theirs, last))
-    }
-
-    (proposed, wanted) = (proposal.histories[record].latest.lifetime, history.latest.lifetime)
-    if proposed != wanted {
-      lines.push(lifetime_caution(scenario.records[record], proposed, wanted))
-    }
-  }
-
   changed_retirements(scenario, proposal)
-    + lines
+    + last_lifetimes(scenario, proposal)
     + added_updates(scenario)
     + parent_holds(scenario, proposal)
 }
@@ -220,6 +207,22 @@ fn changed_retirements(scenario: Scenario, proposal: Timetable) -> List<Text> {
   lines = List.filled_by(scenario.addresses.size, address => {
     wanted = try scenario.timetable.retired_at[address]
     retirement_caution(scenario.addresses[address], proposal.retired_at[address], wanted)
+  })
+
+  lines.filter_map(line => line)
+}
+
+fn last_lifetimes(scenario: Scenario, proposal: Timetable) -> List<Text> {
+  lines: List<Text?> = List.filled_by(scenario.records.size, record => {
+    history = scenario.timetable.histories[record]
+    (proposed, wanted) = (proposal.histories[record].latest.lifetime, history.latest.lifetime)
+    if proposed != wanted {
+      lifetime_caution(scenario.records[record], proposed, wanted)
+    } else if is_left_unrestored(scenario, record) {
+      unrestored_caution(scenario.records[record], proposed, history.first().lifetime)
+    } else {
+      none
+    }
   })
 
   lines.filter_map(line => line)
