@@ -431,13 +431,15 @@ test "a whole report is as it was when it was last read through" {
 
 const parent_cases = embed "golden/parent/"
 const round_cases = embed "golden/round/"
+const closing_cases = embed "golden/closing/"
 
-fn parent_case(file: Str) -> Text {
-  parent_cases.first_where(((name, _)) => name == file)?.1.utf8_lossy() else panic("it's embedded")
-}
+fn check_case(cases: [(Str, [u8])], name: Str) {
+  [given, expected] = ["{name}.json", "{name}.txt"].map(file => {
+    cases.first_where(((each, _)) => each == file)?.1.utf8_lossy() else panic("it's embedded")
+  }) else panic("there are two files")
 
-fn round_case(file: Str) -> Text {
-  round_cases.first_where(((name, _)) => name == file)?.1.utf8_lossy() else panic("it's embedded")
+  scenario = scenario_file.parse(given)
+  expect write(scenario, Study(scenario)).split('\n').list() == expected.split('\n').list()
 }
 
 // The registry supplied these reports, so they aren't to be saved again from the program's own.
@@ -450,9 +452,7 @@ test "a whole report on a scenario with a parent is as the registry expects" {
     "quick_parent",
     "every_lookup_asks",
   )
-  scenario = scenario_file.parse(parent_case("{name}.json"))
-  expect write(scenario, Study(scenario)).split('\n').list()
-    == parent_case("{name}.txt").split('\n').list()
+  check_case(parent_cases, name)
 }
 
 // The registry supplied these too.
@@ -465,7 +465,19 @@ test "a whole report on a scenario with round times is as the registry expects" 
     "late_once_rounded",
     "shortened_at_move",
   )
-  scenario = scenario_file.parse(round_case("{name}.json"))
-  expect write(scenario, Study(scenario)).split('\n').list()
-    == round_case("{name}.txt").split('\n').list()
+  check_case(round_cases, name)
+}
+
+// And these.
+test "a whole report on a record that stays, a margin or an unrestored cut is as the registry expects" {
+  name = each(
+    "one_stays",
+    "one_stays_unrestored",
+    "one_stays_lasting",
+    "margin",
+    "margin_among_others",
+    "left_short",
+    "partly_restored",
+  )
+  check_case(closing_cases, name)
 }

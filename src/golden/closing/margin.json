@@ -1,0 +1,16 @@
+{
+  "records": [
+    { "name": "ns.xx", "address": "192.0.2.1", "lifetime": "2d" }
+  ],
+  "servers": [
+    { "name": "s", "update_delay": "10m" }
+  ],
+  "resolver_groups": [
+    { "name": "g", "resolvers": 100, "lookups_per_hour": 0 }
+  ],
+  "timetable": [
+    { "at": "3d", "action": "move", "name": "ns.xx", "address": "192.0.2.2" },
+    { "at": "30d", "action": "retire", "address": "192.0.2.1" }
+  ],
+  "lifetimes_to_try": ["1h"]
+}
