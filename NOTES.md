@@ -7,10 +7,6 @@
   safe timetable keeps it with no closing line. You only changed the rule for a record that never moves, so
   this is as it was, though rule 11 can be read to cover it. Going by the later move would restore the A
   record too, and would also undo, with a line, a lifetime that you lower on purpose between the two moves.
-- **Is it all right that retirements are always rounded up?** You asked for the nearest multiple of
-  `round_to`. Where that's the earlier one, as 3d2h is for 3d2h10m, copies of the address are still in use
-  then, which breaks rule 3 and SPEC.md. So there the retirement goes to the next multiple, 3d3h. The parent's
-  last expiry is rounded up too, in deciding whether to print "The parent's copy holds".
 
 ## Rules that must always hold
 1. Shortening a record's lifetime never affects copies already handed out.
@@ -61,15 +57,17 @@
   and is "UNSAFE" if that address is retired.
 - Names ignore ASCII case and a final dot. An IPv4 address in IPv6 form, as in `::ffff:192.0.2.1`, is refused.
 - A record that moves takes its lasting lifetime at the latest of the second that you timetabled for it, its
-  last move, and the end of its last shortening. In that last second, it takes the place of restoring.
+  last move, and the end of its last shortening. In that last second, it takes the place of restoring. So a
+  lengthening before a move may be put off, and no closing line says so.
 - The closing lines begin with the "Keep", "Don't retire" and "sooner" lines, in the verdicts' order. An
   address that you never retire gets none of those. Those about the lifetimes that records end with follow, in
-  the file's order. Then comes a line for each update that the proposal adds, in that order too.
-  Last, in the verdicts' order, is one for each address that it retires at the first multiple of
-  `round_to` after the last possible expiry of a parent's copy, even if our own copies rule out an earlier
-  one too. That line gives the very second after that expiry.
+  the file's order. Then comes a line for each update that the proposal adds, in that order too. Last, in the
+  verdicts' order, is one for each address that it retires at the first multiple of `round_to` after the last
+  possible expiry of a parent's copy, even if our own copies rule out an earlier one too. That line gives the
+  very second after that expiry.
 - An address that's on time (see README.md) is still retired at the first safe multiple. Any other is made to
-  go at the first that the short lifetime allows, even if that's well before you timetabled it.
+  go at the first that the short lifetime allows, even if that's well before you timetabled it. So a safe
+  retirement of yours that's off a multiple may cause a cut.
 - A lifetime is shortened at the last multiple of `round_to` that doesn't put off such a retirement. If
   that's before the record takes the old address, it's shortened in the second of that move, or at the start.
   The first lifetime is restored when the old address is retired. It's left alone if shortening it would bring

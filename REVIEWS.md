@@ -1,4 +1,5 @@
 # Reviews
+The owner has answered questions 1 to 9 below. README.md and NOTES.md have the rules as they now stand.
 
 ## 2027-01-09, after "Propose round times"
 **No bug found.**
