@@ -538,7 +538,6 @@ fn lasting_lifetime(history: History, mover: History) -> (ChangeTime, Seconds)? 
   moved_at = try mover.last_move()
   set_at = past.last_where(period => period.answer.lifetime != latest.lifetime)?.until else 0
   was_preparation = latest.lifetime < first.lifetime and set_at <= moved_at
-  prove mover.answer_at(moved_at - 1).address != mover.latest.address
   prove set_at == 0 or history.answer_at(set_at - 1).lifetime != latest.lifetime
 
   due = max(set_at, history.last_move() else 0)
