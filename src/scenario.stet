@@ -79,11 +79,7 @@ pub data Scenario {
 }
   where timetable.fits(records.size, addresses.size)
     and not records.is_empty()
-    and records.all(record => if record.sibling is some(other) {
-      other < records.size
-    } else {
-      true
-    })
+    and not records.any(record => record.sibling is some(other) and other >= records.size)
     and not servers.is_empty()
     and not groups.is_empty()
 
