@@ -164,10 +164,9 @@ test "a record that stays takes a lasting lifetime in its own second, before the
   expect lifetime_changes(sample, each(:unshortened, :shortened_to(60))) == changes
 }
 
-// NOTES.md has an open question about this.
-test "where both of a name's records move, each goes by its own last move" {
+test "a record that has moved isn't cut for the later move of its name's other record" {
   timetable = [move(100, "2001:db8::2"), set_lifetime(500, 90), move(1000, "192.0.2.2")]
-  expect lifetime_changes(Sample { records: dual_stack, timetable }, :unshortened) == [(500, 90)]
+  expect lifetime_changes(Sample { records: dual_stack, timetable }, :unshortened).is_empty()
 }
 
 test "a lasting lifetime that's the short one just carries on" {

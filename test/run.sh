@@ -23,6 +23,16 @@ sed -e '/"move".*2001:db8/d' -e '/"retire".*2001:db8/d' "$example" | "$PROGRAM" 
 grep -q '^\* cut to 1h  *3d2h40m .* 0$' report
 [ "$(sed -n '/^Proposal$/,$p' report | grep -cF 'AAAA')" -eq 0 ]
 
+# IPv6 moves a week after IPv4, and the cut for it is never restored. Neither record keeps that cut.
+sed -e '/"move".*2001:db8/s/"3d"/"10d"/' -e '/"retire".*2001:db8/s/"3d4h"/"10d4h"/' \
+  -e '/"timetable": \[/a\
+{"at": "9d", "action": "set_lifetime", "name": "ns1.nic.xx", "lifetime": "1m"},
+' "$example" | "$PROGRAM" - > report
+grep -q '^\* cut to 1h  *10d2h40m .* 0$' report
+grep -q '^10d2h40m .* retire 2001:db8:1::1$' report
+grep -qxF 'ns1.nic.xx A ends with a lifetime of 2d, not the 1m that you timetabled.' report
+grep -qxF 'ns1.nic.xx AAAA ends with a lifetime of 2d, not the 1m that you timetabled.' report
+
 # On the hour, the rehearsed proposal keeps the old addresses a little longer.
 sed 's/"start":/"round_to": "1h", &/' "$example" | "$PROGRAM" - > report
 grep -qF 'UNSAFE: 192.0.2.1 is retired 20h40m too early.' report
