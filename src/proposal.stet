@@ -104,6 +104,21 @@ spec fn has_settled(history: History, time: Int) -> Bool {
   }
 }
 
+// Whether our timetable only gives the record its last lifetime after every move of its name.
+pub spec fn is_set_after_every_move(scenario: Scenario, record: Size) -> Bool {
+  require record < scenario.records.size
+
+  histories = scenario.timetable.histories
+  every other, mover in histories {
+    if other == record or scenario.records[record].sibling == other {
+      every at: ChangeTime {
+        mover.answer_at(at - 1).address == mover.answer_at(at).address
+          or not has_settled(histories[record], at)
+      }
+    }
+  }
+}
+
 // Whether the drafted record only ever has its first lifetime, the draft's own short one if it
 // moves, or one that we've set for good by then and that wasn't preparation.
 spec fn keeps_no_preparation(
@@ -276,6 +291,19 @@ pub proof fn the_parent_is_only_updated_at_our_steps(
       or (scenario.timetable.parent is some(ours)
         and ours.histories[record] is some(timetabled)
         and timetabled.has_step_at(time))
+  }
+}
+
+// Apart from "as timetabled", a draft only leaves a record with a lifetime below its first if we
+// set that after every move of its name.
+pub proof fn no_cut_is_left_for_good(scenario: Scenario, lifetimes: Lifetimes, record: Size) {
+  require record < scenario.records.size, lifetimes != :as_timetabled
+
+  spec history = scenario.timetable.histories[record]
+  claim if draft(scenario, lifetimes) returns timetable
+      and timetable.histories[record].latest.lifetime < history.first().lifetime {
+    timetable.histories[record].latest.lifetime == history.latest.lifetime
+      and is_set_after_every_move(scenario, record)
   }
 }
 

@@ -289,7 +289,9 @@ test "no shortening could wait for the next round second without putting off an 
       if change.update != :set_lifetime(short) { continue }
 
       // The lasting lifetime may happen to be the short one.
-      if change.at >= last_move and world.lasting(record, record).0 == short { continue }
+      if change.at >= last_move and world.lasting(record, are_siblings: false).0 == short {
+        continue
+      }
 
       var changes = history.changes(), histories = copy timetable.histories
       changes[index].at = world.next_round(change.at + 1)
@@ -347,8 +349,7 @@ test "a draft's lifetimes are as NOTES.md says, second by second" (
   expect draft(scenario, :as_timetabled).histories == scenario.timetable.histories
   for record, usual in world.lifetimes {
     moves = world.move_times(record)
-    mover = if moves.is_empty() and are_siblings { 1 - record } else { record }
-    if world.move_times(mover).is_empty() {
+    if world.name_move_times(record, are_siblings).is_empty() {
       expect unshortened.histories[record] == scenario.timetable.histories[record]
       expect shortened.histories[record] == scenario.timetable.histories[record]
       continue
@@ -366,7 +367,7 @@ test "a draft's lifetimes are as NOTES.md says, second by second" (
       not on_time.has(address) and now < at <= last_copy + slowest + long_use
     }))
 
-    (lasting, set_at) = world.lasting(record, mover)
+    (lasting, set_at) = world.lasting(record, are_siblings)
     for now in -1..100 {
       is_due = now >= set_at and moves.all(at => at <= now)
       expect unshortened.histories[record].answer_at(now).lifetime

@@ -96,9 +96,13 @@ pub fn SmallWorld.move_times(self, record: Size) -> List<Int> {
   times
 }
 
-// Returns a record's lasting lifetime, going by the moves of `mover`, and the second that was
-// timetabled for it.
-pub fn SmallWorld.lasting(self, record: Size, mover: Size) -> (Int, Int) {
+// Returns the seconds in which a record's name moves.
+pub fn SmallWorld.name_move_times(self, record: Size, are_siblings: Bool) -> List<Int> {
+  if are_siblings { @move_times(0) + @move_times(1) } else { @move_times(record) }
+}
+
+// Returns a record's lasting lifetime, and the second that was timetabled for it.
+pub fn SmallWorld.lasting(self, record: Size, are_siblings: Bool) -> (Int, Int) {
   first = @lifetimes[record]
   var lifetime = first, set_at = 0
   for change in @changes().filter(each => each.record == record).sorted_by(each => each.at) {
@@ -108,7 +112,8 @@ pub fn SmallWorld.lasting(self, record: Size, mover: Size) -> (Int, Int) {
     }
   }
 
-  was_preparation = lifetime < first and @move_times(mover).any(at => set_at <= at)
+  was_preparation =
+    lifetime < first and @name_move_times(record, are_siblings).any(at => set_at <= at)
   if was_preparation { (first, 0) } else { (lifetime, set_at) }
 }
 

@@ -2,7 +2,7 @@
 import addr { Addr }
 import ./cache { AddressId, Seconds }
 import ./expiry { earliest_retirements }
-import ./proposal { ends_in_preparation, is_left_unrestored, mover_for }
+import ./proposal { is_left_unrestored, is_set_after_every_move }
 import ./safety { can_retire, earliest_retirement_is_exact, is_always_needed, is_earliest }
 import ./scenario { Record, Scenario, Timetable }
 import ./span
@@ -192,7 +192,8 @@ pub fn cautions(scenario: Scenario, proposal: Timetable) -> List<Text> {
   claim every record, history in scenario.timetable.histories {
     (first, last) = (history.first().lifetime, proposal.histories[record].latest.lifetime)
     if last == history.latest.lifetime
-        and ends_in_preparation(history, mover_for(scenario, record)) {
+        and last < first
+        and not is_set_after_every_move(scenario, record) {
       result.has(unrestored_caution(scenario.records[record], last, first))
     }
   }

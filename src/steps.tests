@@ -218,8 +218,7 @@ test "the cautions name each record that ends with another lifetime, or with our
   lifetimes: proposal.Lifetimes = each(:unshortened, :as_timetabled, :shortened_to(short))
   var expected = List<Text>()
   for record, history in scenario.timetable.histories {
-    mover = if are_siblings and world.move_times(record).is_empty() { 1 - record } else { record }
-    (ours, lasting) = (history.latest.lifetime, world.lasting(record, mover).0)
+    (ours, lasting) = (history.latest.lifetime, world.lasting(record, are_siblings).0)
     if ours == lasting { continue }
 
     expected.push(
