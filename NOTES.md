@@ -1,12 +1,7 @@
 # Notes
 
 ## Open questions
-- **Where both of a name's records move, should both go by the later move to say what's preparation?** Move
-  the A record at 1d and the AAAA at 10d, cut to 1m at 9d with no `type`, and never restore. The AAAA record
-  is restored. But the cut came after the A record's last move, so there it's a lasting lifetime, and every
-  safe timetable keeps it with no closing line. You only changed the rule for a record that never moves, so
-  this is as it was, though rule 11 can be read to cover it. Going by the later move would restore the A
-  record too, and would also undo, with a line, a lifetime that you lower on purpose between the two moves.
+None.
 
 ## Rules that must always hold
 1. Shortening a record's lifetime never affects copies already handed out.
@@ -28,6 +23,8 @@
     records. README.md says what's taken for preparation.
 12. Whenever the proposal retires an address in another second than we do, a line says so.
 13. A proposal never leaves a lifetime that's taken for preparation without telling us.
+14. Apart from "as timetabled", no safe timetable leaves a record with a lifetime below its first, unless we
+    set that after every move of its name.
 
 ## Other rules
 - A record is where visitors go. The registry's servers hand out the records, and can be reached throughout.
@@ -57,8 +54,9 @@
   and is "UNSAFE" if that address is retired.
 - Names ignore ASCII case and a final dot. An IPv4 address in IPv6 form, as in `::ffff:192.0.2.1`, is refused.
 - A record that moves takes its lasting lifetime at the latest of the second that you timetabled for it, its
-  last move, and the end of its last shortening. In that last second, it takes the place of restoring. So a
-  lengthening before a move may be put off, and no closing line says so.
+  own last move, and the end of its last shortening. In that last second, it takes the place of restoring. So
+  a lengthening before a move may be put off, and no closing line says so. It doesn't wait for a move of its
+  name's other record.
 - The closing lines begin with the "Keep", "Don't retire" and "sooner" lines, in the verdicts' order. An
   address that you never retire gets none of those. Those about the lifetimes that records end with follow, in
   the file's order. Then comes a line for each update that the proposal adds, in that order too. Last, in the

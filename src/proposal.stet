@@ -69,19 +69,31 @@ pub spec fn keeps_the_rules(scenario: Scenario, timetable: Timetable) -> Bool {
     }
 }
 
-// Returns the history whose moves a record's lifetime changes prepare for. That's its own, or its
-// sibling's if it never moves.
-pub spec fn mover_for(scenario: Scenario, record: Size) -> History {
+// Whether a record still has a move to come, at a time when the other has none.
+spec fn moves_later(history: History, other: History) -> Bool {
+  any time: Int {
+    history.answer_at(time).address != history.latest.address and every later: Int {
+      later < time or other.answer_at(later).address == other.latest.address
+    }
+  }
+}
+
+// Returns the history that has the last move of a record's name.
+spec fn mover_for(scenario: Scenario, record: Size) -> History {
   require record < scenario.records.size
 
   histories = scenario.timetable.histories
   other = scenario.records[record].sibling else return histories[record]
-  if moves(histories[record]) { histories[record] } else { histories[other] }
+  if moves_later(histories[other], histories[record]) {
+    histories[other]
+  } else {
+    histories[record]
+  }
 }
 
 // Whether a record is left with a lifetime that's shorter than its first, and that it has had ever
 // since one of the mover's moves.
-pub spec fn ends_in_preparation(history: History, mover: History) -> Bool {
+spec fn ends_in_preparation(history: History, mover: History) -> Bool {
   history.latest.lifetime < history.first().lifetime and any before_move: Int {
     mover.answer_at(before_move).address != mover.latest.address and every time: Int {
       time <= before_move or history.answer_at(time).lifetime == history.latest.lifetime
@@ -449,18 +461,18 @@ fn none_shortened(scenario: Scenario) -> List<History> {
   })
 }
 
-// A record that never moves goes by its sibling's moves, since a cut for those often reaches both.
+// A record goes by whichever of its name's records moves last, since a cut for either often reaches
+// both.
 fn find_mover(scenario: Scenario, record: Size) -> read History {
   require record < scenario.records.size
 
   claim result == mover_for(scenario, record)
 
   histories = scenario.timetable.histories
-  if histories[record].last_move() is none and scenario.records[record].sibling is some(other) {
-    histories[other]
-  } else {
-    histories[record]
-  }
+  other = scenario.records[record].sibling else return histories[record]
+  other_at = histories[other].last_move() else return histories[record]
+  own_at = histories[record].last_move() else return histories[other]
+  if other_at > own_at { histories[other] } else { histories[record] }
 }
 
 // Returns the first multiple at which a short lifetime and the parent let each address go. It's
@@ -576,8 +588,10 @@ fn lasting_lifetime(history: History, mover: History) -> (ChangeTime, Seconds)? 
 pub fn is_left_unrestored(scenario: Scenario, record: Size) -> Bool {
   require record < scenario.records.size
 
+  spec ours = scenario.timetable.histories[record]
   claim result
-    == ends_in_preparation(scenario.timetable.histories[record], mover_for(scenario, record))
+    == (ours.latest.lifetime < ours.first().lifetime
+      and not is_set_after_every_move(scenario, record))
 
   history = scenario.timetable.histories[record]
   (_, lasting) = lasting_lifetime(history, find_mover(scenario, record)) else return false

@@ -169,6 +169,14 @@ test "a record that has moved isn't cut for the later move of its name's other r
   expect lifetime_changes(Sample { records: dual_stack, timetable }, :unshortened).is_empty()
 }
 
+test "a lifetime lasts if it's longer or follows its name's last move, and waits for no other's" {
+  (at, lifetime, changes) =
+    each((500, 900, [(500, 900)].list()), (1000, 60, []), (1001, 60, [(1001, 60)]))
+
+  timetable = [move(100, "2001:db8::2"), set_lifetime(at, lifetime), move(1000, "192.0.2.2")]
+  expect lifetime_changes(Sample { records: dual_stack, timetable }, :unshortened) == changes
+}
+
 test "a lasting lifetime that's the short one just carries on" {
   sample = Sample { timetable: [move(1000, "192.0.2.2"), set_lifetime(1001, 60)] }
   expect lifetime_changes(sample, :unshortened) == [(1001, 60)]
