@@ -432,6 +432,7 @@ test "a whole report is as it was when it was last read through" {
 const parent_cases = embed "golden/parent/"
 const round_cases = embed "golden/round/"
 const closing_cases = embed "golden/closing/"
+const later_move_cases = embed "golden/later_move/"
 
 fn check_case(cases: [(Str, [u8])], name: Str) {
   [given, expected] = ["{name}.json", "{name}.txt"].map(file => {
@@ -480,4 +481,17 @@ test "a whole report on a record that stays, a margin or an unrestored cut is as
     "partly_restored",
   )
   check_case(closing_cases, name)
+}
+
+// And these.
+test "a whole report on a name whose records move at different times is as the registry expects" {
+  name = each(
+    "week_apart",
+    "lowered_between",
+    "at_and_after",
+    "left_on_both",
+    "lengthened_between",
+    "other_steps",
+  )
+  check_case(later_move_cases, name)
 }

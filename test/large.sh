@@ -109,6 +109,15 @@ rehearse_promptly 'many names that move one record, and are never restored'
 expect_text '2001:db8:1::199:999 goes 25s sooner than you timetabled.'
 expect_text "Your timetable leaves r199999 A with a lifetime of 30s, and doesn't restore 1d."
 
+write_scenario "$(many '{"name": "r&", "address": "2001:db8:1::\1:\2", "lifetime": "1d"}'),
+   $(many '{"name": "r&", "address": "192.0.2.1", "lifetime": "1d"}')" \
+  "$(many '{"at": "2d", "action": "move", "name": "r&", "address": "192.0.2.2"}'),
+   $(many '{"at": "3d", "action": "set_lifetime", "name": "r&", "lifetime": 30}'),
+   $(many '{"at": "4d", "action": "move", "name": "r&", "address": "2001:db8:2::\1:\2"}')"
+rehearse_promptly 'many names that move both records, with a cut in between'
+expect_text '4d35s  retire 2001:db8:1::199:999'
+expect_text "Your timetable leaves r199999 A with a lifetime of 30s, and doesn't restore 1d."
+
 one_record='{"name": "r", "address": "2001:db8::1", "lifetime": 600}'
 write_scenario "$one_record" \
   "$(many '{"at": &, "action": "move", "name": "r", "address": "2001:db8:2::\1:\2"}')"

@@ -1,0 +1,90 @@
+Rehearsed 13d6h with seed 1: 0 lookups at 100 resolvers.
+
+Your timetable
+==============
+
+1d         move ns.xx A to 192.0.2.2
+3d10m      retire 192.0.2.1
+7d         shorten the lifetime of ns.xx A to 30s
+7d         shorten the lifetime of ns.xx AAAA to 30s
+10d        move ns.xx AAAA to 2001:db8::2
+10d10m30s  retire 2001:db8::1
+
+192.0.2.1 is retired safely, with 0s to spare.
+2001:db8::1 is retired safely, with 0s to spare.
+
+Lookups answered             0
+Failed at a retired address  0
+Failed for want of a reply   0
+Retries                      0
+Visits to retired addresses  0
+
+Queries a second (█ average, ░ busiest second)
+        8 ┤
+        7 ┤
+        6 ┤
+        5 ┤
+        4 ┤
+        3 ┤
+        2 ┤
+        1 ┤
+        0 └┬───────────┬───────────┬───────────┬───────────┬────
+           0s          3d          6d          9d          12d
+               M       R               S           *
+           S shorten, M move, L lengthen, R retire, * several
+
+Resolver group  Lookups  Queries  Failed
+g                     0        0       0
+
+Server  Update delay  Capacity/s  Peak/s  Dropped
+s                10m         any       0        0
+
+Safe timetables compared
+========================
+
+  Lifetimes      Last retired  Queries  Peak/s  Dropped  Failed
+  not shortened        12d10m        0       0        0       0
+* as timetabled     10d10m30s        0       0        0       0
+  cut to 1h          10d1h10m        0       0        0       0
+
+* is the proposal. Failed lookups count first, then delay to the retirements,
+  and then queries.
+
+Proposal
+========
+
+Lookups answered             0
+Failed at a retired address  0
+Failed for want of a reply   0
+Retries                      0
+Visits to retired addresses  0
+
+Queries a second (█ average, ░ busiest second)
+        8 ┤
+        7 ┤
+        6 ┤
+        5 ┤
+        4 ┤
+        3 ┤
+        2 ┤
+        1 ┤
+        0 └┬───────────┬───────────┬───────────┬───────────┬────
+           0s          3d          6d          9d          12d
+               M       R               S           *
+           S shorten, M move, L lengthen, R retire, * several
+
+Resolver group  Lookups  Queries  Failed
+g                     0        0       0
+
+Server  Update delay  Capacity/s  Peak/s  Dropped
+s                10m         any       0        0
+
+1d         move ns.xx A to 192.0.2.2
+3d10m      retire 192.0.2.1
+7d         shorten the lifetime of ns.xx A to 30s
+7d         shorten the lifetime of ns.xx AAAA to 30s
+10d        move ns.xx AAAA to 2001:db8::2
+10d10m30s  retire 2001:db8::1
+
+Your timetable leaves ns.xx A with a lifetime of 30s, and doesn't restore 2d.
+Your timetable leaves ns.xx AAAA with a lifetime of 30s, and doesn't restore 2d.

@@ -1,0 +1,21 @@
+{
+  "records": [
+    { "name": "ns.xx", "address": "192.0.2.1", "lifetime": "2d" },
+    { "name": "ns.xx", "address": "2001:db8::1", "lifetime": "2d" },
+    { "name": "www.xx", "address": "192.0.2.11", "lifetime": "2d" }
+  ],
+  "servers": [
+    { "name": "s", "update_delay": "10m" }
+  ],
+  "resolver_groups": [
+    { "name": "g", "resolvers": 100, "lookups_per_hour": 0 }
+  ],
+  "timetable": [
+    { "at": "1d", "action": "move", "name": "ns.xx", "address": "192.0.2.2" },
+    { "at": "2d", "action": "move", "name": "ns.xx", "address": "2001:db8::2" },
+    { "at": "5d", "action": "set_lifetime", "name": "ns.xx", "lifetime": "6h" },
+    { "at": "8d", "action": "move", "name": "ns.xx", "address": "2001:db8::2" },
+    { "at": "9d", "action": "move", "name": "www.xx", "address": "192.0.2.12" }
+  ],
+  "lifetimes_to_try": ["1h"]
+}
