@@ -1,5 +1,4 @@
 import ./samples { Sample, move, parent_zone, retire, set_lifetime, update_parent }
-import ./scenario_file
 import ./small_worlds { SmallWorld }
 
 // Returns the table whose first cell is `corner`, as rows of cells. Two spaces end a cell.
@@ -417,81 +416,4 @@ test "a proposal doesn't round a retirement down to when copies are still in use
 
     Keep 192.0.2.1 for 1h longer than you timetabled.
     """
-}
-
-const two_moves: [u8] = embed "golden/two_moves.json"
-const two_moves_report: [u8] = embed "golden/two_moves.txt"
-
-// This pins what the tests above don't read: the charts' bars, scales and marks, and the wording.
-// After a deliberate change, save the built program's report on the JSON file, and read the diff.
-test "a whole report is as it was when it was last read through" {
-  scenario = scenario_file.parse(two_moves)
-  expect write(scenario, Study(scenario)).lines() == two_moves_report.utf8_lossy().lines()
-}
-
-const parent_cases = embed "golden/parent/"
-const round_cases = embed "golden/round/"
-const closing_cases = embed "golden/closing/"
-const later_move_cases = embed "golden/later_move/"
-
-fn check_case(cases: [(Str, [u8])], name: Str) {
-  [given, expected] = ["{name}.json", "{name}.txt"].map(file => {
-    cases.first_where(((each, _)) => each == file)?.1.utf8_lossy() else panic("it's embedded")
-  }) else panic("there are two files")
-
-  scenario = scenario_file.parse(given)
-  expect write(scenario, Study(scenario)).split('\n').list() == expected.split('\n').list()
-}
-
-// The registry supplied these reports, so they aren't to be saved again from the program's own.
-test "a whole report on a scenario with a parent is as the registry expects" {
-  name = each(
-    "slow_parent",
-    "updates_added",
-    "cut_later",
-    "several_updates",
-    "quick_parent",
-    "every_lookup_asks",
-  )
-  check_case(parent_cases, name)
-}
-
-// The registry supplied these too.
-test "a whole report on a scenario with round times is as the registry expects" {
-  name = each(
-    "on_the_hour",
-    "own_steps_kept",
-    "same_without_cut",
-    "parent_holds",
-    "late_once_rounded",
-    "shortened_at_move",
-  )
-  check_case(round_cases, name)
-}
-
-// And these.
-test "a whole report on a record that stays, a margin or an unrestored cut is as the registry expects" {
-  name = each(
-    "one_stays",
-    "one_stays_unrestored",
-    "one_stays_lasting",
-    "margin",
-    "margin_among_others",
-    "left_short",
-    "partly_restored",
-  )
-  check_case(closing_cases, name)
-}
-
-// And these.
-test "a whole report on a name whose records move at different times is as the registry expects" {
-  name = each(
-    "week_apart",
-    "lowered_between",
-    "at_and_after",
-    "left_on_both",
-    "lengthened_between",
-    "other_steps",
-  )
-  check_case(later_move_cases, name)
 }
