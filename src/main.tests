@@ -55,6 +55,18 @@ test "the seed decides the report" with scenarios {
   })
 }
 
+const idle_steps: [u8] = embed "golden/seed_option/nothing_changes.json"
+const idle_steps_report: [u8] = embed "golden/seed_option/nothing_changes.txt"
+
+// The scenario's own seed is 3.
+test "a whole report on steps that change nothing has the seed from the command line"
+    with scenarios {
+  with_tool(() => {
+    expect run_command("- --seed 7", input: idle_steps.utf8_lossy())
+      == CommandResult { exit_code: 0, stdout: idle_steps_report.utf8_lossy() }
+  })
+}
+
 // A thorough run damages this in many ways, and none of them may crash the tool.
 test "a file with every member is rehearsed" with scenarios {
   sample = Sample {
@@ -99,6 +111,32 @@ test "each kind of mistake has its exit code" with scenarios {
       == CommandResult { exit_code: 2, stderr: "rehearse: \"x\": no such file or folder\n" }
     expect run_command("").exit_code == 2
     expect run_command("--help").stdout.contains("usage")
+  })
+}
+
+test "two moves in one second clash, however their time and name are spelled" with scenarios {
+  sample = Sample {
+    records: `{"name": "ns1.nic.xx", "address": "192.0.2.1", "lifetime": "1d"}`,
+    timetable: [
+      `{"at": "2d", "action": "move", "name": "ns1.nic.xx", "address": "198.51.100.1"}`,
+      `{"at": "48h", "action": "move", "name": "NS1.nic.xx.", "address": "198.51.100.2"}`,
+    ],
+  }
+
+  with_tool(() => {
+    expect run_command("-", input: sample.json()) == CommandResult {
+      exit_code: 1,
+      stderr: "rehearse: timetable[1]: clashes with another change to ns1.nic.xx at 2d\n",
+    }
+  })
+}
+
+test "a file that's missing is named" with scenarios {
+  with_tool(() => {
+    expect run_command("missing.json") == CommandResult {
+      exit_code: 2,
+      stderr: "rehearse: \"missing.json\": no such file or folder\n",
+    }
   })
 }
 
