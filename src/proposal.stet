@@ -1,5 +1,8 @@
 // Drafts a safe timetable around the registry's moves: when to shorten each lifetime, when to
 // restore it, which updates the parent lacks, and when to retire each old address.
+part proposal/rules
+part proposal/rounding
+part proposal/parent_updates
 part proofs/proposal
 
 import ./cache { AddressId, Answer, CachedCopy, Seconds }
@@ -13,61 +16,6 @@ import ./scenario { Count, Group, Scenario, Server, Timetable }
 
 // What to do with the lifetimes of the names that move.
 pub type Lifetimes = unshortened | as_timetabled | shortened_to(Seconds)
-
-// Whether a record has the same address in both at every second, and the same lifetime too before
-// the start, when it's too late to change anything.
-pub spec fn keeps_moves(timetabled: History, drafted: History) -> Bool {
-  every time: Int {
-    drafted.answer_at(time).address == timetabled.answer_at(time).address
-      and (time >= 0 or drafted.answer_at(time) == timetabled.answer_at(time))
-  }
-}
-
-// Whether the parent is sent the same in both, except that the drafted one is sent the record's
-// last address in the second of its last move if it would be left with another.
-spec fn keeps_updates(history: History, timetabled: History, drafted: History) -> Bool {
-  last = Answer { ..timetabled.latest, address: history.latest.address }
-  drafted.latest == last
-    and if timetabled.latest == last {
-      drafted == timetabled
-    } else {
-      any moved_at: ChangeTime {
-        history.is_last_move(moved_at) and every time: Int {
-          drafted.answer_at(time) == if time < moved_at { timetabled.answer_at(time) } else { last }
-        }
-      }
-    }
-}
-
-// Whether it's the scenario's parent, with our updates, and ends up with each of its records' last
-// addresses.
-pub spec fn is_brought_up_to_date(scenario: Scenario, drafted: Parent?) -> Bool {
-  ours = scenario.timetable.parent else return drafted is none
-  parent = drafted else return false
-  parent.update_delay == ours.update_delay
-    and parent.histories.size == ours.histories.size
-    and every record, history in scenario.timetable.histories {
-      match (ours.histories[record], parent.histories[record]) {
-        (none, none) => true
-        (some(timetabled), some(sent)) => keeps_updates(history, timetabled, sent)
-        else => false
-      }
-    }
-}
-
-// Whether it keeps our moves and updates, and retires each of our addresses in the first round
-// second that's safe.
-pub spec fn keeps_the_rules(scenario: Scenario, timetable: Timetable) -> Bool {
-  opaque
-
-  timetable.fits(scenario.records.size, scenario.addresses.size)
-    and is_safe(scenario, timetable)
-    and is_prompt(scenario, timetable)
-    and is_brought_up_to_date(scenario, timetable.parent)
-    and every record, history in scenario.timetable.histories {
-      keeps_moves(history, timetable.histories[record])
-    }
-}
 
 // Whether a record still has a move to come, at a time when the other has none.
 spec fn moves_later(history: History, other: History) -> Bool {
@@ -149,13 +97,6 @@ spec fn keeps_no_preparation(
   }
 }
 
-// Whether the drafted record only changes in round seconds, and in those when ours does.
-spec fn has_round_steps(timetabled: History, round_to: Count, drafted: History) -> Bool {
-  every time: ChangeTime {
-    if drafted.has_step_at(time) { is_round(time, round_to) or timetabled.has_step_at(time) }
-  }
-}
-
 pub fn draft(scenario: Scenario, lifetimes: Lifetimes) -> Timetable {
   claim keeps_the_rules(scenario, result)
   claim every record, history in scenario.timetable.histories {
@@ -194,116 +135,6 @@ pub fn draft(scenario: Scenario, lifetimes: Lifetimes) -> Timetable {
   }
 
   Timetable { histories, parent, retired_at: rounded(earliest, scenario.round_to) }
-}
-
-// Whether `retirement` is the first round second from `earliest` on, or both are none.
-spec fn is_rounded(earliest: Int?, round_to: Count, retirement: Int?) -> Bool {
-  exact = earliest else return retirement is none
-  at = retirement else return false
-  exact <= at and is_round(at, round_to) and every second: Int {
-    if exact <= second and is_round(second, round_to) { at <= second }
-  }
-}
-
-// Puts each retirement off to a multiple of `round_to`. An earlier multiple may be nearer, but
-// copies of the address are still in use then.
-fn rounded(earliest: [Int?], round_to: Count) -> List<Int?> {
-  claim result.size == earliest.size
-  claim every address, retirement in result { is_rounded(earliest[address], round_to, retirement) }
-
-  earliest.map(retirement => retirement.map(at => at.round_up(round_to)))
-}
-
-// Under any draft, no resolver that the scenario declares can send a visitor to a retired address,
-// whether it has just asked, its copy is fresh, or it falls back on a stale one.
-pub proof fn no_visitor_is_sent_to_a_retired_address(
-  scenario: Scenario,
-  lifetimes: Lifetimes,
-  history: History,
-  server: Server,
-  group: Group,
-  asked_at: Int,
-  now: Int,
-) {
-  require scenario.servers.has(server) and scenario.groups.has(group)
-
-  claim if draft(scenario, lifetimes) returns timetable
-      and timetable.histories.has(history)
-      and history.served_at(asked_at, server.update_delay) returns answer
-      and CachedCopy(answer, group.habits, asked_at) returns cached
-      and (now == asked_at or cached.is_fresh(now) or cached.is_usable(now)) {
-    cached.address < timetable.retired_at.size and not timetable.is_retired(cached.address, now)
-  }
-}
-
-// The same goes for a copy from the parent, whichever group asks it.
-pub proof fn the_parent_sends_no_visitor_to_a_retired_address(
-  scenario: Scenario,
-  lifetimes: Lifetimes,
-  sent: History,
-  group: Group,
-  asked_at: Int,
-  now: Int,
-) {
-  require scenario.groups.has(group)
-
-  claim if draft(scenario, lifetimes) returns timetable
-      and timetable.parent is some(parent)
-      and parent.histories.has(sent)
-      and sent.served_at(asked_at, parent.update_delay) returns answer
-      and CachedCopy(answer, group.habits, asked_at) returns cached
-      and (now == asked_at or cached.is_fresh(now) or cached.is_usable(now)) {
-    cached.address < timetable.retired_at.size and not timetable.is_retired(cached.address, now)
-  }
-
-  if draft(scenario, lifetimes) returns timetable { prove is_safe(scenario, timetable) }
-}
-
-// A draft only keeps an address for good if a record ends up at it, and never for the parent's
-// sake.
-pub proof fn only_an_address_in_use_is_kept(
-  scenario: Scenario,
-  lifetimes: Lifetimes,
-  address: AddressId,
-) {
-  claim if draft(scenario, lifetimes) returns timetable
-      and timetable.retired_at.get(address) is some(none) {
-    any history in scenario.timetable.histories { history.latest.address == address }
-  }
-
-  if draft(scenario, lifetimes) returns timetable {
-    prove every record, history in scenario.timetable.histories {
-      timetable.histories[record].latest.address == history.latest.address
-    } by {
-      prove history.answer_at(Int.max_value()) == history.latest
-    }
-
-    if timetable.parent is some(parent) {
-      prove every sent in parent.held() {
-        any history in scenario.timetable.histories {
-          history.latest.address == sent.latest.address
-        }
-      }
-    }
-  }
-}
-
-// A draft only updates the parent in the seconds of our own updates and moves.
-pub proof fn the_parent_is_only_updated_at_our_steps(
-  scenario: Scenario,
-  lifetimes: Lifetimes,
-  record: Size,
-  time: ChangeTime,
-) {
-  claim if draft(scenario, lifetimes) returns timetable
-      and timetable.parent is some(parent)
-      and parent.histories.get(record) is some(some(sent))
-      and sent.has_step_at(time) {
-    scenario.timetable.histories[record].has_step_at(time)
-      or (scenario.timetable.parent is some(ours)
-        and ours.histories[record] is some(timetabled)
-        and timetabled.has_step_at(time))
-  }
 }
 
 // Apart from "as timetabled", a draft only leaves a record with a lifetime below its first if we
@@ -380,33 +211,6 @@ pub proof fn nothing_is_cut_for_an_address_that_is_on_time(
       cut,
     )
   }
-}
-
-// Keeps our updates, and adds those that leave the parent with each record's last address.
-fn updated_parent(scenario: Scenario) -> Parent? {
-  claim is_brought_up_to_date(scenario, result)
-  claim if result is some(updated) { updated.fits(scenario.records.size, scenario.addresses.size) }
-
-  parent = try scenario.timetable.parent
-  histories = List.filled_by(parent.histories.size, record => {
-    sent = parent.histories[record] else return none
-    with_last_address(sent, scenario.timetable.histories[record])
-  })
-
-  Parent { update_delay: parent.update_delay, histories }
-}
-
-// An update from the last move on would have sent the last address, so one that's added here comes
-// after all of ours.
-fn with_last_address(take sent: History, history: History) -> History {
-  claim keeps_updates(history, old sent, result)
-
-  if sent.latest.address != history.latest.address {
-    moved_at = history.last_move() else panic("the parent only has addresses that the record had")
-    sent.publish(moved_at, Answer { ..sent.latest, address: history.latest.address })
-  }
-
-  sent
 }
 
 fn rework(scenario: Scenario, lifetimes: Lifetimes) -> List<History> {

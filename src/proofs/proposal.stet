@@ -340,12 +340,6 @@ proof fn only_windows_are_cut(
   }
 }
 
-spec fn are_round(targets: [Int?], round_to: Count) -> Bool {
-  every target in targets {
-    if target is some(at) { is_round(at, round_to) }
-  }
-}
-
 // Whether each opens in a round second or as a period ends, and closes in a round second before the
 // next opens.
 spec fn are_round_and_apart(windows: [Window], history: History, round_to: Count) -> Bool {
