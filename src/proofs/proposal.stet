@@ -1,71 +1,5 @@
 part of proposal
 
-proof fn same_moves_give_same_addresses(history: History, changes: [Change]) {
-  require every change in changes {
-    change.update is :set_lifetime(_) or history.changes().has(change)
-  }
-
-  require every change in history.changes() {
-    change.update is :set_lifetime(_) or changes.has(change)
-  }
-
-  spec drafted = History(history.first(), changes)
-  claim keeps_moves(history, drafted) and drafted.latest.address == history.latest.address
-
-  prove history.answer_at(Int.max_value()) == history.latest
-  prove drafted.answer_at(Int.max_value()) == drafted.latest
-}
-
-spec fn moves(history: History) -> Bool {
-  any time: Int { history.answer_at(time).address != history.latest.address }
-}
-
-// Whether it's the latest of these lifetimes by `time`, or there's none and it's the record's
-// first.
-spec fn is_set(
-  history: History,
-  lifetimes: [(ChangeTime, Seconds)],
-  time: Int,
-  lifetime: Seconds,
-) -> Bool {
-  if any (at, _) in lifetimes { at <= time } {
-    any (at, set) in lifetimes {
-      set == lifetime and at <= time and every (other, _) in lifetimes { not at < other <= time }
-    }
-  } else {
-    lifetime == history.first().lifetime
-  }
-}
-
-proof fn lifetimes_are_set(
-  history: History,
-  changes: [Change],
-  lifetimes: [(ChangeTime, Seconds)],
-) {
-  require every change in changes {
-    if change.update is :set_lifetime(lifetime) { lifetimes.has((change.at, lifetime)) }
-  }
-
-  require every (at, lifetime) in lifetimes {
-    changes.has(Change { at, update: :set_lifetime(lifetime) })
-  }
-
-  claim every time: Int {
-    is_set(history, lifetimes, time, History(history.first(), changes).answer_at(time).lifetime)
-  }
-}
-
-// Whether it ends with the lasting lifetime, and keeps none of our preparation for a move.
-spec fn drops_preparation(
-  history: History,
-  mover: History,
-  lifetimes: Lifetimes,
-  drafted: History,
-) -> Bool {
-  drafted.latest.lifetime == lifetime_to_end_with(history, mover)
-    and if moves(mover) { keeps_no_preparation(history, mover, lifetimes, drafted) }
-}
-
 proof fn periods_have_their_answers(history: History) {
   claim every period in history.past { history.answer_at(period.until - 1) == period.answer }
   claim every index, period in history.past {
@@ -214,15 +148,6 @@ spec fn is_short_throughout(history: History, short: Seconds, drafted: History) 
   }
 }
 
-// Whether it has the same moves, and hands out each old address with the record's first lifetime.
-spec fn is_uncut(history: History, uncut: History) -> Bool {
-  uncut.latest.address == history.latest.address and every time: Int {
-    answer = uncut.answer_at(time)
-    answer.address == history.answer_at(time).address
-      and (answer.address == history.latest.address or answer.lifetime == history.first().lifetime)
-  }
-}
-
 // Whether the record has had an address whose target is still to come.
 spec fn is_waiting(history: History, targets: [Int?], now: Int) -> Bool {
   any earlier: Int {
@@ -255,25 +180,6 @@ spec fn Window.is_needed(self, history: History, targets: [Int?], spread: Spread
         and targets.get(period.answer.address) is some(some(at))
         and at <= spread.last_expiry(period)
     }
-}
-
-// Whether it has the same moves, these lifetimes, and then the lasting one if its name moves.
-spec fn is_followed_by(
-  history: History,
-  lifetimes: [(ChangeTime, Seconds)],
-  ending: (ChangeTime, Seconds)?,
-  drafted: History,
-) -> Bool {
-  (due, lasting) = ending else return drafted == history
-  drafted.latest.address == history.latest.address and every time: Int {
-    answer = drafted.answer_at(time)
-    answer.address == history.answer_at(time).address
-      and if due <= time and every (at, _) in lifetimes { at <= time } {
-        answer.lifetime == lasting
-      } else {
-        is_set(history, lifetimes, time, answer.lifetime)
-      }
-  }
 }
 
 // Whether it opens before the last move, really shortens the lifetime, and lasts only while a
