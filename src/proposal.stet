@@ -1,13 +1,11 @@
 // Drafts a safe timetable around the registry's moves: when to shorten each lifetime, when to
 // restore it, which updates the parent lacks, and when to retire each old address.
-part proposal/rules
-part proposal/rounding
-part proposal/parent_updates
-part proposal/lifetime_changes
-part proposal/lasting_lifetime
-part proposal/targets
-part proposal/windows
-part proofs/proposal
+//
+// Each part below has one subject. Its code comes first, then the spec functions that its claims
+// use, and then its proofs.
+part proposal/rules, proposal/rounding, proposal/parent_updates
+part proposal/lifetime_changes, proposal/lasting_lifetime
+part proposal/targets, proposal/windows, proposal/on_time
 
 import ./cache { AddressId, Answer, CachedCopy, Seconds }
 import ./expiry { Spread, earliest_retirements, follows_last_copy }
@@ -59,69 +57,6 @@ pub fn draft(scenario: Scenario, lifetimes: Lifetimes) -> Timetable {
   }
 
   Timetable { histories, parent, retired_at: rounded(earliest, scenario.round_to) }
-}
-
-// Whether we retire the address, and this timetable retires it in that second or sooner.
-spec fn is_on_time(scenario: Scenario, timetable: Timetable, address: AddressId) -> Bool {
-  scenario.timetable.retired_at.get(address) is some(some(wanted))
-    and timetable.retired_at.get(address) is some(some(at))
-    and at <= wanted
-}
-
-pub proof fn no_cut_makes_an_address_late(scenario: Scenario, short: Seconds, address: AddressId) {
-  claim if draft(scenario, :unshortened) returns uncut
-      and draft(scenario, :shortened_to(short)) returns cut
-      and is_on_time(scenario, uncut, address) {
-    is_on_time(scenario, cut, address)
-  }
-
-  if draft(scenario, :unshortened) returns uncut
-      and draft(scenario, :shortened_to(short)) returns cut {
-    stays_on_time(
-      scenario,
-      short,
-      scenario.released_by(cut.parent),
-      target_retirements(scenario, short),
-      uncut,
-      cut,
-      address,
-    )
-  }
-}
-
-// A cut only changes a record's lifetime while an address that it has had is waiting to be retired,
-// and wouldn't be on time without one.
-pub proof fn nothing_is_cut_for_an_address_that_is_on_time(
-  scenario: Scenario,
-  short: Seconds,
-  record: Size,
-  now: Int,
-) {
-  require record < scenario.records.size
-
-  claim if draft(scenario, :unshortened) returns uncut
-      and draft(scenario, :shortened_to(short)) returns cut
-      and cut.histories[record].answer_at(now) != uncut.histories[record].answer_at(now) {
-    any earlier: Int {
-      address = scenario.timetable.histories[record].answer_at(earlier).address
-      earlier <= now
-        and not is_on_time(scenario, uncut, address)
-        and cut.retired_at.get(address) is some(some(at))
-        and now < at
-    }
-  }
-
-  if draft(scenario, :unshortened) returns uncut
-      and draft(scenario, :shortened_to(short)) returns cut {
-    no_target_is_beaten(
-      scenario,
-      short,
-      scenario.released_by(cut.parent),
-      target_retirements(scenario, short),
-      uncut,
-      cut,
-    )
-  }
 }
 
 fn rework(scenario: Scenario, lifetimes: Lifetimes) -> List<History> {

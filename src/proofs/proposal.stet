@@ -1,132 +1,0 @@
-part of proposal
-
-// Whether the address goes in the first round second after its last copy.
-spec fn is_retired_after_last_copy(
-  scenario: Scenario,
-  timetable: Timetable,
-  address: AddressId,
-  not_before: Int?,
-) -> Bool {
-  retirement = timetable.retired_at.get(address) else return false
-  any earliest: Int? {
-    follows_last_copy(timetable.histories, scenario.spread(), address, not_before, earliest)
-      and is_rounded(earliest, scenario.round_to, retirement)
-  }
-}
-
-// Whether all of the address's copies have expired before `at`.
-spec fn is_gone_by(
-  histories: [History],
-  spread: Spread,
-  address: AddressId,
-  not_before: Int?,
-  at: Int,
-) -> Bool {
-  not_before is some(least) and least <= at and every history in histories {
-    history.latest.address != address and every time: Int {
-      answer = history.answer_at(time)
-      answer.address != address or expiry_from(spread, time, answer.lifetime) < at
-    }
-  }
-}
-
-// This restates a rounded retirement in terms of seconds.
-proof fn waits_for_every_second(
-  scenario: Scenario,
-  timetable: Timetable,
-  address: AddressId,
-  not_before: Int?,
-  at: Int,
-) {
-  require is_retired_after_last_copy(scenario, timetable, address, not_before)
-  require timetable.retired_at[address] == at
-
-  spec spread = scenario.spread()
-  claim is_round(at, scenario.round_to)
-    and is_gone_by(timetable.histories, spread, address, not_before, at)
-  claim every second: Int {
-    if is_round(second, scenario.round_to)
-        and is_gone_by(timetable.histories, spread, address, not_before, second) {
-      at <= second
-    }
-  }
-
-  prove every earliest: Int {
-    if follows_last_copy(timetable.histories, spread, address, not_before, earliest) {
-      every second: Int {
-        is_gone_by(timetable.histories, spread, address, not_before, second) == (earliest <= second)
-      }
-    }
-  } by {
-    follows_every_second(timetable.histories, spread, address, not_before, earliest)
-  }
-}
-
-// Whether these are the two drafts, with the targets that lead from one to the other.
-spec fn are_drafts(
-  scenario: Scenario,
-  short: Seconds,
-  released: [Int?],
-  targets: [Int?],
-  uncut: Timetable,
-  cut: Timetable,
-) -> Bool {
-  histories = scenario.timetable.histories
-  uncut.histories.size == cut.histories.size == histories.size
-    and uncut.retired_at.size == cut.retired_at.size == targets.size == released.size
-    and (every record, history in histories {
-      is_uncut(history, uncut.histories[record])
-        and is_cut(uncut.histories[record], short, targets, cut.histories[record])
-    })
-    and every address, target in targets {
-      is_retired_after_last_copy(scenario, uncut, address, released[address])
-        and is_retired_after_last_copy(scenario, cut, address, released[address])
-        and if target is some(at) {
-          is_target(scenario, short, address, released[address], at)
-            and not is_on_time(scenario, uncut, address)
-        }
-    }
-}
-
-proof fn stays_on_time(
-  scenario: Scenario,
-  short: Seconds,
-  released: [Int?],
-  targets: [Int?],
-  uncut: Timetable,
-  cut: Timetable,
-  address: AddressId,
-) {
-  require are_drafts(scenario, short, released, targets, uncut, cut)
-
-  claim if is_on_time(scenario, uncut, address) { is_on_time(scenario, cut, address) }
-
-  if uncut.retired_at.get(address) is some(some(unhurried)) {
-    waits_for_every_second(scenario, uncut, address, released[address], unhurried)
-    if cut.retired_at[address] is some(at) {
-      waits_for_every_second(scenario, cut, address, released[address], at)
-    }
-  }
-}
-
-// So an address that's waiting for its target hasn't been retired yet.
-proof fn no_target_is_beaten(
-  scenario: Scenario,
-  short: Seconds,
-  released: [Int?],
-  targets: [Int?],
-  uncut: Timetable,
-  cut: Timetable,
-) {
-  require are_drafts(scenario, short, released, targets, uncut, cut)
-
-  claim every address, target in targets {
-    if target is some(soonest) { cut.retired_at[address] is some(at) and soonest <= at }
-  } by {
-    if target is not none {
-      if cut.retired_at[address] is some(at) {
-        waits_for_every_second(scenario, cut, address, released[address], at)
-      }
-    }
-  }
-}
