@@ -44,7 +44,7 @@ pub fn draft(scenario: Scenario, lifetimes: Lifetimes) -> Timetable {
     scenario.round_to,
   )
 
-  (histories, parent) = (rework(scenario, lifetimes), updated_parent(scenario))
+  (histories, parent) = (drafted_histories(scenario, lifetimes), updated_parent(scenario))
   earliest = earliest_retirements(histories, scenario.spread(), scenario.released_by(parent))
 
   prove every address in 0..earliest.size {
@@ -59,7 +59,7 @@ pub fn draft(scenario: Scenario, lifetimes: Lifetimes) -> Timetable {
   Timetable { histories, parent, retired_at: rounded(earliest, scenario.round_to) }
 }
 
-fn rework(scenario: Scenario, lifetimes: Lifetimes) -> List<History> {
+fn drafted_histories(scenario: Scenario, lifetimes: Lifetimes) -> List<History> {
   claim result.size == scenario.timetable.histories.size
   claim every record, history in scenario.timetable.histories {
     keeps_moves(history, result[record])
@@ -68,17 +68,22 @@ fn rework(scenario: Scenario, lifetimes: Lifetimes) -> List<History> {
         or drops_preparation(history, mover_for(scenario, record), lifetimes, result[record]))
   }
 
-  claim if lifetimes == :unshortened { result == none_shortened(scenario) }
+  claim if lifetimes == :unshortened { result == unshortened_histories(scenario) }
   claim if lifetimes is :shortened_to(short) {
-    every record, uncut in none_shortened(scenario) {
-      is_cut(uncut, short, target_retirements(scenario, short), result[record])
+    every record, unshortened in unshortened_histories(scenario) {
+      is_only_cut_while_waiting(
+        unshortened,
+        short,
+        target_retirements(scenario, short),
+        result[record],
+      )
     }
   }
 
   histories = scenario.timetable.histories
   match lifetimes {
     :as_timetabled => histories
-    :unshortened => none_shortened(scenario)
+    :unshortened => unshortened_histories(scenario)
     :shortened_to(short) => {
       spread = scenario.spread()
       targets = target_retirements(scenario, short)

@@ -263,7 +263,7 @@ test "an address stays on time, or else goes as early as if it were shortened at
   short: Brief,
 ) {
   scenario = world.with_margins(margins)
-  short_throughout = scenario.timetable.histories.map(history => {
+  cut_from_start = scenario.timetable.histories.map(history => {
     moves = history.changes().filter(change => change.update is :move(_))
     lifetime = min(short, history.first().lifetime)
     History(history.first(), moves + [Change { at: 0, update: :set_lifetime(lifetime) }])
@@ -272,7 +272,7 @@ test "an address stays on time, or else goes as early as if it were shortened at
   on_time = on_time_in(draft(scenario, :unshortened), scenario)
   shortened = draft(scenario, :shortened_to(short))
   released = scenario.released_by(shortened.parent)
-  soonest = earliest_retirements(short_throughout, scenario.spread(), released)
+  soonest = earliest_retirements(cut_from_start, scenario.spread(), released)
   for address, retired_at in shortened.retired_at {
     if on_time.has(address) {
       expect on_time_in(shortened, scenario).has(address)

@@ -73,12 +73,13 @@ fn with_lasting_lifetime(
   drafted
 }
 
-fn none_shortened(scenario: Scenario) -> List<History> {
+// Returns the records of "not shortened", which go straight from first lifetime to lasting one.
+fn unshortened_histories(scenario: Scenario) -> List<History> {
   claim result.size == scenario.timetable.histories.size
   claim every record, history in scenario.timetable.histories {
     result[record] == with_lasting_lifetime(history, mover_for(scenario, record), [])
       and drops_preparation(history, mover_for(scenario, record), :unshortened, result[record])
-      and is_uncut(history, result[record])
+      and old_addresses_keep_first_lifetime(history, result[record])
       and has_round_steps(history, scenario.round_to, result[record])
   }
 
@@ -203,9 +204,9 @@ spec fn is_followed_by(
 }
 
 // Whether it has the same moves, and hands out each old address with the record's first lifetime.
-spec fn is_uncut(history: History, uncut: History) -> Bool {
-  uncut.latest.address == history.latest.address and every time: Int {
-    answer = uncut.answer_at(time)
+spec fn old_addresses_keep_first_lifetime(history: History, drafted: History) -> Bool {
+  drafted.latest.address == history.latest.address and every time: Int {
+    answer = drafted.answer_at(time)
     answer.address == history.answer_at(time).address
       and (answer.address == history.latest.address or answer.lifetime == history.first().lifetime)
   }

@@ -9,20 +9,20 @@ spec fn is_on_time(scenario: Scenario, timetable: Timetable, address: AddressId)
 }
 
 pub proof fn no_cut_makes_an_address_late(scenario: Scenario, short: Seconds, address: AddressId) {
-  claim if draft(scenario, :unshortened) returns uncut
+  claim if draft(scenario, :unshortened) returns unshortened
       and draft(scenario, :shortened_to(short)) returns cut
-      and is_on_time(scenario, uncut, address) {
+      and is_on_time(scenario, unshortened, address) {
     is_on_time(scenario, cut, address)
   }
 
-  if draft(scenario, :unshortened) returns uncut
+  if draft(scenario, :unshortened) returns unshortened
       and draft(scenario, :shortened_to(short)) returns cut {
     stays_on_time(
       scenario,
       short,
       scenario.released_by(cut.parent),
       target_retirements(scenario, short),
-      uncut,
+      unshortened,
       cut,
       address,
     )
@@ -39,26 +39,26 @@ pub proof fn nothing_is_cut_for_an_address_that_is_on_time(
 ) {
   require record < scenario.records.size
 
-  claim if draft(scenario, :unshortened) returns uncut
+  claim if draft(scenario, :unshortened) returns unshortened
       and draft(scenario, :shortened_to(short)) returns cut
-      and cut.histories[record].answer_at(now) != uncut.histories[record].answer_at(now) {
+      and cut.histories[record].answer_at(now) != unshortened.histories[record].answer_at(now) {
     any earlier: Int {
       address = scenario.timetable.histories[record].answer_at(earlier).address
       earlier <= now
-        and not is_on_time(scenario, uncut, address)
+        and not is_on_time(scenario, unshortened, address)
         and cut.retired_at.get(address) is some(some(at))
         and now < at
     }
   }
 
-  if draft(scenario, :unshortened) returns uncut
+  if draft(scenario, :unshortened) returns unshortened
       and draft(scenario, :shortened_to(short)) returns cut {
     no_target_is_beaten(
       scenario,
       short,
       scenario.released_by(cut.parent),
       target_retirements(scenario, short),
-      uncut,
+      unshortened,
       cut,
     )
   }
@@ -70,22 +70,27 @@ spec fn are_drafts(
   short: Seconds,
   released: [Int?],
   targets: [Int?],
-  uncut: Timetable,
+  unshortened: Timetable,
   cut: Timetable,
 ) -> Bool {
   histories = scenario.timetable.histories
-  uncut.histories.size == cut.histories.size == histories.size
-    and uncut.retired_at.size == cut.retired_at.size == targets.size == released.size
+  unshortened.histories.size == cut.histories.size == histories.size
+    and unshortened.retired_at.size == cut.retired_at.size == targets.size == released.size
     and (every record, history in histories {
-      is_uncut(history, uncut.histories[record])
-        and is_cut(uncut.histories[record], short, targets, cut.histories[record])
+      old_addresses_keep_first_lifetime(history, unshortened.histories[record])
+        and is_only_cut_while_waiting(
+          unshortened.histories[record],
+          short,
+          targets,
+          cut.histories[record],
+        )
     })
     and every address, target in targets {
-      is_retired_after_last_copy(scenario, uncut, address, released[address])
+      is_retired_after_last_copy(scenario, unshortened, address, released[address])
         and is_retired_after_last_copy(scenario, cut, address, released[address])
         and if target is some(at) {
           is_target(scenario, short, address, released[address], at)
-            and not is_on_time(scenario, uncut, address)
+            and not is_on_time(scenario, unshortened, address)
         }
     }
 }
@@ -125,16 +130,16 @@ proof fn stays_on_time(
   short: Seconds,
   released: [Int?],
   targets: [Int?],
-  uncut: Timetable,
+  unshortened: Timetable,
   cut: Timetable,
   address: AddressId,
 ) {
-  require are_drafts(scenario, short, released, targets, uncut, cut)
+  require are_drafts(scenario, short, released, targets, unshortened, cut)
 
-  claim if is_on_time(scenario, uncut, address) { is_on_time(scenario, cut, address) }
+  claim if is_on_time(scenario, unshortened, address) { is_on_time(scenario, cut, address) }
 
-  if uncut.retired_at.get(address) is some(some(unhurried)) {
-    waits_for_every_second(scenario, uncut, address, released[address], unhurried)
+  if unshortened.retired_at.get(address) is some(some(unshortened_at)) {
+    waits_for_every_second(scenario, unshortened, address, released[address], unshortened_at)
     if cut.retired_at[address] is some(at) {
       waits_for_every_second(scenario, cut, address, released[address], at)
     }
@@ -147,10 +152,10 @@ proof fn no_target_is_beaten(
   short: Seconds,
   released: [Int?],
   targets: [Int?],
-  uncut: Timetable,
+  unshortened: Timetable,
   cut: Timetable,
 ) {
-  require are_drafts(scenario, short, released, targets, uncut, cut)
+  require are_drafts(scenario, short, released, targets, unshortened, cut)
 
   claim every address, target in targets {
     if target is some(soonest) { cut.retired_at[address] is some(at) and soonest <= at }

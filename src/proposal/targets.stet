@@ -18,15 +18,15 @@ fn target_retirements(scenario: Scenario, short: Seconds) -> List<Int?> {
     }
   }
 
-  claim every address, unhurried in rounded(
+  claim every address, unshortened_at in rounded(
     earliest_retirements(
-      none_shortened(scenario),
+      unshortened_histories(scenario),
       scenario.spread(),
       scenario.released_by(updated_parent(scenario)),
     ),
     scenario.round_to,
   ) {
-    if unhurried is some(at)
+    if unshortened_at is some(at)
         and scenario.timetable.retired_at[address] is some(wanted)
         and at <= wanted {
       result[address] is none
@@ -34,21 +34,21 @@ fn target_retirements(scenario: Scenario, short: Seconds) -> List<Int?> {
   }
 
   (spread, released) = (scenario.spread(), scenario.released_by(updated_parent(scenario)))
-  short_throughout = scenario.timetable.histories.map(history => {
+  cut_from_start = scenario.timetable.histories.map(history => {
     if history.last_move() is none { return history }  // Its address stays in service anyway.
 
     with_lifetimes(history, [(0, min(short, history.first().lifetime))])
   })
 
-  soonest = earliest_retirements(short_throughout, spread, released)
+  soonest = earliest_retirements(cut_from_start, spread, released)
   prove every address, target in soonest {
     if target is some(at) {
       is_soonest(scenario.timetable.histories, spread, short, address, released[address], at)
     }
   } by {
-    short_throughout_is_soonest(
+    cut_from_start_is_soonest(
       scenario.timetable.histories,
-      short_throughout,
+      cut_from_start,
       spread,
       short,
       address,
@@ -57,11 +57,11 @@ fn target_retirements(scenario: Scenario, short: Seconds) -> List<Int?> {
     )
   }
 
-  uncut = earliest_retirements(none_shortened(scenario), spread, released)
+  unshortened = earliest_retirements(unshortened_histories(scenario), spread, released)
   var targets = rounded(soonest, scenario.round_to)
-  for address, unhurried in rounded(uncut, scenario.round_to) {
+  for address, unshortened_at in rounded(unshortened, scenario.round_to) {
     wanted = scenario.timetable.retired_at[address] else continue
-    if unhurried is some(at) and at <= wanted { targets[address] = none }
+    if unshortened_at is some(at) and at <= wanted { targets[address] = none }
   }
 
   targets
@@ -138,7 +138,12 @@ spec fn expiry_from(spread: Spread, time: Int, lifetime: Seconds) -> Int {
   time + spread.slowest_delay() + spread.longest_use(lifetime)
 }
 
-spec fn is_short_throughout(history: History, short: Seconds, drafted: History) -> Bool {
+// Whether it has the same moves, and hands out each old address as if it were cut from the start.
+spec fn old_addresses_get_least_lifetime(
+  history: History,
+  short: Seconds,
+  drafted: History,
+) -> Bool {
   drafted.latest.address == history.latest.address and every time: Int {
     answer = drafted.answer_at(time)
     answer.address == history.answer_at(time).address
@@ -147,28 +152,28 @@ spec fn is_short_throughout(history: History, short: Seconds, drafted: History) 
   }
 }
 
-proof fn short_throughout_is_soonest(
+proof fn cut_from_start_is_soonest(
   histories: [History],
-  short_throughout: [History],
+  cut_from_start: [History],
   spread: Spread,
   short: Seconds,
   address: AddressId,
   not_before: Int?,
   target: Int?,
 ) {
-  require short_throughout.size == histories.size
+  require cut_from_start.size == histories.size
   require every record, history in histories {
-    is_short_throughout(history, short, short_throughout[record])
+    old_addresses_get_least_lifetime(history, short, cut_from_start[record])
   }
 
-  require follows_last_copy(short_throughout, spread, address, not_before, target)
+  require follows_last_copy(cut_from_start, spread, address, not_before, target)
 
   claim if target is some(at) {
     is_soonest(histories, spread, short, address, not_before, at)
   }
 
   if target is some(at) {
-    follows_every_second(short_throughout, spread, address, not_before, at)
+    follows_every_second(cut_from_start, spread, address, not_before, at)
   }
 }
 

@@ -17,15 +17,17 @@ fn shortened(
 
   claim keeps_moves(history, result) and has_round_steps(history, round_to, result)
   claim drops_preparation(history, mover, :shortened_to(short), result)
-  claim if with_lasting_lifetime(history, mover, []) returns uncut {
-    is_cut(uncut, short, targets, result)
+  claim if with_lasting_lifetime(history, mover, []) returns unshortened {
+    is_only_cut_while_waiting(unshortened, short, targets, result)
   }
 
   usual = history.first().lifetime
-  unshortened = with_lifetimes(history, [])
-  windows = short_windows(unshortened, targets, spread, round_to)
+
+  // This has the first lifetime for good, where "not shortened" goes on to the lasting one.
+  moves_only = with_lifetimes(history, [])
+  windows = short_windows(moves_only, targets, spread, round_to)
   lifetimes = windows.flat_map(each => [(each.from, short), (each.until, usual)])
-  proof needed_windows_shorten(history, unshortened, spread, short, targets, windows)
+  proof needed_windows_shorten(history, moves_only, spread, short, targets, windows)
   cut = with_lasting_lifetime(history, mover, lifetimes)
   proof only_windows_are_cut(
     history,
@@ -38,7 +40,7 @@ fn shortened(
   )
   proof round_windows_give_round_steps(
     history,
-    unshortened,
+    moves_only,
     short,
     round_to,
     windows,
@@ -54,28 +56,28 @@ fn shortened(
 // record takes that address. It stays open until the old address can go, so that until then the
 // move can be undone quickly.
 fn short_windows(
-  unshortened: History,
+  moves_only: History,
   targets: [Int?],
   spread: Spread,
   round_to: Count,
 ) -> List<Window> {
   proved require every time: Int {
-    if targets.get(unshortened.answer_at(time).address) is some(some(at)) { time < at }
+    if targets.get(moves_only.answer_at(time).address) is some(some(at)) { time < at }
   }
 
   proved require are_round(targets, round_to)
 
-  claim every window in result { window.is_needed(unshortened, targets, spread) }
-  claim are_round_and_apart(result, unshortened, round_to)
+  claim every window in result { window.is_needed(moves_only, targets, spread) }
+  claim are_round_and_apart(result, moves_only, round_to)
 
-  proof periods_have_their_answers(unshortened)
+  proof periods_have_their_answers(moves_only)
   var windows = List<Window>()
-  for index, period in unshortened.past {
+  for index, period in moves_only.past {
     // A window that would touch the one before is joined to it, so no second has two lifetimes.
-    invariant are_round_and_apart(windows, unshortened, round_to)
+    invariant are_round_and_apart(windows, moves_only, round_to)
 
     retirement = targets[period.answer.address] else continue
-    arrival = if index == 0 { 0 } else { unshortened.past[index - 1].until }
+    arrival = if index == 0 { 0 } else { moves_only.past[index - 1].until }
 
     // Each second that's taken off the period brings its last expiry a second forward.
     overrun = spread.last_expiry(period) + 1 - retirement
@@ -103,14 +105,20 @@ spec fn is_waiting(history: History, targets: [Int?], now: Int) -> Bool {
 }
 
 // Whether they only differ while a target is to come, and no old address has a longer lifetime.
-spec fn is_cut(uncut: History, short: Seconds, targets: [Int?], cut: History) -> Bool {
-  cut.latest.address == uncut.latest.address and every time: Int {
-    (before, after) = (uncut.answer_at(time), cut.answer_at(time))
+spec fn is_only_cut_while_waiting(
+  unshortened: History,
+  short: Seconds,
+  targets: [Int?],
+  cut: History,
+) -> Bool {
+  cut.latest.address == unshortened.latest.address and every time: Int {
+    (before, after) = (unshortened.answer_at(time), cut.answer_at(time))
     after == before
       or (after.address == before.address
         and time >= 0
-        and is_waiting(uncut, targets, time)
-        and (before.address == uncut.latest.address or after.lifetime == short < before.lifetime))
+        and is_waiting(unshortened, targets, time)
+        and (before.address == unshortened.latest.address
+          or after.lifetime == short < before.lifetime))
   }
 }
 
@@ -129,7 +137,7 @@ spec fn Window.is_needed(self, history: History, targets: [Int?], spread: Spread
 
 // Whether it opens before the last move, really shortens the lifetime, and lasts only while a
 // target is to come.
-spec fn Window.is_a_cut(self, history: History, short: Seconds, targets: [Int?]) -> Bool {
+spec fn Window.really_shortens(self, history: History, short: Seconds, targets: [Int?]) -> Bool {
   @from < @until
     and short < history.first().lifetime
     and (any time: Int {
@@ -154,18 +162,19 @@ spec fn are_round_and_apart(windows: [Window], history: History, round_to: Count
 
 proof fn needed_windows_shorten(
   history: History,
-  unshortened: History,
+  moves_only: History,
   spread: Spread,
   short: Seconds,
   targets: [Int?],
   windows: [Window],
 ) {
-  require is_uncut(history, unshortened), are_within_reach(history, spread, short, targets)
-  require every window in windows { window.is_needed(unshortened, targets, spread) }
+  require old_addresses_keep_first_lifetime(history, moves_only),
+    are_within_reach(history, spread, short, targets)
+  require every window in windows { window.is_needed(moves_only, targets, spread) }
 
-  claim every window in windows { window.is_a_cut(history, short, targets) }
+  claim every window in windows { window.really_shortens(history, short, targets) }
 
-  periods_have_their_answers(unshortened)
+  periods_have_their_answers(moves_only)
 }
 
 proof fn only_windows_are_cut(
@@ -180,7 +189,7 @@ proof fn only_windows_are_cut(
   spec usual = history.first().lifetime
 
   require lifetimes == windows.flat_map(each => [(each.from, short), (each.until, usual)])
-  require every window in windows { window.is_a_cut(history, short, targets) }
+  require every window in windows { window.really_shortens(history, short, targets) }
   require is_followed_by(history, lifetimes, ending, cut)
   require if ending is some((due, _)) {
     every time: Int {
@@ -188,8 +197,10 @@ proof fn only_windows_are_cut(
     }
   }
 
-  claim every uncut: History {
-    if is_followed_by(history, [], ending, uncut) { is_cut(uncut, short, targets, cut) }
+  claim every unshortened: History {
+    if is_followed_by(history, [], ending, unshortened) {
+      is_only_cut_while_waiting(unshortened, short, targets, cut)
+    }
   } by {
     prove every window in windows {
       lifetimes.has((window.from, short)) and lifetimes.has((window.until, usual))
@@ -205,7 +216,7 @@ proof fn only_windows_are_cut(
 
 proof fn round_windows_give_round_steps(
   history: History,
-  unshortened: History,
+  moves_only: History,
   short: Seconds,
   round_to: Count,
   windows: [Window],
@@ -216,9 +227,9 @@ proof fn round_windows_give_round_steps(
   spec usual = history.first().lifetime
 
   require lifetimes == windows.flat_map(each => [(each.from, short), (each.until, usual)])
-  require are_round_and_apart(windows, unshortened, round_to)
+  require are_round_and_apart(windows, moves_only, round_to)
   require windows.is_empty()
-    or every period in unshortened.past { history.has_step_at(period.until) }
+    or every period in moves_only.past { history.has_step_at(period.until) }
   require is_followed_by(history, lifetimes, ending, cut)
   require if ending is some((due, _)) { due == 0 or history.has_step_at(due) }
 
