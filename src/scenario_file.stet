@@ -33,7 +33,7 @@ data ScenarioEntry is Json {
   servers: List<ServerEntry>,
   parent: ParentEntry?,
   resolver_groups: List<GroupEntry>,
-  timetable: List<Step>,
+  timetable: List<TimetableEntry>,
   lifetimes_to_try: List<Span> = [21_600, 3600, 900, 300, 60].map(seconds => Span { seconds }),
   tolerated_failures: Size = 0,
   round_to: Wait = Span { seconds: 1 },
@@ -56,20 +56,20 @@ data GroupEntry {
   asks_parent: Bool = false,
 } where min_lifetime.seconds <= max_lifetime.seconds, "has a min_lifetime above its max_lifetime"
 
-type Step =
-  | set_lifetime(LifetimeStep)
-  | move(MoveStep)
-  | update_parent(UpdateStep)
-  | retire(RetireStep)
+type TimetableEntry =
+  | set_lifetime(LifetimeEntry)
+  | move(MoveEntry)
+  | update_parent(UpdateEntry)
+  | retire(RetireEntry)
 
-Step is Json { tag = :member("action") }
+TimetableEntry is Json { tag = :member("action") }
 
-data LifetimeStep { at: Span, name: Name, type: Text?, lifetime: Span }
-data MoveStep { at: Span, name: Name, address: Address }
-data UpdateStep { at: Span, name: Name, type: Text? }
-data RetireStep { at: Span, address: Address }
+data LifetimeEntry { at: Span, name: Name, type: Text?, lifetime: Span }
+data MoveEntry { at: Span, name: Name, address: Address }
+data UpdateEntry { at: Span, name: Name, type: Text? }
+data RetireEntry { at: Span, address: Address }
 
-fn Step.at(self) -> Int {
+fn TimetableEntry.at(self) -> Int {
   match self {
     :set_lifetime(step) => step.at.seconds
     :move(step) => step.at.seconds
@@ -91,9 +91,9 @@ pub fn parse(source: [u8]) -> Scenario uses nothing {
     fail Invalid { path: "resolver_groups[{index}]", reason: "there's no parent to ask" }
   }
 
-  var draft = Draft {}
-  for index, record in entry.records { draft.add_record(record, "records[{index}]") }
-  if entry.parent is some(parent) { draft.add_parent(parent) }
+  var builder = Builder {}
+  for index, record in entry.records { builder.add_record(record, "records[{index}]") }
+  if entry.parent is some(parent) { builder.add_parent(parent) }
 
   // Retirements come last, since they may name an address that a later line brings in.
   for index, step in entry.timetable {
@@ -103,26 +103,26 @@ pub fn parse(source: [u8]) -> Scenario uses nothing {
     }
 
     match step {
-      :set_lifetime(change) => draft.set_lifetime(change, path)
-      :move(change) => draft.move(change, path)
-      :update_parent(update) => draft.update_parent(update, path)
+      :set_lifetime(change) => builder.set_lifetime(change, path)
+      :move(change) => builder.move(change, path)
+      :update_parent(update) => builder.update_parent(update, path)
       :retire(_) => {}
     }
   }
 
   for index, step in entry.timetable {
-    if step is :retire(retirement) { draft.retire(retirement, "timetable[{index}]") }
+    if step is :retire(retirement) { builder.retire(retirement, "timetable[{index}]") }
   }
 
   Scenario {
     start: entry.start,
     duration: entry.duration?.seconds,
     seed: entry.seed,
-    addresses: draft.address_ids.keys(),
-    records: draft.records.map(each => each.record),
+    addresses: builder.address_ids.keys(),
+    records: builder.records.map(each => each.record),
     servers: entry.servers.map(server => server.server()),
     groups: entry.resolver_groups.map(group => group.group()),
-    timetable: draft.timetable(),
+    timetable: builder.timetable(),
     lifetimes_to_try: entry.lifetimes_to_try.map(lifetime => lifetime.seconds),
     tolerated_failures: entry.tolerated_failures,
     round_to: entry.round_to.seconds,
@@ -157,8 +157,8 @@ fn GroupEntry.group(self) -> Group {
 }
 
 // The records and the timetable, while names and addresses are being turned into positions.
-type Draft {
-  records: List<DraftRecord> = [],
+type Builder {
+  records: List<RecordBuilder> = [],
   record_ids: Map<(Text, RecordType), Size> = Map(),
   address_ids: Map<Address, AddressId> = Map(),
   parent: ParentEntry? = none,
@@ -170,9 +170,9 @@ type Draft {
   claim every record in @records { record.has_addresses_below(@address_ids.size) }
 
 // A change's key is its time and whether it's a move.
-type DraftRecord { record: Record, first: Answer, changes: Map<(Int, Bool), Change> = Map() }
+type RecordBuilder { record: Record, first: Answer, changes: Map<(Int, Bool), Change> = Map() }
 
-spec fn DraftRecord.has_addresses_below(self, count: Int) -> Bool {
+spec fn RecordBuilder.has_addresses_below(self, count: Int) -> Bool {
   @first.address < count and every _, change in @changes {
     if change.update is :move(address) { address < count }
   }
@@ -187,12 +187,12 @@ fn type_of(address: Addr) -> RecordType {
   if address is :v4(_) { :a } else { :aaaa }
 }
 
-fn Draft.address_id(edit self, address: Address) -> AddressId {
+fn Builder.address_id(edit self, address: Address) -> AddressId {
   next_id = @address_ids.size
   @address_ids.get_or_insert(address, next_id)
 }
 
-fn Draft.add_record(edit self, entry: RecordEntry, path: Str) {
+fn Builder.add_record(edit self, entry: RecordEntry, path: Str) {
   type = type_of(entry.address)
   key = record_key(entry.name, type)
   if @record_ids.has(key) {
@@ -205,14 +205,14 @@ fn Draft.add_record(edit self, entry: RecordEntry, path: Str) {
 
   @record_ids[key] = id
   first = Answer { address: @address_id(entry.address), lifetime: entry.lifetime.seconds }
-  @records.push(DraftRecord {
+  @records.push(RecordBuilder {
     record: Record { name: entry.name, type, share: entry.share, sibling },
     first,
   })
 }
 
 // Returns a name's records, or just the one of a type. It fails if there's none.
-fn Draft.records_of(self, name: Str, only_type: Text?, path: Str) -> List<Size> {
+fn Builder.records_of(self, name: Str, only_type: Text?, path: Str) -> List<Size> {
   ids = RecordType.all
     .filter(type => only_type is none or only_type == type.label)
     .filter_map(type => @record_ids.get(record_key(name, type)))
@@ -224,7 +224,7 @@ fn Draft.records_of(self, name: Str, only_type: Text?, path: Str) -> List<Size> 
   ids
 }
 
-fn Draft.add_parent(edit self, entry: ParentEntry) {
+fn Builder.add_parent(edit self, entry: ParentEntry) {
   require_some("parent.names", entry.names.size)
   for index, name in entry.names {
     for id in @records_of(name, none, "parent.names[{index}]") { @updates[id] = [] }
@@ -233,13 +233,13 @@ fn Draft.add_parent(edit self, entry: ParentEntry) {
   @parent = entry
 }
 
-fn Draft.set_lifetime(edit self, step: LifetimeStep, path: Str) {
+fn Builder.set_lifetime(edit self, step: LifetimeEntry, path: Str) {
   for id in @records_of(step.name, step.type, path) {
     @records[id].add(step.at, :set_lifetime(step.lifetime.seconds), path)
   }
 }
 
-fn Draft.move(edit self, step: MoveStep, path: Str) {
+fn Builder.move(edit self, step: MoveEntry, path: Str) {
   type = type_of(step.address)
   id = @record_ids.get(record_key(step.name, type))
     else fail Invalid { path, reason: "there's no {type.label} record for {step.name}" }
@@ -247,7 +247,7 @@ fn Draft.move(edit self, step: MoveStep, path: Str) {
   @records[id].add(step.at, :move(address), path)
 }
 
-fn DraftRecord.add(edit self, at: Span, update: Edit, path: Str) {
+fn RecordBuilder.add(edit self, at: Span, update: Edit, path: Str) {
   key = (at.seconds, update is :move(_))
   if @changes.has(key) {
     fail Invalid { path, reason: "clashes with another change to {@record.name} at {at}" }
@@ -256,7 +256,7 @@ fn DraftRecord.add(edit self, at: Span, update: Edit, path: Str) {
   @changes[key] = Change { at: at.seconds, update }
 }
 
-fn Draft.update_parent(edit self, step: UpdateStep, path: Str) {
+fn Builder.update_parent(edit self, step: UpdateEntry, path: Str) {
   if @parent is none {
     fail Invalid { path, reason: "there's no parent to update for {step.name}" }
   }
@@ -268,7 +268,7 @@ fn Draft.update_parent(edit self, step: UpdateStep, path: Str) {
   }
 }
 
-fn Draft.retire(edit self, step: RetireStep, path: Str) {
+fn Builder.retire(edit self, step: RetireEntry, path: Str) {
   id = @address_ids.get(step.address)
     else fail Invalid { path, reason: "no record ever has the address {step.address}" }
   if @retirements.has(id) {
@@ -278,7 +278,7 @@ fn Draft.retire(edit self, step: RetireStep, path: Str) {
   @retirements[id] = step.at.seconds
 }
 
-fn Draft.timetable(self) -> Timetable {
+fn Builder.timetable(self) -> Timetable {
   claim result.fits(@records.size, @address_ids.size)
 
   histories = @records.map(each => History(each.first, each.changes.values()))
