@@ -25,17 +25,8 @@ pub fn draft(scenario: Scenario, lifetimes: Lifetimes) -> Timetable {
     has_round_steps(history, scenario.round_to, result.histories[record])
   }
 
-  claim every record, history in scenario.timetable.histories {
-    lifetimes == :as_timetabled
-      or result.histories[record].latest.lifetime
-        == lifetime_to_end_with(history, mover_for(scenario, record))
-  }
-
-  claim every record, history in scenario.timetable.histories {
-    mover = mover_for(scenario, record)
-    if lifetimes != :as_timetabled and moves(mover) {
-      keeps_no_preparation(history, mover, lifetimes, result.histories[record])
-    }
+  claim every record, drafted in result.histories {
+    lifetimes == :as_timetabled or drops_preparation(scenario, record, lifetimes, drafted)
   }
 
   claim result.parent == updated_parent(scenario)
@@ -65,7 +56,7 @@ fn drafted_histories(scenario: Scenario, lifetimes: Lifetimes) -> List<History> 
     keeps_moves(history, result[record])
       and has_round_steps(history, scenario.round_to, result[record])
       and (lifetimes == :as_timetabled
-        or drops_preparation(history, mover_for(scenario, record), lifetimes, result[record]))
+        or drops_preparation(scenario, record, lifetimes, result[record]))
   }
 
   claim if lifetimes == :unshortened { result == unshortened_histories(scenario) }
@@ -88,14 +79,8 @@ fn drafted_histories(scenario: Scenario, lifetimes: Lifetimes) -> List<History> 
       spread = scenario.spread()
       targets = target_retirements(scenario, short)
       List.filled_by(histories.size, record => {
-        shortened(
-          histories[record],
-          find_mover(scenario, record),
-          short,
-          targets,
-          spread,
-          scenario.round_to,
-        )
+        ending = lasting_lifetime(scenario, record)
+        shortened(histories[record], ending, short, targets, spread, scenario.round_to)
       })
     }
   }

@@ -2,7 +2,7 @@
 import addr { Addr }
 import ./cache { AddressId, Seconds }
 import ./expiry { earliest_retirements }
-import ./proposal { is_left_unrestored, is_set_after_every_move }
+import ./proposal { ends_in_preparation, is_left_unrestored }
 import ./safety { can_retire, earliest_retirement_is_exact, is_always_needed, is_earliest }
 import ./scenario { Record, Scenario, Timetable }
 import ./span
@@ -191,9 +191,7 @@ pub fn cautions(scenario: Scenario, proposal: Timetable) -> List<Text> {
 
   claim every record, history in scenario.timetable.histories {
     (first, last) = (history.first().lifetime, proposal.histories[record].latest.lifetime)
-    if last == history.latest.lifetime
-        and last < first
-        and not is_set_after_every_move(scenario, record) {
+    if last == history.latest.lifetime and ends_in_preparation(scenario, record) {
       result.has(unrestored_caution(scenario.records[record], last, first))
     }
   }

@@ -6,18 +6,28 @@ data Window { from: ChangeTime, until: ChangeTime }
 // Shortens a record's lifetime just where it has to be, for each address to go at its target.
 fn shortened(
   history: History,
-  mover: History,
+  ending: Lasting?,
   short: Seconds,
   targets: [Int?],
   spread: Spread,
   round_to: Count,
 ) -> History {
+  proved require can_end_with(history, ending)
   proved require are_within_reach(history, spread, short, targets)
   proved require are_round(targets, round_to)
 
   claim keeps_moves(history, result) and has_round_steps(history, round_to, result)
-  claim drops_preparation(history, mover, :shortened_to(short), result)
-  claim if with_lasting_lifetime(history, mover, []) returns unshortened {
+  claim result.latest.lifetime == (ending?.lifetime else history.latest.lifetime)
+  claim if ending is some(lasting) {
+    every time: Int {
+      lifetime = result.answer_at(time).lifetime
+      lifetime == history.first().lifetime
+        or (lifetime == short and moves(history))
+        or (lifetime == lasting.lifetime and lasting.due <= time)
+    }
+  }
+
+  claim if with_lasting_lifetime(history, [], ending) returns unshortened {
     is_only_cut_while_waiting(unshortened, short, targets, result)
   }
 
@@ -27,26 +37,16 @@ fn shortened(
   moves_only = with_lifetimes(history, [])
   windows = short_windows(moves_only, targets, spread, round_to)
   lifetimes = windows.flat_map(each => [(each.from, short), (each.until, usual)])
+  cut = with_lasting_lifetime(history, lifetimes, ending)
+
   proof needed_windows_shorten(history, moves_only, spread, short, targets, windows)
-  cut = with_lasting_lifetime(history, mover, lifetimes)
-  proof only_windows_are_cut(
-    history,
-    short,
-    targets,
-    windows,
-    lifetimes,
-    lasting_lifetime(history, mover),
-    cut,
-  )
+  prove every (_, lifetime) in lifetimes {
+    lifetime == usual or (lifetime == short and moves(history))
+  }
+
+  proof only_windows_are_cut(history, short, targets, windows, lifetimes, ending, cut)
   proof round_windows_give_round_steps(
-    history,
-    moves_only,
-    short,
-    round_to,
-    windows,
-    lifetimes,
-    lasting_lifetime(history, mover),
-    cut,
+    history, moves_only, short, round_to, windows, lifetimes, ending, cut,
   )
   cut
 }
@@ -183,19 +183,14 @@ proof fn only_windows_are_cut(
   targets: [Int?],
   windows: [Window],
   lifetimes: [(ChangeTime, Seconds)],
-  ending: (ChangeTime, Seconds)?,
+  ending: Lasting?,
   cut: History,
 ) {
   spec usual = history.first().lifetime
 
   require lifetimes == windows.flat_map(each => [(each.from, short), (each.until, usual)])
   require every window in windows { window.really_shortens(history, short, targets) }
-  require is_followed_by(history, lifetimes, ending, cut)
-  require if ending is some((due, _)) {
-    every time: Int {
-      time < due or history.answer_at(time).address == history.latest.address
-    }
-  }
+  require can_end_with(history, ending), is_followed_by(history, lifetimes, ending, cut)
 
   claim every unshortened: History {
     if is_followed_by(history, [], ending, unshortened) {
@@ -221,7 +216,7 @@ proof fn round_windows_give_round_steps(
   round_to: Count,
   windows: [Window],
   lifetimes: [(ChangeTime, Seconds)],
-  ending: (ChangeTime, Seconds)?,
+  ending: Lasting?,
   cut: History,
 ) {
   spec usual = history.first().lifetime
@@ -230,8 +225,7 @@ proof fn round_windows_give_round_steps(
   require are_round_and_apart(windows, moves_only, round_to)
   require windows.is_empty()
     or every period in moves_only.past { history.has_step_at(period.until) }
-  require is_followed_by(history, lifetimes, ending, cut)
-  require if ending is some((due, _)) { due == 0 or history.has_step_at(due) }
+  require can_end_with(history, ending), is_followed_by(history, lifetimes, ending, cut)
 
   claim has_round_steps(history, round_to, cut)
 
