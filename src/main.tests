@@ -4,6 +4,7 @@ import ./samples { Sample, move, parent_zone, retire, set_lifetime, update_paren
 import ./small_worlds { SmallWorld }
 import ./span { Span }
 import ./steps
+import ./verdicts
 
 fn hasty_move() -> Sample {
   Sample {
@@ -209,7 +210,7 @@ test "the printed proposal is safe to the second when it's given back" (world: S
 
   // There's nothing to spare but the wait for a round second.
   spares = List.filled_by(world.round_to else 1, seconds => seconds)
-  expect steps.verdicts(followed).all(line => {
+  expect verdicts.list(followed).all(line => {
     spares.any(spare => line.ends_with("is retired safely, with {spare}s to spare."))
   })
 }

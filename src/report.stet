@@ -9,6 +9,7 @@ import ./scenario { Scenario }
 import ./span
 import ./steps { Step }
 import ./study { Study }
+import ./verdicts
 
 const load_rows = 8
 const failure_rows = 4
@@ -48,9 +49,9 @@ fn Page.introduction(self) -> List<Text> {
 
 fn Page.timetabled(self) -> List<Text> {
   listed = steps.list(@scenario, @scenario.timetable)
-  verdicts = steps.verdicts(@scenario)
+  judged = verdicts.list(@scenario)
   var parts: List<Text> = [heading("Your timetable"), @step_table(listed)]
-  if not verdicts.is_empty() { parts.push(as_lines(verdicts)) }
+  if not judged.is_empty() { parts.push(as_lines(judged)) }
   parts + @rehearsal(@study.timetabled, listed)
 }
 
