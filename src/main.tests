@@ -29,7 +29,7 @@ test "a timetable is listed, judged and charted" with scenarios {
   })
 }
 
-test "the report ends with the proposal's steps and its cautions" with scenarios {
+test "the report ends with the proposal's steps and its closing lines" with scenarios {
   with_tool(() => {
     printed = run_command("move.json").stdout
     expect printed.lines().filter(line => line.starts_with("* cut to")).size == 1

@@ -2,6 +2,7 @@
 import time
 import unicode
 import ./chart { Bar, Chart, Mark }
+import ./closing_lines
 import ./load { Timeline }
 import ./proposal { Lifetimes }
 import ./rehearsal { Results }
@@ -87,12 +88,12 @@ fn Page.comparison(self) -> List<Text> {
 fn Page.proposed(self) -> List<Text> {
   proposal = @study.proposal()
   listed = steps.list(@scenario, proposal.timetable)
-  cautions = steps.cautions(@scenario, proposal.timetable)
+  closing = closing_lines.list(@scenario, proposal.timetable)
   var parts: List<Text> = [heading("Proposal")] + @rehearsal(proposal.results, listed)
 
   // The steps come last, since they're what the reader wants left on the screen.
   parts.push(@step_table(listed))
-  if not cautions.is_empty() { parts.push(as_lines(cautions)) }
+  if not closing.is_empty() { parts.push(as_lines(closing)) }
   parts
 }
 
