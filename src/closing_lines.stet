@@ -1,6 +1,6 @@
 // The lines that close the report, which say how the proposal differs from our own timetable.
 import addr { Addr }
-import ./cache { AddressId, Seconds }
+import ./cache { Seconds }
 import ./proposal { ends_in_preparation, is_left_unrestored }
 import ./scenario { Record, Scenario, Timetable }
 import ./span
@@ -102,21 +102,20 @@ fn added_update_lines(scenario: Scenario) -> List<Text> {
 // can last expire.
 fn parent_hold_lines(scenario: Scenario, proposal: Timetable) -> List<Text> {
   parent = proposal.parent else return []
-  spread = scenario.parent_spread(parent)
-  var held_until = Map<AddressId, Int>()
-  for sent in parent.held() {
-    for period in sent.past {
-      (address, gone_at) = (period.answer.address, spread.last_expiry(period) + 1)
-      edit latest = held_until.get_or_insert(address, gone_at)
-      latest = max(latest, gone_at)
-    }
+
+  // An address that the parent never had is released at the start, but so is one whose last copy
+  // expires just before it, and only that one gets a line.
+  var was_handed_out = List.filled(scenario.addresses.size, false)
+  for held in parent.histories {
+    sent = held else continue
+    for period in sent.past { was_handed_out[period.answer.address] = true }
   }
 
   var lines = List<Text>()
-  for address, name in scenario.addresses {
-    at = held_until.get(address) else continue
-    if proposal.retired_at[address] == at.round_up(scenario.round_to) {
-      lines.push("The parent's copy holds {name} until {span.format(at)}.")
+  for address, released in scenario.released_by(proposal.parent) {
+    at = released else continue
+    if was_handed_out[address] and proposal.retired_at[address] == at.round_up(scenario.round_to) {
+      lines.push("The parent's copy holds {scenario.addresses[address]} until {span.format(at)}.")
     }
   }
 
