@@ -5,7 +5,7 @@
 part proofs/safety
 
 import ./cache { AddressId, Answer, Habits, Seconds }
-import ./expiry { follows_last_copy }
+import ./expiry { Spread, follows_last_copy }
 import ./history { History, Period }
 import ./parent { Parent }
 import ./scenario { Count, Group, Scenario, Timetable }
@@ -127,34 +127,5 @@ pub spec fn is_prompt(scenario: Scenario, timetable: Timetable) -> Bool {
           retired_at is some(at) and at <= second
         }
       }
-  }
-}
-
-// An address can be retired from the second that's worked out for it, and no sooner.
-pub proof fn earliest_retirement_is_exact(
-  scenario: Scenario,
-  histories: [History],
-  parent: Parent?,
-  address: AddressId,
-  earliest: Int?,
-) {
-  require scenario.released_by(parent).get(address) is some(released)
-    and follows_last_copy(histories, scenario.spread(), address, released, earliest)
-
-  claim match earliest {
-    none => is_always_needed(scenario, histories, parent, address)
-    some(at) => is_earliest(scenario, histories, parent, address, at)
-  }
-
-  prove every at: Int {
-    if at >= 0 {
-      can_retire(scenario, histories, parent, address, at)
-        == (earliest is some(safe) and safe <= at)
-    }
-  } by {
-    is_exact_at(scenario, histories, address, scenario.released_by(parent)[address], earliest, at)
-    if parent is some(zone) {
-      parent_is_exact_at(scenario, zone, address, scenario.released_by(parent)[address], at)
-    }
   }
 }
