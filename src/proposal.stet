@@ -11,9 +11,7 @@ import ./cache { AddressId, Answer, CachedCopy, Seconds }
 import ./expiry { Spread, earliest_retirements, follows_last_copy }
 import ./history { Change, ChangeTime, History }
 import ./parent { Parent }
-import ./safety {
-  earliest_retirement_is_exact, is_always_needed, is_earliest, is_prompt, is_round, is_safe,
-}
+import ./safety { is_prompt, is_round, is_safe, safe_from }
 import ./scenario { Count, Group, Scenario, Server, Timetable }
 
 // What to do with the lifetimes of the names that move.
@@ -36,17 +34,7 @@ pub fn draft(scenario: Scenario, lifetimes: Lifetimes) -> Timetable {
   )
 
   (histories, parent) = (drafted_histories(scenario, lifetimes), updated_parent(scenario))
-  earliest = earliest_retirements(histories, scenario.spread(), scenario.released_by(parent))
-
-  prove every address in 0..earliest.size {
-    match earliest[address] {
-      none => is_always_needed(scenario, histories, parent, address)
-      some(at) => is_earliest(scenario, histories, parent, address, at)
-    }
-  } by {
-    earliest_retirement_is_exact(scenario, histories, parent, address, earliest[address])
-  }
-
+  earliest = safe_from(scenario, histories, parent)
   Timetable { histories, parent, retired_at: rounded(earliest, scenario.round_to) }
 }
 

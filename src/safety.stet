@@ -1,11 +1,12 @@
 // What it means for a retirement to be safe, and to be no later than it has to be.
 //
 // The claims about drafts, verdicts and rehearsals are all in these terms. They don't call the code
-// that works out expiries, so that a slip there can't change them too.
+// that works out expiries, so that a slip there can't change them too. The one function at the end
+// does, and is proved to agree with them.
 part proofs/safety
 
 import ./cache { AddressId, Answer, Habits, Seconds }
-import ./expiry { Spread, follows_last_copy }
+import ./expiry { Spread, earliest_retirements, follows_last_copy }
 import ./history { History, Period }
 import ./parent { Parent }
 import ./scenario { Count, Group, Scenario, Timetable }
@@ -128,4 +129,19 @@ pub spec fn is_prompt(scenario: Scenario, timetable: Timetable) -> Bool {
         }
       }
   }
+}
+
+// Returns the first second in which each address can safely be retired, or none if it never can.
+pub fn safe_from(scenario: Scenario, histories: [History], parent: Parent?) -> List<Int?> {
+  claim result.size == scenario.addresses.size
+  claim every address, earliest in result {
+    match earliest {
+      none => is_always_needed(scenario, histories, parent, address)
+      some(at) => is_earliest(scenario, histories, parent, address, at)
+    }
+  } by {
+    earliest_retirement_is_exact(scenario, histories, parent, address, earliest)
+  }
+
+  earliest_retirements(histories, scenario.spread(), scenario.released_by(parent))
 }

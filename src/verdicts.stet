@@ -1,8 +1,7 @@
 // Judges each of the registry's own retirements, and words the verdict.
 import addr { Addr }
 import ./cache { AddressId }
-import ./expiry { earliest_retirements }
-import ./safety { can_retire, earliest_retirement_is_exact, is_always_needed, is_earliest }
+import ./safety { can_retire, is_always_needed, is_earliest, safe_from }
 import ./scenario { Scenario }
 import ./span
 
@@ -48,17 +47,7 @@ fn judge(scenario: Scenario) -> List<Verdict> {
   }
 
   timetable = scenario.timetable
-  released = scenario.released_by(timetable.parent)
-  earliest = earliest_retirements(timetable.histories, scenario.spread(), released)
-  prove every address in 0..earliest.size {
-    match earliest[address] {
-      none => is_always_needed(scenario, histories, parent, address)
-      some(at) => is_earliest(scenario, histories, parent, address, at)
-    }
-  } by {
-    earliest_retirement_is_exact(scenario, histories, parent, address, earliest[address])
-  }
-
+  earliest = safe_from(scenario, timetable.histories, timetable.parent)
   in_use = Set.of(timetable.histories.map(history => history.latest.address))
   List.filled_by(earliest.size, address => {
     Verdict(timetable.retired_at[address], earliest[address], in_use.has(address))

@@ -16,7 +16,7 @@ spec fn copies_are_gone(histories: [History], spread: Spread, address: AddressId
 }
 
 // An address can be retired from the second that's worked out for it, and no sooner.
-pub proof fn earliest_retirement_is_exact(
+proof fn earliest_retirement_is_exact(
   scenario: Scenario,
   histories: [History],
   parent: Parent?,
