@@ -32,52 +32,64 @@ proof fn earliest_retirement_is_exact(
   }
 
   released = scenario.released_by(parent)[address]
+  source_is_exact(histories, scenario.spread(), address, released, earliest)
+  if parent is some(zone) {
+    source_is_exact(zone.held(), scenario.parent_spread(zone), address, 0, released)
+  }
+
   prove every at: Int {
     if at >= 0 {
       can_retire(scenario, histories, parent, address, at)
         == (earliest is some(safe) and safe <= at)
     }
   } by {
-    prove our_copies_are_gone(scenario, histories, address, at)
-      == copies_are_gone(histories, scenario.spread(), address, at)
-    is_exact_at(histories, scenario.spread(), address, released, earliest, at)
-    if parent is some(zone) {
-      prove parents_copies_are_gone(scenario, zone, address, at)
-        == copies_are_gone(zone.held(), scenario.parent_spread(zone), address, at)
-      is_exact_at(zone.held(), scenario.parent_spread(zone), address, 0, released, at)
-    }
+    both_are_sources(scenario, histories, parent, address, at)
   }
 }
 
-proof fn is_exact_at(
+proof fn both_are_sources(
+  scenario: Scenario,
+  histories: [History],
+  parent: Parent?,
+  address: AddressId,
+  at: Int,
+) {
+  claim our_copies_are_gone(scenario, histories, address, at)
+    == copies_are_gone(histories, scenario.spread(), address, at)
+  claim if parent is some(zone) {
+    parents_copies_are_gone(scenario, zone, address, at)
+      == copies_are_gone(zone.held(), scenario.parent_spread(zone), address, at)
+  }
+}
+
+proof fn source_is_exact(
   histories: [History],
   spread: Spread,
   address: AddressId,
   not_before: Int?,
   earliest: Int?,
-  at: Int,
 ) {
   require follows_last_copy(histories, spread, address, not_before, earliest)
 
-  claim (copies_are_gone(histories, spread, address, at)
-      and not_before is some(least)
-      and least <= at)
-    == (earliest is some(safe) and safe <= at)
-
-  if copies_are_gone(histories, spread, address, at) {
-    prove every history in histories { history.latest.address != address } by {
-      // Otherwise it would still be handed out at the end of time.
-      prove history.answer_at(Int.max_value()) == history.latest
-    }
-
-    prove every history in histories {
-      every period in history.past {
-        if period.answer.address == address {
-          period.until + spread.slowest_delay() + spread.longest_use(period.answer.lifetime) <= at
-        }
+  claim every at: Int {
+    (copies_are_gone(histories, spread, address, at) and not_before is some(least) and least <= at)
+      == (earliest is some(safe) and safe <= at)
+  } by {
+    if copies_are_gone(histories, spread, address, at) {
+      prove every history in histories { history.latest.address != address } by {
+        // Otherwise it would still be handed out at the end of time.
+        prove history.answer_at(Int.max_value()) == history.latest
       }
-    } by {
-      last_copy_has_expired(histories, spread, address, at, history, period)
+
+      prove every history in histories {
+        every period in history.past {
+          if period.answer.address == address {
+            period.until + spread.slowest_delay() + spread.longest_use(period.answer.lifetime) <= at
+          }
+        }
+      } by {
+        last_copy_has_expired(histories, spread, address, at, history, period)
+      }
     }
   }
 }

@@ -44,6 +44,8 @@ pub proof fn no_visitor_is_sent_to_a_retired_address(
       and (now == asked_at or cached.is_fresh(now) or cached.is_usable(now)) {
     cached.address < timetable.retired_at.size and not timetable.is_retired(cached.address, now)
   }
+
+  if draft(scenario, lifetimes) returns timetable { prove is_safe(scenario, timetable) }
 }
 
 // The same goes for a copy from the parent, whichever group asks it.
