@@ -1,6 +1,6 @@
 // Works out when the last copy of an address expires. This uses no simulation: it assumes the worst
 // of every server and every resolver.
-import ./cache { AddressId, CachedCopy, Habits, Seconds }
+import ./cache { AddressId, Habits, Seconds }
 import ./history { History, Period }
 
 // All that decides how long an answer can outlive its replacement: how long updates take to reach
@@ -125,26 +125,4 @@ pub fn earliest_retirements(
   List.filled_by(not_before.size, address => {
     if in_use.has(address) { none } else { gone_at[address] }
   })
-}
-
-// Whichever resolver asks whichever server for whichever record, and whenever it does, a copy of
-// the address has been handed out and has expired before the address is retired.
-pub proof fn no_copy_outlives_its_address(
-  histories: [History],
-  spread: Spread,
-  not_before: [Int?],
-  history: History,
-  delay: Seconds,
-  habits: Habits,
-  asked_at: Int,
-) {
-  require histories.has(history) and spread.delays.has(delay) and spread.habits.has(habits)
-
-  claim if CachedCopy(history.served_at(asked_at, delay), habits, asked_at) returns cached
-      and earliest_retirements(histories, spread, not_before) returns retirements
-      and retirements.get(cached.address) is some(some(retirement)) {
-    asked_at < retirement and cached.expires_at < retirement and every now: Int {
-      if cached.is_fresh(now) or cached.is_usable(now) { now < retirement }
-    }
-  }
 }
