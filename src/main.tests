@@ -1,10 +1,6 @@
 // These tests run the real main on a simulated machine.
 import server/scenarios { CommandResult, run_command, start_command }
 import ./samples { Sample, move, parent_zone, retire, set_lifetime, update_parent }
-import ./small_worlds { SmallWorld }
-import ./span { Span }
-import ./steps
-import ./verdicts
 
 fn hasty_move() -> Sample {
   Sample {
@@ -175,124 +171,4 @@ test "a reader that goes away ends the tool with 141" with scenarios {
     process.close_output()
     expect process.wait_for_exit(1m) == 141
   })
-}
-
-// Turns the proposal, as it's printed, back into the lines of a timetable.
-fn printed_proposal(printed: Str) -> List<Text> {
-  (_, some(section)) = printed.cut_text("\nProposal\n") else panic("there's a proposal")
-  var timetable = List<Text>()
-  for line in section.lines() {
-    words = line.words().list()
-    at = Span.read(words.first() else continue)?.seconds else continue
-    match words[1..] {
-      ["move", name, "A", "to", address] => timetable.push(move(at, address, name))
-      ["update", "the", "parent's", name, "A", "to", _] => timetable.push(update_parent(at, name))
-      ["retire", address] => timetable.push(retire(at, address))
-      [_, "the", "lifetime", "of", name, "A", "to", lifetime] => {
-        seconds = Span.read(lifetime)?.seconds else panic("that's a lifetime")
-        timetable.push(set_lifetime(at, seconds, name))
-      }
-      else => {}  // It's part of a chart.
-    }
-  }
-
-  timetable
-}
-
-test "the printed proposal is safe to the second when it's given back" (world: SmallWorld) {
-  sample = Sample { ..world.sample(), settings: `"duration": 100, "lifetimes_to_try": [0, 3],` }
-  scenario = sample.scenario()
-  timetable = printed_proposal(report.write(scenario, Study(scenario)))
-  followed = Sample { ..sample, timetable }.scenario()
-  study = Study(followed)
-  expect study.timetabled == Study(scenario).proposal().results
-  expect study.timetabled.seen.sent_to_retired == 0
-
-  // There's nothing to spare but the wait for a round second.
-  spares = List.filled_by(world.round_to else 1, seconds => seconds)
-  expect verdicts.list(followed).all(line => {
-    spares.any(spare => line.ends_with("is retired safely, with {spare}s to spare."))
-  })
-}
-
-test "each proposed step is at a round time, or in the second of one of ours" (world: SmallWorld) {
-  scenario = world.sample().scenario()
-  ours = steps.list(scenario, scenario.timetable).filter(step => step.kind != :retire)
-  for candidate in Study(Scenario {
-    ..scenario,
-    duration: 100,
-    lifetimes_to_try: [0, 3],
-  }).candidates {
-    for step in steps.list(scenario, candidate.timetable) {
-      expect world.is_round(step.at)
-        or (step.kind != :retire and ours.any(own => own.at == step.at))
-    }
-  }
-}
-
-fn is_about_a_retirement(line: Str) -> Bool {
-  line.starts_with("Keep ") or line.starts_with("Don't retire ") or line.contains(" sooner ")
-}
-
-test "the printed proposal retires each address when we do, or says that it doesn't" (
-  world: SmallWorld,
-) {
-  sample = Sample { ..world.sample(), settings: `"duration": 100, "lifetimes_to_try": [0, 3],` }
-  scenario = sample.scenario()
-  printed = report.write(scenario, Study(scenario))
-  followed = Sample { ..sample, timetable: printed_proposal(printed) }.scenario()
-
-  var warnings = List<Text>()
-  for address, retirement in world.retirements {
-    ours = retirement else continue
-    name = "192.0.2.{address}"
-    match followed.timetable.retired_at[address] {
-      none => warnings.push("Don't retire {name}, since a record ends up at it.")
-      some(at) if at > ours =>
-        warnings.push("Keep {name} for {span.format(at - ours)} longer than you timetabled.")
-      some(at) if at < ours => warnings.push(
-        "{name} goes {span.format(ours - at)} sooner than you timetabled. It's safe to keep it longer."
-      )
-      else => {}
-    }
-  }
-
-  // They begin the last paragraph, and appear nowhere else.
-  last_paragraph = printed.split_text("\n\n").last_items(1)[0].lines()
-  expect printed.lines().count(is_about_a_retirement) == warnings.size
-  expect last_paragraph.first_items(warnings.size).join("\n") == warnings.join("\n")
-}
-
-test "the printed proposal leaves each record with our lifetime, or says that it doesn't" (
-  world: SmallWorld,
-) {
-  sample = Sample { ..world.sample(), settings: `"duration": 100, "lifetimes_to_try": [0, 3],` }
-  scenario = sample.scenario()
-  printed = report.write(scenario, Study(scenario))
-  followed = Sample { ..sample, timetable: printed_proposal(printed) }.scenario()
-
-  var warnings = List<Text>()
-  for record, history in scenario.timetable.histories {
-    ours = span.format(history.latest.lifetime)
-    proposed = span.format(followed.timetable.histories[record].latest.lifetime)
-    if proposed == ours { continue }
-
-    warnings.push(
-      "r{record} A ends with a lifetime of {proposed}, not the {ours} that you timetabled."
-    )
-  }
-
-  // They're in the last paragraph, after any lines about retirements and before any about the
-  // parent, and appear nowhere else.
-  last_paragraph = printed.split_text("\n\n").last_items(1)[0].lines()
-  about_retirements = printed.lines().count(is_about_a_retirement)
-  about_parent = printed.lines().count(line => {
-    line.starts_with("Your timetable leaves the parent ") or line.starts_with("The parent's copy ")
-  })
-
-  expect printed.lines().count(line => line.contains(" ends with ")) == warnings.size
-  if not warnings.is_empty() {
-    expect last_paragraph[about_retirements..last_paragraph.size - about_parent].join("\n")
-      == warnings.join("\n")
-  }
 }

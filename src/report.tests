@@ -47,18 +47,13 @@ fn check_rehearsal(section: Str, results: Results, has_parent: Bool) {
   expect section.contains("Failed lookups in each") == (numbers(groups, "Failed").sum() > 0)
 }
 
-fn SmallWorld.scenario(self) -> Scenario {
-  settings = "\"seed\": {@seed}, \"duration\": 60, \"lifetimes_to_try\": [0, 3],"
-  Sample { ..@sample(), settings }.scenario()
-}
-
 fn sections(printed: Str) -> [Str; 2] {
   (timetabled, some(proposed)) = printed.cut_text("\nProposal\n") else panic("there's a proposal")
   [timetabled, proposed]
 }
 
 test "each rehearsal's numbers are printed under their own names" (world: SmallWorld) {
-  scenario = world.scenario()
+  scenario = world.sample_to_study(duration: 60).scenario()
   study = Study(scenario)
   printed = write(scenario, study)
   check_rehearsal(sections(printed)[0], study.timetabled, world.parent is not none)
@@ -66,7 +61,7 @@ test "each rehearsal's numbers are printed under their own names" (world: SmallW
 }
 
 test "the printed outcomes add up to the printed lookups" (world: SmallWorld) {
-  scenario = world.scenario()
+  scenario = world.sample_to_study(duration: 60).scenario()
   printed = write(scenario, Study(scenario))
   ["Rehearsed", _, "with", "seed", _, lookups, "lookups", ..] =
     printed.lines()[0].words().list() else panic("the first line has the lookups")
@@ -79,7 +74,7 @@ test "the printed outcomes add up to the printed lookups" (world: SmallWorld) {
 }
 
 test "the comparison has each draft's own numbers, and stars the proposal" (world: SmallWorld) {
-  scenario = world.scenario()
+  scenario = world.sample_to_study(duration: 60).scenario()
   study = Study(scenario)
   rows = printed_table(write(scenario, study), "Lifetimes")
   expect rows.size == 1 + study.candidates.size

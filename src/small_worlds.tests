@@ -181,6 +181,13 @@ pub fn SmallWorld.sample(self) -> Sample {
   }
 }
 
+// Has a duration and lifetimes to try that suit the world's own few seconds.
+pub fn SmallWorld.sample_to_study(self, duration: Int) -> Sample {
+  sample = @sample()
+  settings = "{sample.settings} \"duration\": {duration}, \"lifetimes_to_try\": [0, 3],"
+  Sample { ..sample, settings }
+}
+
 // Has a small world's two records count as one name's. They keep their labels and addresses.
 pub fn as_siblings(scenario: Scenario) -> Scenario {
   records = List.filled_by(2, record => Record { ..scenario.records[record], sibling: 1 - record })

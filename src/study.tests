@@ -1,4 +1,6 @@
 import ./samples { Sample, move, parent_zone, retire, set_lifetime, update_parent }
+import ./small_worlds { SmallWorld }
+import ./steps
 
 // The record's lifetime is 600 seconds and it moves at 1000. The slowest server is 30 behind.
 fn moving(steps: [Text], settings: Str = "") -> Sample {
@@ -133,5 +135,16 @@ test "a rehearsal also runs until the parent's older copies have expired" {
   for duration in [settled - 1, settled] {
     study = Study(Sample { ..sample, settings: "\"duration\": {duration}," }.scenario())
     expect study.is_cut_short == (duration < settled)
+  }
+}
+
+test "each proposed step is at a round time, or in the second of one of ours" (world: SmallWorld) {
+  scenario = world.sample_to_study(duration: 100).scenario()
+  ours = steps.list(scenario, scenario.timetable).filter(step => step.kind != :retire)
+  for candidate in Study(scenario).candidates {
+    for step in steps.list(scenario, candidate.timetable) {
+      expect world.is_round(step.at)
+        or (step.kind != :retire and ours.any(own => own.at == step.at))
+    }
   }
 }
