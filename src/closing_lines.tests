@@ -1,5 +1,5 @@
 import ./samples { Sample, move, parent_zone, retire, set_lifetime, update_parent }
-import ./small_worlds { Brief, SmallWorld, as_siblings }
+import ./small_worlds { Brief, SmallWorld }
 
 test "a proposal says which timetabled retirements it doesn't keep to" {
   timetable = [move(90, "192.0.2.2"), retire(700, "192.0.2.1"), retire(800, "192.0.2.2")]
@@ -107,23 +107,23 @@ test "the parent is only said to hold an address that it had, even one that goes
 }
 
 test "the closing lines name each record that ends with another lifetime, or with our preparation" (
-  world: SmallWorld,
+  drawn: SmallWorld,
   short: Brief,
 ) {
-  are_siblings = each(false, true)
-  apart = world.sample().scenario()
-  scenario = if are_siblings { as_siblings(apart) } else { apart }
+  world = drawn.named_each_way()
+  scenario = world.sample().scenario()
   lifetimes: proposal.Lifetimes = each(:unshortened, :as_timetabled, :shortened_to(short))
   var expected = List<Text>()
   for record, history in scenario.timetable.histories {
-    (ours, lasting) = (history.latest.lifetime, world.lasting(record, are_siblings).0)
+    (ours, lasting) = (history.latest.lifetime, world.lasting(record).0)
     if ours == lasting { continue }
 
+    label = world.label(record)
     expected.push(
       if lifetimes == :as_timetabled {
-        "Your timetable leaves r{record} A with a lifetime of {ours}s, and doesn't restore {lasting}s."
+        "Your timetable leaves {label} with a lifetime of {ours}s, and doesn't restore {lasting}s."
       } else {
-        "r{record} A ends with a lifetime of {lasting}s, not the {ours}s that you timetabled."
+        "{label} ends with a lifetime of {lasting}s, not the {ours}s that you timetabled."
       }
     )
   }
@@ -141,7 +141,8 @@ test "the closing lines end with just the lines that the parent calls for, worke
   var expected = List<Text>()
   for record in 0..2 {
     if world.sent_by(record, 30) is some(sent) and sent != world.address_at(record, 30) {
-      expected.push("Your timetable leaves the parent with 192.0.2.{sent} for r{record} A.")
+      (address, label) = (world.address(sent), world.label(record))
+      expected.push("Your timetable leaves the parent with {address} for {label}.")
     }
   }
 

@@ -15,12 +15,13 @@ fn printed_proposal(printed: Str) -> List<Text> {
     words = line.words().list()
     at = Span.read(words.first() else continue)?.seconds else continue
     match words[1..] {
-      ["move", name, "A", "to", address] => timetable.push(move(at, address, name))
-      ["update", "the", "parent's", name, "A", "to", _] => timetable.push(update_parent(at, name))
+      ["move", name, _, "to", address] => timetable.push(move(at, address, name))
+      ["update", "the", "parent's", name, type, "to", _] =>
+        timetable.push(update_parent(at, name, type))
       ["retire", address] => timetable.push(retire(at, address))
-      [_, "the", "lifetime", "of", name, "A", "to", lifetime] => {
+      [_, "the", "lifetime", "of", name, type, "to", lifetime] => {
         seconds = Span.read(lifetime)?.seconds else panic("that's a lifetime")
-        timetable.push(set_lifetime(at, seconds, name))
+        timetable.push(set_lifetime(at, seconds, name, type))
       }
       else => {}  // It's part of a chart.
     }
@@ -63,7 +64,7 @@ test "the printed proposal retires each address when we do, or says that it does
   var warnings = List<Text>()
   for address, retirement in world.retirements {
     ours = retirement else continue
-    name = "192.0.2.{address}"
+    name = world.address(address)
     match followed.timetable.retired_at[address] {
       none => warnings.push("Don't retire {name}, since a record ends up at it.")
       some(at) if at > ours =>
@@ -93,7 +94,7 @@ test "the printed proposal leaves each record with our lifetime, or says that it
     if proposed == ours { continue }
 
     warnings.push(
-      "r{record} A ends with a lifetime of {proposed}, not the {ours} that you timetabled."
+      "{world.label(record)} ends with a lifetime of {proposed}, not the {ours} that you timetabled."
     )
   }
 

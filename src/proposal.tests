@@ -1,6 +1,6 @@
 import ./rehearsal { rehearse }
 import ./samples { Sample, move, parent_zone, retire, set_lifetime, update_parent }
-import ./small_worlds { Brief, SmallWorld, as_siblings }
+import ./small_worlds { Brief, SmallWorld }
 
 // The sample's record has a lifetime of 600 seconds, and its slowest server is 30 behind.
 fn lifetime_changes(sample: Sample, lifetimes: Lifetimes) -> List<(Int, Int)> {
@@ -210,7 +210,7 @@ test "a draft keeps our updates, and adds just those that the parent lacks" (
   for record in 0..2 {
     if world.sent_by(record, 30) is some(sent) and sent != world.address_at(record, 30) {
       last_move = world.move_times(record).last() else panic("it has moved")
-      sample.timetable.push(update_parent(last_move, "r{record}"))
+      sample.timetable.push(update_parent(last_move, world.name(record), world.type(record)))
     }
   }
 
@@ -234,7 +234,7 @@ test "a draft keeps every move, and sends no visitor to a retired address" (
 
 // For each address, how long after "not shortened" it's retired, in place of the world's own plan.
 type Margin = Int where -2 <= it <= 2
-type Margins = [Margin?; 4]
+type Margins = [Margin?; 8]
 
 // Few of a world's own retirements are on time, and fewer are within a second of it.
 fn SmallWorld.with_margins(self, margins: Margins) -> Scenario {
@@ -297,9 +297,7 @@ test "no shortening could wait for the next round second without putting off an 
       if change.update != :set_lifetime(short) { continue }
 
       // The lasting lifetime may happen to be the short one.
-      if change.at >= last_move and world.lasting(record, are_siblings: false).0 == short {
-        continue
-      }
+      if change.at >= last_move and world.lasting(record).0 == short { continue }
 
       var changes = history.changes(), histories = copy timetable.histories
       changes[index].at = world.next_round(change.at + 1)
@@ -344,20 +342,19 @@ test "a draft retires each address in the first round second after its last copy
 }
 
 test "a draft's lifetimes are as NOTES.md says, second by second" (
-  world: SmallWorld,
+  drawn: SmallWorld,
   margins: Margins,
   short: Brief,
 ) {
-  are_siblings = each(false, true)
-  apart = world.with_margins(margins)
-  scenario = if are_siblings { as_siblings(apart) } else { apart }
+  world = drawn.named_each_way()
+  scenario = world.with_margins(margins)
   slowest = max(world.servers[0].delay, world.servers[1].delay)
   (unshortened, shortened) = (draft(scenario, :unshortened), draft(scenario, :shortened_to(short)))
   on_time = on_time_in(unshortened, scenario)
   expect draft(scenario, :as_timetabled).histories == scenario.timetable.histories
   for record, usual in world.lifetimes {
     moves = world.move_times(record)
-    if world.name_move_times(record, are_siblings).is_empty() {
+    if world.name_move_times(record).is_empty() {
       expect unshortened.histories[record] == scenario.timetable.histories[record]
       expect shortened.histories[record] == scenario.timetable.histories[record]
       continue
@@ -375,7 +372,7 @@ test "a draft's lifetimes are as NOTES.md says, second by second" (
       not on_time.has(address) and now < at <= last_copy + slowest + long_use
     }))
 
-    (lasting, set_at) = world.lasting(record, are_siblings)
+    (lasting, set_at) = world.lasting(record)
     for now in -1..100 {
       is_due = now >= set_at and moves.all(at => at <= now)
       expect unshortened.histories[record].answer_at(now).lifetime

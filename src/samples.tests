@@ -31,16 +31,22 @@ pub fn move(at: Int, address: Str, name: Str = "ns.xx") -> Text {
   "\{\"at\": {at}, \"action\": \"move\", \"name\": \"{name}\", \"address\": \"{address}\"}"
 }
 
-pub fn set_lifetime(at: Int, lifetime: Int, name: Str = "ns.xx") -> Text {
-  "\{\"at\": {at}, \"action\": \"set_lifetime\", \"name\": \"{name}\", \"lifetime\": {lifetime}}"
+// With no `type`, a step is for both of a name's records.
+fn name_and_type(name: Str, type: Str?) -> Text {
+  "\"name\": \"{name}\"" + if type is some(label) { ", \"type\": \"{label}\"" } else { "" }
+}
+
+pub fn set_lifetime(at: Int, lifetime: Int, name: Str = "ns.xx", type: Str? = none) -> Text {
+  record = name_and_type(name, type)
+  "\{\"at\": {at}, \"action\": \"set_lifetime\", {record}, \"lifetime\": {lifetime}}"
 }
 
 pub fn retire(at: Int, address: Str) -> Text {
   "\{\"at\": {at}, \"action\": \"retire\", \"address\": \"{address}\"}"
 }
 
-pub fn update_parent(at: Int, name: Str = "ns.xx") -> Text {
-  "\{\"at\": {at}, \"action\": \"update_parent\", \"name\": \"{name}\"}"
+pub fn update_parent(at: Int, name: Str = "ns.xx", type: Str? = none) -> Text {
+  "\{\"at\": {at}, \"action\": \"update_parent\", {name_and_type(name, type)}}"
 }
 
 // `names` is the inside of its list.

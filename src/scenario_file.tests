@@ -64,7 +64,7 @@ test "a scenario has the file's own timetable, second by second" (world: SmallWo
       }
 
       answer = history.answer_at(now)
-      expect "{scenario.addresses[answer.address]}" == "192.0.2.{address}"
+      expect "{scenario.addresses[answer.address]}" == world.address(address)
       expect answer.lifetime == lifetime
     }
 
@@ -186,7 +186,7 @@ test "the parent has what it was last sent and its own lifetime, second by secon
     for now in -1..=30 {
       answer = sent.answer_at(now)
       expected = world.sent_by(record, now) else panic("it's held")
-      expect "{scenario.addresses[answer.address]}" == "192.0.2.{expected}"
+      expect "{scenario.addresses[answer.address]}" == world.address(expected)
       expect world.parent is some(zone) and answer.lifetime == zone.lifetime
     }
   }
