@@ -1,5 +1,5 @@
 import ./rehearsal { rehearse }
-import ./samples { Sample, move, parent_zone, retire, set_lifetime, update_parent }
+import ./samples { Sample, dual_stack, move, parent_zone, retire, set_lifetime, update_parent }
 import ./small_worlds { Brief, SmallWorld }
 
 // The sample's record has a lifetime of 600 seconds, and its slowest server is 30 behind.
@@ -143,14 +143,9 @@ test "a record that doesn't move keeps its timetabled lifetimes" {
   expect lifetime_changes(sample, each(:unshortened, :shortened_to(60))) == [(5, 90)]
 }
 
-const dual_stack = """
-  \{"name": "ns.xx", "address": "2001:db8::1", "lifetime": 600},
-  \{"name": "ns.xx", "address": "192.0.2.1", "lifetime": 600}
-  """
-
 test "a record that stays isn't cut for the move of its name's other record" {
   restoring: List<Text> = each([set_lifetime(2000, 600)], [])
-  timetable = [set_lifetime(500, 90), move(1000, "192.0.2.2")] + restoring
+  timetable = [set_lifetime(500, 90), move(1000, "2001:db8::2")] + restoring
   sample = Sample { records: dual_stack, timetable }
   expect lifetime_changes(sample, each(:unshortened, :shortened_to(60))).is_empty()
 }
@@ -159,13 +154,13 @@ test "a record that stays takes a lasting lifetime in its own second, before the
   (at, lifetime, changes) =
     each((700, 900, [(700, 900)].list()), (1000, 60, []), (1001, 60, [(1001, 60)]))
 
-  timetable = [set_lifetime(500, 90), set_lifetime(at, lifetime), move(1000, "192.0.2.2")]
+  timetable = [set_lifetime(500, 90), set_lifetime(at, lifetime), move(1000, "2001:db8::2")]
   sample = Sample { records: dual_stack, timetable }
   expect lifetime_changes(sample, each(:unshortened, :shortened_to(60))) == changes
 }
 
 test "a record that has moved isn't cut for the later move of its name's other record" {
-  timetable = [move(100, "2001:db8::2"), set_lifetime(500, 90), move(1000, "192.0.2.2")]
+  timetable = [move(100, "192.0.2.2"), set_lifetime(500, 90), move(1000, "2001:db8::2")]
   expect lifetime_changes(Sample { records: dual_stack, timetable }, :unshortened).is_empty()
 }
 
@@ -173,7 +168,7 @@ test "a lifetime lasts if it's longer or follows its name's last move, and waits
   (at, lifetime, changes) =
     each((500, 900, [(500, 900)].list()), (1000, 60, []), (1001, 60, [(1001, 60)]))
 
-  timetable = [move(100, "2001:db8::2"), set_lifetime(at, lifetime), move(1000, "192.0.2.2")]
+  timetable = [move(100, "192.0.2.2"), set_lifetime(at, lifetime), move(1000, "2001:db8::2")]
   expect lifetime_changes(Sample { records: dual_stack, timetable }, :unshortened) == changes
 }
 

@@ -27,6 +27,12 @@ pub fn Sample.json(self) -> Text {
 
 pub fn Sample.scenario(self) -> Scenario { scenario_file.parse(@json()) }
 
+// The `records` of a name that has both kinds.
+pub const dual_stack = """
+  \{"name": "ns.xx", "address": "192.0.2.1", "lifetime": "10m", "share": 3},
+  \{"name": "ns.xx", "address": "2001:db8::1", "lifetime": "1h"}
+  """
+
 pub fn move(at: Int, address: Str, name: Str = "ns.xx") -> Text {
   "\{\"at\": {at}, \"action\": \"move\", \"name\": \"{name}\", \"address\": \"{address}\"}"
 }

@@ -1,11 +1,6 @@
 import ./cache { Seconds }
-import ./samples { Sample, move, parent_zone, retire, set_lifetime, update_parent }
+import ./samples { Sample, dual_stack, move, parent_zone, retire, set_lifetime, update_parent }
 import ./small_worlds { SmallWorld }
-
-const dual_stack = """
-  \{"name": "ns.xx", "address": "192.0.2.1", "lifetime": "10m", "share": 3},
-  \{"name": "ns.xx", "address": "2001:db8::1", "lifetime": "1h"}
-  """
 
 fn complaint(sample: Sample) -> Text {
   _ = parse(sample.json()) catch e { return "{e.path}: {e.reason}" }
@@ -38,13 +33,13 @@ test "a name's two records know each other, wherever they are and however it's s
 }
 
 test "a lifetime is set for both of a name's records, unless a type is given" {
-  only_a = `{"at": 9, "action": "set_lifetime", "name": "ns.xx", "type": "A", "lifetime": 7}`
+  only_a = set_lifetime(9, 7, type: "A")
   scenario = Sample { records: dual_stack, timetable: [set_lifetime(5, 60), only_a] }.scenario()
   expect scenario.timetable.histories.map(history => history.latest.lifetime) == [7, 60]
 }
 
 test "a lifetime can be set for just the AAAA record, if there is one" {
-  step = `{"at": 9, "action": "set_lifetime", "name": "ns.xx", "type": "AAAA", "lifetime": 7}`
+  step = set_lifetime(9, 7, type: "AAAA")
   scenario = Sample { records: dual_stack, timetable: [step] }.scenario()
   expect scenario.timetable.histories.map(history => history.latest.lifetime) == [600, 7]
   expect complaint(Sample { timetable: [step] }) == "timetable[0]: there's no AAAA record for ns.xx"
@@ -195,8 +190,8 @@ test "the parent has what it was last sent and its own lifetime, second by secon
 test "the parent holds both of a name's records, and is sent both unless a type is given" {
   (step, expected) = each(
     (update_parent(9, "NS.XX"), [2, 3]),
-    (`{"at": 9, "action": "update_parent", "name": "ns.xx", "type": "A"}`, [2, 1]),
-    (`{"at": 9, "action": "update_parent", "name": "ns.xx", "type": "AAAA"}`, [0, 3]),
+    (update_parent(9, type: "A"), [2, 1]),
+    (update_parent(9, type: "AAAA"), [0, 3]),
   )
 
   sample = Sample {
@@ -234,7 +229,7 @@ test "a parent or an update that makes no sense is refused" {
   expect complaint(Sample { ..held, timetable: [update_parent(1, "mail.xx")] })
     == "timetable[0]: there's no record for mail.xx"
 
-  step = `{"at": 9, "action": "update_parent", "name": "ns.xx", "type": "AAAA"}`
+  step = update_parent(9, type: "AAAA")
   expect complaint(Sample { ..held, timetable: [step] })
     == "timetable[0]: there's no AAAA record for ns.xx"
 }
