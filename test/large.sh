@@ -75,6 +75,18 @@ many() {
   seq 100000 199999 | sed "s/\(...\)\(...\)/$1/" | paste -s -d , -
 }
 
+# Prints that many AAAA records, with the lifetime $1.
+many_records() {
+  many '{"name": "r&", "address": "2001:db8:1::\1:\2", "lifetime": "'"$1"'"}'
+}
+
+# Prints a move for each of them, at the time $1.
+many_moves() {
+  many '{"at": "'"$1"'", "action": "move", "name": "r&", "address": "2001:db8:2::\1:\2"}'
+}
+
+records=$(many_records 1d)
+dual_stack_records="$records, $(many '{"name": "r&", "address": "192.0.2.1", "lifetime": "1d"}')"
 one_server='{"name": "a", "update_delay": 5}'
 one_group='{"name": "a", "resolvers": 1, "lookups_per_hour": 1}'
 parent=''
@@ -83,44 +95,41 @@ write_scenario() {
     "$parent" "$1" "$2" "${3:-$one_server}" "${4:-$one_group}" > scenario.json
 }
 
-write_scenario "$(many '{"name": "r&", "address": "2001:db8:1::\1:\2", "lifetime": "1d"}')" \
-  "$(many '{"at": "2d", "action": "move", "name": "r&", "address": "2001:db8:2::\1:\2"}')"
+write_scenario "$records" "$(many_moves 2d)"
 rehearse_promptly 'moving many records'
 expect_text '2d1m5s  retire 2001:db8:1::199:999'
 
-write_scenario "$(many '{"name": "r&", "address": "2001:db8:1::\1:\2", "lifetime": "1d"}')" ''
+write_scenario "$records" ''
 rehearse_promptly 'keeping many records'
 expect_text 'Nothing changes.'
 
-write_scenario "$(many '{"name": "r&", "address": "2001:db8:1::\1:\2", "lifetime": "1d"}')" \
+write_scenario "$records" \
   "$(many '{"at": "1d", "action": "set_lifetime", "name": "r&", "lifetime": "5m"}'),
-   $(many '{"at": "2d", "action": "move", "name": "r&", "address": "2001:db8:2::\1:\2"}'),
+   $(many_moves 2d),
    $(many '{"at": "4d", "action": "retire", "address": "2001:db8:1::\1:\2"}')"
 rehearse_promptly 'many records that are prepared, and on time anyway'
 expect_text '3d5s  retire 2001:db8:1::199:999'
 expect_text 'r199999 AAAA ends with a lifetime of 1d, not the 5m that you timetabled.'
 
-write_scenario "$(many '{"name": "r&", "address": "2001:db8:1::\1:\2", "lifetime": "1d"}'),
-   $(many '{"name": "r&", "address": "192.0.2.1", "lifetime": "1d"}')" \
+write_scenario "$dual_stack_records" \
   "$(many '{"at": "1d", "action": "set_lifetime", "name": "r&", "lifetime": 30}'),
-   $(many '{"at": "2d", "action": "move", "name": "r&", "address": "2001:db8:2::\1:\2"}'),
+   $(many_moves 2d),
    $(many '{"at": "2d1m", "action": "retire", "address": "2001:db8:1::\1:\2"}')"
 rehearse_promptly 'many names that move one record, and are never restored'
 expect_text '2001:db8:1::199:999 goes 25s sooner than you timetabled.'
 expect_text "Your timetable leaves r199999 A with a lifetime of 30s, and doesn't restore 1d."
 
-write_scenario "$(many '{"name": "r&", "address": "2001:db8:1::\1:\2", "lifetime": "1d"}'),
-   $(many '{"name": "r&", "address": "192.0.2.1", "lifetime": "1d"}')" \
+write_scenario "$dual_stack_records" \
   "$(many '{"at": "2d", "action": "move", "name": "r&", "address": "192.0.2.2"}'),
    $(many '{"at": "3d", "action": "set_lifetime", "name": "r&", "lifetime": 30}'),
-   $(many '{"at": "4d", "action": "move", "name": "r&", "address": "2001:db8:2::\1:\2"}')"
+   $(many_moves 4d)"
 rehearse_promptly 'many names that move both records, with a cut in between'
 expect_text '4d35s  retire 2001:db8:1::199:999'
 expect_text "Your timetable leaves r199999 A with a lifetime of 30s, and doesn't restore 1d."
 
 one_record='{"name": "r", "address": "2001:db8::1", "lifetime": 600}'
-write_scenario "$one_record" \
-  "$(many '{"at": &, "action": "move", "name": "r", "address": "2001:db8:2::\1:\2"}')"
+moves_of_one_record=$(many '{"at": &, "action": "move", "name": "r", "address": "2001:db8:2::\1:\2"}')
+write_scenario "$one_record" "$moves_of_one_record"
 rehearse_promptly 'moving one record many times'
 expect_text '2d7h34m24s   retire 2001:db8:2::199:998'
 
@@ -141,16 +150,14 @@ set_parent() {
 
 asking_group='{"name": "a", "resolvers": 1, "lookups_per_hour": 1, "asks_parent": true}'
 set_parent "$(many '"r&"')"
-write_scenario "$(many '{"name": "r&", "address": "2001:db8:1::\1:\2", "lifetime": "3d"}')" \
-  "$(many '{"at": "4d", "action": "move", "name": "r&", "address": "2001:db8:2::\1:\2"}')" \
-  "$one_server" "$asking_group"
+write_scenario "$(many_records 3d)" "$(many_moves 4d)" "$one_server" "$asking_group"
 rehearse_promptly 'many records that the parent is left with'
 expect_text 'Your timetable leaves the parent with 2001:db8:1::199:999 for r199999 AAAA.'
 expect_text "The parent's copy holds 2001:db8:1::199:999 until 6d1h."
 
 set_parent '"r"'
 write_scenario "$one_record" \
-  "$(many '{"at": &, "action": "move", "name": "r", "address": "2001:db8:2::\1:\2"}'),
+  "$moves_of_one_record,
    $(many '{"at": &, "action": "update_parent", "name": "r"}')" "$one_server" "$asking_group"
 rehearse_promptly 'updating the parent many times'
 expect_text "The parent's copy holds 2001:db8:2::199:998 until 4d8h33m19s."
