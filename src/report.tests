@@ -1,3 +1,4 @@
+// golden.tests compares whole reports, and printed_proposal.tests follows a printed proposal.
 import ./samples { Sample, move, parent_zone, retire, set_lifetime, update_parent }
 import ./small_worlds { SmallWorld }
 
@@ -19,6 +20,18 @@ fn column(rows: [List<Text>], title: Str) -> List<Text> {
 fn number(cell: Str) -> Int { cell.replace(",", "").to_int() else panic("it's a number") }
 
 fn numbers(rows: [List<Text>], title: Str) -> List<Int> { column(rows, title).map(number) }
+
+fn report_on(sample: Sample) -> Text {
+  scenario = sample.scenario()
+  write(scenario, Study(scenario))
+}
+
+fn sections(printed: Str) -> [Str; 2] {
+  (timetabled, some(proposed)) = printed.cut_text("\nProposal\n") else panic("there's a proposal")
+  [timetabled, proposed]
+}
+
+// The numbers in the tables.
 
 fn check_rehearsal(section: Str, results: Results, has_parent: Bool) {
   outcomes = Map.of(printed_table(section, "Lookups answered"), row => (row[0], number(row[1])))
@@ -45,11 +58,6 @@ fn check_rehearsal(section: Str, results: Results, has_parent: Bool) {
     == [after_end.load.queries, after_end.failed].filter(count => count > 0)
 
   expect section.contains("Failed lookups in each") == (numbers(groups, "Failed").sum() > 0)
-}
-
-fn sections(printed: Str) -> [Str; 2] {
-  (timetabled, some(proposed)) = printed.cut_text("\nProposal\n") else panic("there's a proposal")
-  [timetabled, proposed]
 }
 
 test "each rehearsal's numbers are printed under their own names" (world: SmallWorld) {
@@ -91,10 +99,7 @@ test "the comparison has each draft's own numbers, and stars the proposal" (worl
   }
 }
 
-fn report_on(sample: Sample) -> Text {
-  scenario = sample.scenario()
-  write(scenario, Study(scenario))
-}
+// The duration, the charts and the dates.
 
 test "a duration that ends too soon is pointed out" {
   duration = each(730, 731)  // The old address can be retired in second 730.
@@ -199,6 +204,8 @@ test "a start is refused, or each step is printed at the start plus its own time
     else panic("the report ends with the retirement")
   expect time.parse(shown) is some(moment) and time.parse(start) == moment - 640s
 }
+
+// The timetables that are compared, the proposed steps and the closing lines.
 
 const minute = 60
 const hour = 3600
