@@ -336,7 +336,7 @@ test "a draft retires each address in the first round second after its last copy
   expect timetable.retired_at == expected
 }
 
-test "a draft's lifetimes are as NOTES.md says, second by second" (
+test "a draft's lifetimes are as README.md and NOTES.md say, second by second" (
   drawn: SmallWorld,
   margins: Margins,
   short: Brief,
