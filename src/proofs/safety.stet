@@ -42,23 +42,6 @@ proof fn earliest_retirement_is_exact(
       can_retire(scenario, histories, parent, address, at)
         == (earliest is some(safe) and safe <= at)
     }
-  } by {
-    both_are_sources(scenario, histories, parent, address, at)
-  }
-}
-
-proof fn both_are_sources(
-  scenario: Scenario,
-  histories: [History],
-  parent: Parent?,
-  address: AddressId,
-  at: Int,
-) {
-  claim our_copies_are_gone(scenario, histories, address, at)
-    == copies_are_gone(histories, scenario.spread(), address, at)
-  claim if parent is some(zone) {
-    parents_copies_are_gone(scenario, zone, address, at)
-      == copies_are_gone(zone.held(), scenario.parent_spread(zone), address, at)
   }
 }
 
