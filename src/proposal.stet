@@ -14,9 +14,12 @@ import ./parent { Parent }
 import ./safety { is_prompt, is_round, is_safe, safe_from }
 import ./scenario { Count, Group, Scenario, Server, Timetable }
 
-// What to do with the lifetimes of the names that move.
+// What to do with the lifetimes of the names that move. The report calls these drafts "not
+// shortened", "as timetabled" and "cut to".
 pub type Lifetimes = unshortened | as_timetabled | shortened_to(Seconds)
 
+// Chooses each record's lifetimes and brings the parent up to date. Each old address then goes in
+// the first round second that's safe.
 pub fn draft(scenario: Scenario, lifetimes: Lifetimes) -> Timetable {
   claim keeps_the_rules(scenario, result)
   claim every record, history in scenario.timetable.histories {

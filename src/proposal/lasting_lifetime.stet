@@ -69,7 +69,7 @@ fn with_lasting_lifetime(
   drafted
 }
 
-// Returns the records of "not shortened", which go straight from first lifetime to lasting one.
+// Returns the records of "not shortened", which have no lifetime between the first and the lasting.
 fn unshortened_histories(scenario: Scenario) -> List<History> {
   claim result.size == scenario.timetable.histories.size
   claim every record, history in scenario.timetable.histories {
