@@ -133,9 +133,10 @@ test "the closing lines name each record that ends with another lifetime, or wit
 }
 
 test "the closing lines end with just the lines that the parent calls for, worked out second by second" (
-  world: SmallWorld,
+  drawn: SmallWorld,
   short: Brief,
 ) {
+  world = drawn.named_each_way()
   scenario = world.sample().scenario()
   timetable = proposal.draft(scenario, each(:unshortened, :as_timetabled, :shortened_to(short)))
   var expected = List<Text>()

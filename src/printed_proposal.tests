@@ -39,7 +39,8 @@ fn print_and_follow(world: SmallWorld) -> (Scenario, Text, Scenario) {
   (scenario, printed, Sample { ..sample, timetable: printed_proposal(printed) }.scenario())
 }
 
-test "the printed proposal is safe to the second when it's given back" (world: SmallWorld) {
+test "the printed proposal is safe to the second when it's given back" (drawn: SmallWorld) {
+  world = drawn.named_each_way()
   (scenario, _, followed) = print_and_follow(world)
   study = Study(followed)
   expect study.timetabled == Study(scenario).proposal().results
@@ -57,8 +58,9 @@ fn is_about_a_retirement(line: Str) -> Bool {
 }
 
 test "the printed proposal retires each address when we do, or says that it doesn't" (
-  world: SmallWorld,
+  drawn: SmallWorld,
 ) {
+  world = drawn.named_each_way()
   (_, printed, followed) = print_and_follow(world)
 
   var warnings = List<Text>()
@@ -83,8 +85,9 @@ test "the printed proposal retires each address when we do, or says that it does
 }
 
 test "the printed proposal leaves each record with our lifetime, or says that it doesn't" (
-  world: SmallWorld,
+  drawn: SmallWorld,
 ) {
+  world = drawn.named_each_way()
   (scenario, printed, followed) = print_and_follow(world)
 
   var warnings = List<Text>()

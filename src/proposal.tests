@@ -196,9 +196,10 @@ test "a missing update is added in the second of the last move that changes anyt
 }
 
 test "a draft keeps our updates, and adds just those that the parent lacks" (
-  world: SmallWorld,
+  drawn: SmallWorld,
   short: Brief,
 ) {
+  world = drawn.named_each_way()
   scenario = world.sample().scenario()
   timetable = draft(scenario, each(:unshortened, :as_timetabled, :shortened_to(short)))
   var sample = world.sample()
@@ -213,9 +214,10 @@ test "a draft keeps our updates, and adds just those that the parent lacks" (
 }
 
 test "a draft keeps every move, and sends no visitor to a retired address" (
-  world: SmallWorld,
+  drawn: SmallWorld,
   short: Brief,
 ) {
+  world = drawn.named_each_way()
   scenario = world.sample().scenario()
   timetable = draft(scenario, each(:unshortened, :as_timetabled, :shortened_to(short)))
   for record, history in scenario.timetable.histories {
@@ -253,10 +255,11 @@ fn on_time_in(timetable: Timetable, scenario: Scenario) -> List<Int> {
 }
 
 test "an address stays on time, or else goes as early as if it were shortened at the start" (
-  world: SmallWorld,
+  drawn: SmallWorld,
   margins: Margins,
   short: Brief,
 ) {
+  world = drawn.named_each_way()
   scenario = world.with_margins(margins)
   cut_from_start = scenario.timetable.histories.map(history => {
     moves = history.changes().filter(change => change.update is :move(_))
@@ -279,10 +282,11 @@ test "an address stays on time, or else goes as early as if it were shortened at
 
 // Every second of a surge has to be paid for by an earlier retirement, and one that's wanted.
 test "no shortening could wait for the next round second without putting off an address that isn't on time" (
-  world: SmallWorld,
+  drawn: SmallWorld,
   margins: Margins,
   short: Brief,
 ) {
+  world = drawn.named_each_way()
   scenario = world.with_margins(margins)
   on_time = on_time_in(draft(scenario, :unshortened), scenario)
   timetable = draft(scenario, :shortened_to(short))
@@ -309,9 +313,10 @@ test "no shortening could wait for the next round second without putting off an 
 }
 
 test "a draft retires each address in the first round second after its last copy from anywhere" (
-  world: SmallWorld,
+  drawn: SmallWorld,
   short: Brief,
 ) {
+  world = drawn.named_each_way()
   scenario = world.sample().scenario()
   timetable = draft(scenario, each(:unshortened, :as_timetabled, :shortened_to(short)))
   var sources = List<(History, Int)>()

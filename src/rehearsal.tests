@@ -223,7 +223,8 @@ fn model(world: SmallWorld, duration: Int) -> Counts {
   counts
 }
 
-test "a rehearsal agrees with a plain model" (world: SmallWorld) {
+test "a rehearsal agrees with a plain model" (drawn: SmallWorld) {
+  world = drawn.named_each_way()
   results = run(world.sample(), 50)
   expect model(world, 50) == Counts {
     totals: results.totals,

@@ -46,7 +46,8 @@ test "a lifetime can be set for just the AAAA record, if there is one" {
 }
 
 // The proofs start from the scenario, so a line that was misread would get past them all.
-test "a scenario has the file's own timetable, second by second" (world: SmallWorld) {
+test "a scenario has the file's own timetable, second by second" (drawn: SmallWorld) {
+  world = drawn.named_each_way()
   scenario = world.sample().scenario()
   for record, history in scenario.timetable.histories {
     var address = record, lifetime = world.lifetimes[record]
@@ -170,8 +171,9 @@ test "a misspelled or contradictory habit is refused" {
 }
 
 test "the parent has what it was last sent and its own lifetime, second by second" (
-  world: SmallWorld,
+  drawn: SmallWorld,
 ) {
+  world = drawn.named_each_way()
   scenario = world.sample().scenario()
   expect scenario.timetable.parent?.update_delay == world.parent.map(each => Seconds(each.delay))
   parent = scenario.timetable.parent else return

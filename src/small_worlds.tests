@@ -46,7 +46,8 @@ pub data SmallWorld {
   round_to: Coarse?,
 }
 
-// Has a test run on the world both with two names and with one.
+// Has a test run on the world both with two names and with one. Only two names can share an
+// address, and only one can move on both records, so a test that cares needs both.
 pub fn SmallWorld.named_each_way(self) -> SmallWorld {
   SmallWorld { ..self, is_one_name: each(false, true) }
 }
